@@ -1,0 +1,162 @@
+// Pairs one device's submits with its completions, and keeps its histogram.
+import ./histogram { Histogram, Nanoseconds }
+
+pub type Kind = submit | complete
+
+// Where a record is: its line in the whole trace, and its time.
+pub data Stamp { line: Int, time: Nanoseconds }
+
+pub data Event { kind: Kind, tag: Text, stamp: Stamp }
+
+// The submits of one tag that haven't completed. A tag stays `reused` until each of its submits has
+// had a completion, since any of those completions could belong to any of the submits.
+pub type Open = alone(Stamp) | reused(List<Stamp>)
+
+// What became of a record.
+pub type Outcome =
+  | opened
+  | paired
+  | reused(earlier: Stamp)    // a submit whose tag was already open
+  | discarded                 // a completion whose tag was reused
+  | orphan                    // a completion whose tag wasn't open
+  | backwards(submit: Stamp)  // a completion that's timed before its submit
+
+pub type Device {
+  pub readonly open: Map<Text, Open>,
+  pub readonly histogram: Histogram,
+  pub readonly history: ProofOnly<List<Event>>,
+}
+  claim @histogram.latencies == clean_latencies(@history)
+  claim every tag: Text { agrees(@open.get(tag), @history, tag) }
+
+pub fn Device.new() -> Device {
+  claim result.history.size == 0
+
+  Device { open: Map(), histogram: Histogram.new(), history: proof_only([]) }
+}
+
+pub fn Device.submit(edit self, tag: Str, stamp: Stamp) -> Outcome {
+  claim @history == old @history + [Event { kind: :submit, tag, stamp }]
+  claim if open_count(old @history, tag) > 0 { result is :reused(_) } else { result is :opened }
+
+  @history = proof_only(@history + [Event { kind: :submit, tag, stamp }])
+  edit open = @open.get(tag) else {
+    @open[tag] = :alone(stamp)
+    return :opened
+  }
+
+  match edit open {
+    :alone(earlier) => {
+      outcome = Outcome.reused(earlier)
+      open = :reused([earlier, stamp])
+      outcome
+    }
+    :reused(submits) => {
+      earlier = submits[submits.size - 1]
+      submits.push(stamp)
+      :reused(earlier)
+    }
+  }
+}
+
+pub fn Device.complete(edit self, tag: Str, stamp: Stamp) -> Outcome {
+  claim @history == old @history + [Event { kind: :complete, tag, stamp }]
+  claim (result is :orphan) == (open_count(old @history, tag) == 0)
+  claim (result is :backwards(_))
+    == (clean_submit(old @history, tag) is some(submit) and stamp.time < submit.time)
+
+  @history = proof_only(@history + [Event { kind: :complete, tag, stamp }])
+  open = @open.swap_remove(tag) else return :orphan
+  match take open {
+    :alone(submit) => {
+      if stamp.time < submit.time { return :backwards(submit) }
+      @histogram.add(stamp.time - submit.time)
+      :paired
+    }
+    :reused(submits) => {
+      // The usual cause of reuse is a completion that the tracer dropped, so the oldest submit is
+      // the one to leave open.
+      var rest = submits
+      _ = rest.pop()
+      if not rest.is_empty() { @open[tag] = :reused(rest) }
+      :discarded
+    }
+  }
+}
+
+// The rules for pairing, in terms of all the events that a device has had.
+
+// How many submits of this tag are waiting for a completion.
+pub spec fn open_count(history: [Event], tag: Str) -> Int {
+  claim result >= 0
+
+  last = history.last() else return 0
+  before = open_count(history[..history.size - 1], tag)
+  if last.tag != tag {
+    before
+  } else if last.kind is :submit {
+    before + 1
+  } else {
+    max(before - 1, 0)
+  }
+}
+
+// The tag's latest event, if that's a submit that found the tag free.
+pub spec fn clean_submit(history: [Event], tag: Str) -> Stamp? {
+  last = history.last() else return none
+  earlier = history[..history.size - 1]
+  if last.tag != tag { return clean_submit(earlier, tag) }
+  if last.kind is :submit and open_count(earlier, tag) == 0 { last.stamp } else { none }
+}
+
+// The latency of each clean pair, which is a clean submit and the completion that follows it.
+pub spec fn clean_latencies(history: [Event]) -> [Nanoseconds] {
+  last = history.last() else return []
+  earlier = history[..history.size - 1]
+  if last.kind is :complete
+      and clean_submit(earlier, last.tag) is some(submit)
+      and submit.time <= last.stamp.time {
+    clean_latencies(earlier) + [last.stamp.time - submit.time]
+  } else {
+    clean_latencies(earlier)
+  }
+}
+
+spec fn agrees(open: Open?, history: [Event], tag: Str) -> Bool {
+  match open {
+    none => open_count(history, tag) == 0 and clean_submit(history, tag) is none
+    some(:alone(submit)) => open_count(history, tag) == 1 and clean_submit(history, tag) == submit
+    some(:reused(submits)) =>
+      open_count(history, tag) == submits.size > 0 and clean_submit(history, tag) is none
+  }
+}
+
+// No latency is a guess: the submit that it's measured from is the tag's latest event, and every
+// earlier submit of the tag had been answered by then.
+pub proof fn only_one_submit_could_match(history: [Event], tag: Str) {
+  claim if clean_submit(history, tag) is some(submit) {
+    any at in 0..history.size {
+      history[at] == Event { kind: :submit, tag, stamp: submit }
+        and (every later in at + 1..history.size { history[later].tag != tag })
+        and count_of(history[..at], tag, :submit) <= count_of(history[..at], tag, :complete)
+    }
+  }
+
+  if history.size > 0 {
+    only_one_submit_could_match(history[..history.size - 1], tag)
+    unanswered_submits_are_open(history[..history.size - 1], tag)
+  }
+}
+
+proof fn unanswered_submits_are_open(history: [Event], tag: Str) {
+  claim open_count(history, tag)
+    >= count_of(history, tag, :submit) - count_of(history, tag, :complete)
+
+  if history.size > 0 {
+    unanswered_submits_are_open(history[..history.size - 1], tag)
+  }
+}
+
+spec fn count_of(history: [Event], tag: Str, kind: Kind) -> Int {
+  history.count(event => event.tag == tag and event.kind == kind)
+}

@@ -1,0 +1,40 @@
+// Reads one line of a trace, such as `1500 sda 7 submit`.
+//
+// The kind comes last so that a line which was cut short can't pass for another record, as it
+// could if it ended with a tag or a time.
+import ./device { Kind }
+import ./histogram { Nanoseconds }
+
+pub data Record { time: Nanoseconds, device: Str, tag: Str, kind: Kind }
+
+pub data Malformed {}
+
+// Returns none for a blank line or a comment.
+pub fn parse(line: [u8]) -> Record? {
+  var words = line.words()
+  first = try words.next()
+  if first.starts_with("#") { return none }
+
+  time = first.parse_digits(10) else fail Malformed {}
+  device = parse_name(words.next() else fail Malformed {})
+  tag = parse_name(words.next() else fail Malformed {})
+  kind = parse_kind(words.next() else fail Malformed {})
+  if words.next() is not none { fail Malformed {} }
+  Record { time, device, tag, kind }
+}
+
+// Names are printed in the report, so they can't hold anything that a terminal would act on.
+fn parse_name(word: [u8]) -> Str {
+  if not word.all(byte => byte is '!'..='~') { fail Malformed {} }
+  word.utf8() else panic("ASCII is UTF-8")
+}
+
+fn parse_kind(word: [u8]) -> Kind {
+  if word == "submit" {
+    :submit
+  } else if word == "complete" {
+    :complete
+  } else {
+    fail Malformed {}
+  }
+}

@@ -1,0 +1,76 @@
+// Writes the histograms and the anomalies for a person to read.
+import ./collector { Anomaly, Collector, Subject }
+import ./histogram { Histogram }
+
+// How much of the trace a report covers.
+pub table Coverage | title: Str {
+  interim          | "Interim report"
+  whole            | "Final report"
+  incomplete       | "Incomplete report"
+}
+
+const bar_width = 40
+
+pub fn render(collector: Collector, coverage: Coverage) -> Text {
+  var text = "{coverage.title}: {collector.line_count.with_noun("line")}"
+  if coverage is not :whole {
+    text.add(", {collector.open_submits().size.with_noun("request")} in flight")
+  }
+
+  text.add("\n")
+  for name in collector.devices.keys().sorted() {
+    text.add("\n{render_histogram(name, collector.devices[name].histogram)}")
+  }
+
+  text.add("\n{collector.anomalies.size.with_noun("anomaly", "anomalies")}\n")
+  for anomaly in collector.anomalies.sorted_by(anomaly => anomaly.line()) {
+    text.add("  line {anomaly.line()}: {describe(anomaly)}\n")
+  }
+
+  text
+}
+
+// Shows the buckets from the lowest that's used to the highest.
+fn render_histogram(device: Str, latencies: Histogram) -> Text {
+  var text = "{device}: {latencies.total().with_noun("clean pair")}\n"
+  counts = latencies.counts
+  first = counts.find_where(count => count > 0) else return text
+  last = counts.find_last_where(count => count > 0) else panic("a bucket is used")
+  tallest = counts.max() else panic("a bucket is used")
+
+  range_width = max("microseconds".size, range_of(last).size)
+  count_width = max("count".size, "{tallest}".size)
+  text.add("  bucket  {"microseconds".pad_start(range_width)}  {"count".pad_start(count_width)}\n")
+  for bucket in first..=last {
+    text.add("  {"{bucket}".pad_start("bucket".size)}")
+    text.add("  {range_of(bucket).pad_start(range_width)}")
+    text.add("  {"{counts[bucket]}".pad_start(count_width)}")
+
+    // Bars round up, because one slow request among millions is what the reader is looking for.
+    bar = "#".repeat((counts[bucket] * bar_width).ceil_div(tallest))
+    text.add(if bar.is_empty() { "\n" } else { "  {bar}\n" })
+  }
+
+  text
+}
+
+fn range_of(bucket: histogram.Bucket) -> Text {
+  (low, high) = histogram.bounds(bucket)
+  "{low}-{high}"
+}
+
+fn describe(anomaly: Anomaly) -> Text {
+  match anomaly {
+    :reused_tag(subject, earlier) =>
+      "reused tag: {identify(subject)}, still open from line {earlier.line}"
+    :orphan_completion(subject) => "orphan completion: {identify(subject)}"
+    :early_completion(subject, submit) =>
+      "early completion: {identify(subject)}, before its submit on line {submit.line}"
+    :open_request(subject) => "open request: {identify(subject)}"
+    :malformed_line(_) => "malformed line"
+  }
+}
+
+fn identify(subject: Subject) -> Text {
+  "{subject.device} tag {subject.tag} at {subject.stamp.time} ns"
+}

@@ -1,0 +1,55 @@
+fn collect(trace: Str) -> Collector {
+  var collector = Collector.new()
+  collector.add(trace)
+  collector
+}
+
+test "a report has each device's histogram, and the anomalies in the trace's order" {
+  var collector = collect("""
+    0 sdb 1 submit
+    0 sda 1 submit
+    0 sda 2 submit
+    0 sda 3 submit
+    500 sda 1 complete
+    1999 sda 2 complete
+    4000 sda 3 complete
+    5000 sdb 1 submit
+    6000 sdb 1 complete
+    7000 sdb 2 complete
+    9000 sdb 3 submit
+    8000 sdb 3 complete
+    oops
+    """)
+  collector.finish()
+  expect render(collector, :whole) == """
+    Final report: 13 lines
+
+    sda: 3 clean pairs
+      bucket  microseconds  count
+           0           0-1      2  ########################################
+           1           2-3      0
+           2           4-7      1  ####################
+
+    sdb: 0 clean pairs
+
+    5 anomalies
+      line 1: open request: sdb tag 1 at 0 ns
+      line 8: reused tag: sdb tag 1 at 5000 ns, still open from line 1
+      line 10: orphan completion: sdb tag 2 at 7000 ns
+      line 12: early completion: sdb tag 3 at 8000 ns, before its submit on line 11
+      line 13: malformed line
+
+    """
+}
+
+test "until the trace ends, an open submit is in flight and isn't an anomaly" {
+  expect render(collect("0 sda 1 submit\n"), :interim)
+    == "Interim report: 1 line, 1 request in flight\n\nsda: 0 clean pairs\n\n0 anomalies\n"
+}
+
+test "one slow request among many still has a bar, and the columns widen for it" {
+  fast = "0 sda 1 submit\n0 sda 1 complete\n".repeat(100)
+  text = render(collect("{fast}0 sda 1 submit\n{Int.max_value()} sda 1 complete\n"), :whole)
+  expect text.contains("  bucket                        microseconds  count\n")
+  expect text.contains("      53  9007199254740992-18014398509481983      1  #\n")
+}

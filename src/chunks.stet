@@ -1,0 +1,143 @@
+// Reads a folder's numbered chunks as one stream of bytes.
+//
+// A chunk is read as it grows, and is left behind once the next one exists and its own writer has
+// finished. Reading stops at a gap, since pairing across one would make up latencies.
+import io
+import logging
+import streams
+
+const suffix = ".trace"
+
+// How much of what was last read from a chunk is read again, to notice that it was overwritten.
+const overlap_bytes = 64
+
+pub type Broken = missing(number: Int) | duplicate(Text, Text) | changed(Text)
+
+pub Broken is Shown {
+  fn text(self) -> LogLine {
+    match self {
+      :missing(number) => "chunk {number} is missing, so the later ones weren't read"
+      :duplicate(one, other) => "{one} and {other} have the same number"
+      :changed(name) => "{name} changed after it was read"
+    }
+  }
+}
+
+pub type Pause =
+  | caught_up
+  | writer_is_busy  // The next chunk is there, but this one may still grow.
+
+pub type Step = piece(List<u8>) | paused(Pause)
+
+// A chunk that has been opened, and how much of it has been read.
+data Opened { name: Text, identity: io.Stat, size: Size = 0 }
+
+// The last chunk that was opened. It stays open, so removing it loses nothing.
+type Current { file: io.File, recent: streams.Tail }
+
+// A chunk's position is its number less `first`.
+pub type Chunks {
+  folder: Path,
+  first: Number,
+  opened: List<Opened> = [],
+  current: Current? = none,
+  unopened: Map<Int, Text> = Map(),  // names by position
+  unnumbered: Set<Text> = Set(),     // names that have been warned about
+}
+
+pub type Number = Int where 0 <= it
+
+pub fn Chunks.new(folder: Path, first: Number) -> Chunks { Chunks { folder, first } }
+
+pub fn Chunks.scan(edit self) {
+  for name in io.list_names(@folder) { @notice(name) }
+}
+
+// Looks at a name in the folder that may have appeared or changed.
+pub fn Chunks.notice(edit self, name: Str) {
+  if name.starts_with(".") or not name.ends_with(suffix) { return }
+  number = number_in(name.trim_suffix(suffix)) else {
+    if @unnumbered.add(name) {
+      logging.warn("ignoring a file with no number", [("file", "{name}")])
+    }
+
+    return
+  }
+
+  if number < @first { return }
+  position = number - @first
+  stat = io.stat(@path(name)) else return
+  if stat.kind is not :file { fail io.error(@path(name), :not_file) }
+  if position < @opened.size { return @check_unchanged(position, name, stat) }
+
+  // The other name may be gone, if the chunk was renamed.
+  if @unopened.get(position) is some(other) and other != name and io.exists(@path(other)) {
+    fail Broken.duplicate(other, name)
+  }
+
+  @unopened[position] = name
+}
+
+// Returns the next bytes of the trace, or why there are none for now.
+pub fn Chunks.next(edit self) -> Step {
+  loop {
+    if @read_piece() is some(piece) { return :piece(piece) }
+    if not @has_next() { return :paused(:caught_up) }
+    if @opened.last() is some(chunk) and @is_being_written(chunk.name) {
+      return :paused(:writer_is_busy)
+    }
+
+    // The writer may have added its last bytes since the read above.
+    if @read_piece() is some(piece) { return :piece(piece) }
+    @open_next()
+  }
+}
+
+// Returns the number of the next chunk, if that hasn't come and a later one has.
+pub fn Chunks.gap(self) -> Number? {
+  if @unopened.is_empty() or @has_next() { none } else { @first + @opened.size }
+}
+
+fn Chunks.has_next(self) -> Bool { @unopened.has(@opened.size) }
+
+fn Chunks.path(self, name: Str) -> Path { "{@folder}/{name}" }
+
+fn Chunks.is_being_written(self, name: Str) -> Bool { io.is_open_for_writing(@path(name)) == true }
+
+fn Chunks.open_next(edit self) {
+  name = @unopened.swap_remove(@opened.size) else panic("the next chunk is there")
+  file = io.open(@path(name))
+  logging.info("reading a chunk", [("file", "{name}")])
+  @opened.push(Opened { name, identity: file.stat() })
+  @current = Current { file, recent: streams.Tail.new(overlap_bytes) }
+}
+
+fn Chunks.read_piece(edit self) -> List<u8>? {
+  edit current = @current else return none
+  edit chunk = @opened[@opened.size - 1]
+  recent = current.recent.bytes()
+  recent_at = chunk.size - recent.size
+  piece = current.file.next_at(edit chunk.size)
+  if current.file.read_exact(recent_at, recent.size) is not some(again) or again != recent {
+    fail Broken.changed(chunk.name)
+  }
+
+  if piece is some(bytes) { current.recent.add(bytes) }
+  piece
+}
+
+// Only the current chunk may still grow, and none may be replaced.
+fn Chunks.check_unchanged(self, position: Int, name: Str, stat: io.Stat) {
+  chunk = @opened[position]
+  if not stat.is_same_file(chunk.identity) {
+    fail if name == chunk.name { Broken.changed(name) } else { Broken.duplicate(chunk.name, name) }
+  }
+
+  if position < @opened.size - 1 and stat.size != chunk.size { fail Broken.changed(name) }
+}
+
+// Returns the number that a name ends with, such as 7 for nvme0-007.
+fn number_in(stem: Str) -> Number? {
+  start = (stem.bytes.find_last_where(byte => not byte.is_digit()) else -1) + 1
+  stem.bytes[start..].parse_digits(10)
+}

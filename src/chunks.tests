@@ -1,0 +1,97 @@
+import system { FakeDisk, FakeLog }
+
+with Fs, Disk, FileInfo, FileControl = FakeDisk.new(), Log = FakeLog.new()
+
+fn put(name: Str, text: Str) {
+  io.make_folders("t")
+  io.save("t/{name}", text)
+}
+
+fn append(name: Str, text: Str) { io.open_to_write("t/{name}").add(text) }
+
+// Looks at the folder, and returns all that can be read now.
+fn Chunks.drain(edit self) -> Text {
+  @scan()
+  var bytes = List<u8>()
+  while @next() is :piece(piece) { bytes.extend(piece) }
+  bytes.utf8_lossy()
+}
+
+test "chunks are read once each, in the order of their numbers" {
+  for number in 8..=11 { put("nvme0-{number}.trace", "{number} ") }
+  put("012.trace", "")
+  put("13.trace", "13")
+  var chunks = Chunks.new("t", 9)
+  expect chunks.drain() == "9 10 11 13" and chunks.gap() is none
+  expect chunks.drain() == ""
+}
+
+test "other files are ignored, with one warning if they look like chunks" {
+  for name in [".0.trace", "0.trace.tmp", "fio0.json", "all.trace"] { put(name, "x") }
+  var chunks = Chunks.new("t", 0)
+  expect chunks.drain() == "" and chunks.drain() == ""
+  expect Log.lines == ["warn: ignoring a file with no number file=\"all.trace\""]
+}
+
+test "a chunk that comes early waits for the one before it" {
+  put("0.trace", "a")
+  put("2.trace", "c")
+  var chunks = Chunks.new("t", 0)
+  expect chunks.drain() == "a" and chunks.gap() == 1
+  put("1.trace", "b")
+  expect chunks.drain() == "bc" and chunks.gap() is none
+}
+
+test "a chunk isn't left behind while its writer has it open" {
+  put("1.trace", "c")
+  writer = io.open_to_write("t/0.trace")
+  writer.add("a")
+  var chunks = Chunks.new("t", 0)
+  expect chunks.drain() == "a" and chunks.next() == :paused(:writer_is_busy)
+  writer.add("b")
+  writer.close()
+  expect chunks.drain() == "bc" and chunks.next() == :paused(:caught_up)
+}
+
+test "removing a chunk that has been opened loses nothing" {
+  put("0.trace", "a")
+  var chunks = Chunks.new("t", 0)
+  expect chunks.drain() == "a"
+  append("0.trace", "b")
+  io.remove("t/0.trace")
+  put("1.trace", "c")
+  expect chunks.drain() == "bc"
+}
+
+test "two chunks can't have one number, whether or not the first has been read" {
+  put("a0.trace", "a")
+  var chunks = Chunks.new("t", 0)
+  if each(false, true) { _ = chunks.drain() }
+  put("b0.trace", "b")
+  expect chunks.drain() fails Broken.duplicate("a0.trace", "b0.trace")
+}
+
+type Tampering = grow_earlier | replace | shrink | overwrite
+
+test "a change to what has been read is a failure" {
+  put("0.trace", "aa")
+  put("1.trace", "bb")
+  var chunks = Chunks.new("t", 0)
+  _ = chunks.drain()
+  tampering = each(Tampering.all)
+  match tampering {
+    :grow_earlier => append("0.trace", "a")
+    :replace => put("1.trace", "bb")
+    :shrink => io.open_to_write("t/1.trace").resize(1)
+    :overwrite => io.open_to_write("t/1.trace").write_at(0, "ccc")
+  }
+
+  name = if tampering is :grow_earlier { "0.trace" } else { "1.trace" }
+  expect chunks.drain() fails Broken.changed(name)
+}
+
+test "a folder can't be a chunk" {
+  io.make_folders("t/0.trace")
+  var chunks = Chunks.new("t", 0)
+  expect chunks.drain() fails io.Error { reason: :not_file, .. }
+}

@@ -1,24 +1,37 @@
-// iolat FOLDER [--first N]
+// iolat FOLDER [--once] [--first N]
 import cli
+import io
 import logging
+import sockets
 import ./chunks
 import ./session
 
 // Pairs the submits and completions in a folder of trace chunks, and prints latency histograms.
+// SIGUSR1 prints a report so far. Ctrl-C or SIGTERM ends the trace, and prints the final one.
 data Options {
   folder: cli.File,
+  once: Bool,                // end the trace with the chunks that are there now
   first: chunks.Number = 0,  // the number of the first chunk
 }
 
 Options is cli.Cli { folder as "FOLDER" }
 
 fn run(options: Options) -> u8 {
-  coverage = session.run(options.folder.path(), options.first) catch session.OutputLost(lost) {
-    logging.error("the report was lost", [("reason", "{lost.cause}")])
-    return 3
+  coverage = sockets.receive_signals([:usr1, :int, :term], signals => {
+    session.run(options.folder.path(), options.first, options.once, signals)
+  }) catch e {
+    return match e {
+      io.Error(cause) => log_failure(2, "can't watch the folder", cause)
+      session.OutputLost(lost) => log_failure(3, "the report was lost", lost.cause)
+    }
   }
 
   if coverage is :whole { 0 } else { 1 }
+}
+
+fn log_failure(exit_code: u8, message: LogLine, cause: io.Error) -> u8 {
+  logging.error(message, [("reason", "{cause}")])
+  exit_code
 }
 
 fn main() -> u8 {

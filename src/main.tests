@@ -1,5 +1,8 @@
 // These tests run the real main on a simulated machine.
-import server/scenarios { run_command, start_command, write_file }
+import io
+import server/scenarios {
+  HostProcess, becomes_true, main_host, run_command, start_command, wait, write_file,
+}
 
 fn with_tool(scene: fn()) {
   scenarios.run(main, autostart: false, files: [("t/notes", "")], scene)
@@ -25,7 +28,7 @@ test "a request is paired across chunks" with scenarios {
   with_tool(() => {
     write_file("t/0.trace", "1000 sda 7 submit\n50")
     write_file("t/1.trace", "00 sda 7 complete\n")
-    result = run_command("t")
+    result = run_command("t --once")
     expect result.exit_code == 0 and complaints(result.stderr).is_empty()
     expect result.stdout == "Final report: 2 lines\n\n{one_pair}"
   })
@@ -35,7 +38,7 @@ test "each anomaly is logged once, with its fields" with scenarios {
   with_tool(() => {
     write_file("t/0.trace", "1 sda 7 submit\n2 sda 7 submit\n3 sda 7 complete\n4 sda 8 complete\n")
     write_file("t/1.trace", "6 sdb 1 submit\n5 sdb 1 complete\n7 sda 7 compl")
-    result = run_command("t")
+    result = run_command("t --once")
     expect result.exit_code == 0
     expect complaints(result.stderr) == [
       `"reused tag","device":"sda","tag":"7","line":2,"time_ns":2,"earlier_line":1}`,
@@ -51,7 +54,7 @@ test "nothing is paired across a missing chunk" with scenarios {
   with_tool(() => {
     write_file("t/1.trace", "1000 sda 7 submit\n")
     write_file("t/3.trace", "5000 sda 7 complete\n")
-    result = run_command("t --first 1")
+    result = run_command("t --once --first 1")
     expect result.exit_code == 1
     expect result.stdout
       == "Incomplete report: 1 line, 1 request in flight\n\nsda: 0 clean pairs\n\n0 anomalies\n"
@@ -61,17 +64,110 @@ test "nothing is paired across a missing chunk" with scenarios {
   })
 }
 
-test "a wrong command line exits with 2" with scenarios {
+test "a wrong command line or folder exits with 2" with scenarios {
   with_tool(() => {
     expect run_command("").exit_code == 2 and run_command("t --first=-1").exit_code == 2
+    expect run_command("nowhere").exit_code == 2 and run_command("t/notes").exit_code == 2
     expect run_command("--help").stdout.contains("usage")
   })
 }
 
 test "a report that can't be written exits with 3" with scenarios {
   with_tool(() => {
-    process = start_command("t")
+    process = start_command("t --once")
     process.close_output()
     expect process.wait_for_exit(1m) == 3
+  })
+}
+
+fn start_watching() -> HostProcess {
+  process = start_command("t")
+  expect_logged(process, "watching")
+  process
+}
+
+fn expect_logged(process: HostProcess, text: Str) {
+  expect becomes_true(1s, () => process.stderr().contains(text))
+}
+
+test "a chunk is read as soon as it appears" with scenarios {
+  with_tool(() => {
+    process = start_watching()
+    write_file("t/0.trace", "1 sda 7 complete\n")
+    expect_logged(process, "orphan completion")
+    expect process.stdout() == "" and process.exit_code() is none
+  })
+}
+
+test "SIGUSR1 reports so far, and a signal to stop reports on all that was written" with scenarios {
+  with_tool(() => {
+    process = start_watching()
+    write_file("t/0.trace", "1000 sda 7 submit\n50")
+    process.signal(:usr1)
+    interim = "Interim report: 1 line, 1 request in flight\n\nsda: 0 clean pairs\n\n0 anomalies\n"
+    expect becomes_true(1s, () => process.stdout() == interim)
+
+    write_file("t/1.trace", "00 sda 7 complete\n")
+    process.signal(each(:int, :term))
+    expect process.wait_for_exit(1s) == 0
+    expect process.stdout() == "{interim}Final report: 2 lines\n\n{one_pair}"
+  })
+}
+
+test "a missing chunk is logged once, and waited for" with scenarios {
+  with_tool(() => {
+    process = start_watching()
+    write_file("t/2.trace", "complete\n")
+    expect_logged(process, "missing chunk")
+    write_file("t/1.trace", "5000 sda 7 ")
+    wait(1s)
+    write_file("t/0.trace", "1000 sda 7 submit\n")
+    process.signal(:term)
+    expect process.wait_for_exit(1s) == 0
+    expect process.stdout() == "Final report: 2 lines\n\n{one_pair}"
+    expect complaints(process.stderr()) == [`"waiting for a missing chunk","number":0}`]
+  })
+}
+
+test "the end waits for a chunk's writer, unless a second signal gives up" with scenarios {
+  with_tool(() => {
+    process = start_watching()
+    main_host().run_function(() => {
+      writer = io.open_to_write("t/0.trace")
+      writer.add("1000 sda 7 submit\n")
+      io.save("t/1.trace", "complete\n")
+      for _ in 0..2 {
+        process.signal(:term)
+        wait(10ms)
+      }
+
+      expect process.wait_for_exit(1s) is none
+      if each(true, false) {
+        process.signal(:int)
+        expect process.wait_for_exit(1s) == 1
+        expect process.stdout().starts_with("Incomplete report: 1 line,")
+      } else {
+        writer.add("5000 sda 7 ")
+        writer.close()
+        expect process.wait_for_exit(1s) == 0
+        expect process.stdout() == "Final report: 2 lines\n\n{one_pair}"
+      }
+    })
+  })
+}
+
+test "losing the folder or a chunk's contents ends the run with what was read" with scenarios {
+  with_tool(() => {
+    process = start_watching()
+    write_file("t/0.trace", "1000 sda 7 submit\n5000 sda 7 complete\n")
+    expect_logged(process, "reading a chunk")
+    if each(true, false) {
+      main_host().run_function(() => io.remove_tree("t"))
+    } else {
+      write_file("t/0.trace", "another trace")
+    }
+
+    expect process.wait_for_exit(1s) == 1
+    expect process.stdout() == "Incomplete report: 2 lines, 0 requests in flight\n\n{one_pair}"
   })
 }

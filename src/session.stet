@@ -1,23 +1,59 @@
-// One run of the collector: it reads the trace, logs what it finds and prints the report.
+// One run of the collector: it follows the folder, logs what it finds and prints the reports.
+import file_watch
 import io
 import logging
+import sockets { SignalQueue }
+import system
 import tasks
-import ./chunks { Broken, Chunks }
+import unix
+import ./chunks { Broken, Chunks, Pause }
 import ./collector { Collector }
 import ./events
 import ./report { Coverage }
 
-// How often to ask whether a chunk's writer has finished.
+// How much is read before looking for signals and changes again.
+const batch_bytes = 8 << 20
+
+// How often to ask whether a chunk's writer has finished. Waiting for the watch isn't enough, since
+// Linux reports a close just before the file stops counting as open.
 const writer_poll = 50ms
+
+// Signals to stop that are this close together count as one. `timeout`, for one, sends two.
+const repeat_window = 200ms
 
 pub data OutputLost { cause: io.Error }
 
-type Session { chunks: Chunks, collector: Collector, logged_count: Size = 0 }
+data Interrupted {}
+
+Interrupted is Shown {
+  fn text(self) -> LogLine { "interrupted before all of it was read" }
+}
+
+type Session {
+  folder: Path,
+  chunks: Chunks,
+  collector: Collector,
+  is_ending: Bool,  // The trace ends with what's in the folder.
+  last_stop: MonotonicTime? = none,
+  logged_count: Size = 0,
+  logged_gap: Int? = none,
+}
 
 // Returns how much of the trace the last report covers.
-pub fn run(folder: Path, first: chunks.Number) -> Coverage {
-  var session = Session { chunks: Chunks.new(folder, first), collector: Collector.new() }
-  session.read_to_end() catch e {
+pub fn run(folder: Path, first: chunks.Number, once: Bool, signals: SignalQueue) -> Coverage {
+  // The watch begins before the first scan, so that no chunk can arrive unseen between the two.
+  var watch = file_watch.watch_tree_filtered(folder, [], is_subfolder)
+  logging.log(:info, "watching", numbers: [("pid", Process.pid())])
+
+  var session = Session {
+    folder,
+    chunks: Chunks.new(folder, first),
+    collector: Collector.new(),
+    is_ending: once,
+  }
+
+  session.follow(edit watch, signals) catch e {
+    if e is OutputLost(lost) { fail lost }
     logging.error("the trace is incomplete", [("reason", "{e}")])
     session.print_report(:incomplete)
     return :incomplete
@@ -29,20 +65,102 @@ pub fn run(folder: Path, first: chunks.Number) -> Coverage {
   :whole
 }
 
-fn Session.read_to_end(edit self) {
+fn is_subfolder(_name: [u8], is_folder: Bool) -> Bool { is_folder }
+
+// Returns when the trace has ended, and all of it has been read.
+fn Session.follow(edit self, edit watch: file_watch.TreeWatch, signals: SignalQueue) {
   @chunks.scan()
+  var is_report_due = false
   loop {
+    pause = @read_batch()
+    if is_report_due { @print_report(:interim) }
+    if @is_ending and pause == :caught_up {
+      if @chunks.gap() is none { return }
+
+      // A scan can miss a chunk that arrives while it runs, and still see a later one.
+      @chunks.scan()
+      if @chunks.gap() is some(number) { fail Broken.missing(number) }
+      continue
+    }
+
+    @log_new_gap()
+    (changes, signal) = wait_for_news(edit watch, signals, wait_after(pause))
+    for change in changes { @handle_change(change) }
+    is_report_due = signal == :usr1
+    if signal is some(:int | :term) { @handle_stop() }
+
+    // What was written before a signal belongs in its report, even if the watch hasn't said so yet.
+    if signal is not none { @chunks.scan() }
+  }
+}
+
+// Returns none if there's more to read right away.
+fn Session.read_batch(edit self) -> Pause? {
+  var size = 0
+  while size < batch_bytes {
     match @chunks.next() {
+      :paused(pause) => return pause
       :piece(piece) => {
+        size += piece.size
         @collector.add(piece)
         @log_new_anomalies()
       }
-      :paused(:writer_is_busy) => _ = tasks.sleep(writer_poll)
-      :paused(:caught_up) => break
     }
   }
 
-  if @chunks.gap() is some(number) { fail Broken.missing(number) }
+  none
+}
+
+fn wait_for_news(
+  edit watch: file_watch.TreeWatch,
+  signals: SignalQueue,
+  wait: Duration,
+) -> (List<unix.Change>, unix.SignalKind?) {
+  var failure: io.Error? = none
+  (changes, signal) = tasks.race(
+    () => watch.next_skipping(is_subfolder) catch e {
+      failure = e
+      none
+    },
+    () => signals.next(wait),
+  )
+  if failure is some(e) { fail e }
+  (changes else [], signal)
+}
+
+table wait_after(pause: Pause?) -> Duration {
+  none                  => 1ms
+  some(:writer_is_busy) => writer_poll
+  some(:caught_up)      => forever
+}
+
+fn Session.handle_change(edit self, change: unix.Change) {
+  match change.kind {
+    :created | :written | :closed_after_write | :moved_here =>
+      @chunks.notice(system.decode_file_name(change.name))
+    :events_lost => @chunks.scan()
+    :watch_ended => fail io.error(@folder, :missing)
+    :removed | :moved_away | :metadata_changed | :unreadable => {}
+  }
+}
+
+// The first signal ends the trace, and another gives up on reading the rest of it.
+fn Session.handle_stop(edit self) {
+  now = Clock.monotonic()
+  if @last_stop is some(last) and now - last < repeat_window { return }
+  if @is_ending { fail Interrupted {} }
+  logging.info("ending once the folder has been read")
+  @is_ending = true
+  @last_stop = now
+}
+
+fn Session.log_new_gap(edit self) {
+  gap = @chunks.gap()
+  if gap is some(number) and gap != @logged_gap {
+    logging.log(:warn, "waiting for a missing chunk", numbers: [("number", number)])
+  }
+
+  @logged_gap = gap
 }
 
 fn Session.log_new_anomalies(edit self) {

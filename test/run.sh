@@ -12,7 +12,7 @@ awk 'BEGIN {
 
 mkdir whole
 cp trace whole/0.trace
-"$PROGRAM" whole > expected 2> log
+"$PROGRAM" --once whole > expected 2> log
 grep -q '^Final report: 400 lines$' expected
 for anomaly in 'reused tag' 'orphan completion' 'open request'; do
   grep -q "$anomaly" expected
@@ -22,6 +22,6 @@ done
 for size in 1 7 100 4096; do
   mkdir "$size"
   split -b "$size" -d -a 6 --additional-suffix=.trace trace "$size/"
-  "$PROGRAM" "$size" > out 2> log
+  "$PROGRAM" --once "$size" > out 2> log
   diff expected out
 done

@@ -5,6 +5,9 @@
 import io
 import logging
 import streams
+import system
+import unix
+import ./writers { Writers }
 
 const suffix = ".trace"
 
@@ -39,6 +42,7 @@ type Current { file: io.File, recent: streams.Tail }
 pub type Chunks {
   folder: Path,
   first: Number,
+  writers: Writers,
   opened: List<Opened> = [],
   current: Current? = none,
   unopened: Map<Int, Text> = Map(),  // names by position
@@ -47,14 +51,27 @@ pub type Chunks {
 
 pub type Number = Int where 0 <= it
 
-pub fn Chunks.new(folder: Path, first: Number) -> Chunks { Chunks { folder, first } }
+pub fn Chunks.new(folder: Path, first: Number) -> Chunks {
+  Chunks { folder, first, writers: Writers.new() }
+}
 
 pub fn Chunks.scan(edit self) {
   for name in io.list_names(@folder) { @notice(name) }
 }
 
+pub fn Chunks.handle_change(edit self, change: unix.Change) {
+  name = system.decode_file_name(change.name)
+  @writers.note(name, change.kind, Clock.monotonic())
+  match change.kind {
+    :created | :written | :closed_after_write | :moved_here => @notice(name)
+    :events_lost => @scan()
+    :watch_ended => fail io.error(@folder, :missing)
+    :removed | :moved_away | :metadata_changed | :unreadable => {}
+  }
+}
+
 // Looks at a name in the folder that may have appeared or changed.
-pub fn Chunks.notice(edit self, name: Str) {
+fn Chunks.notice(edit self, name: Str) {
   if name.starts_with(".") or not name.ends_with(suffix) { return }
   number = number_in(name.trim_suffix(suffix)) else {
     if @unnumbered.add(name) {
@@ -102,7 +119,9 @@ fn Chunks.has_next(self) -> Bool { @unopened.has(@opened.size) }
 
 fn Chunks.path(self, name: Str) -> Path { "{@folder}/{name}" }
 
-fn Chunks.is_being_written(self, name: Str) -> Bool { io.is_open_for_writing(@path(name)) == true }
+fn Chunks.is_being_written(self, name: Str) -> Bool {
+  @writers.is_busy(name, io.is_open_for_writing(@path(name)), Clock.monotonic())
+}
 
 fn Chunks.open_next(edit self) {
   name = @unopened.swap_remove(@opened.size) else panic("the next chunk is there")

@@ -95,3 +95,26 @@ test "a folder can't be a chunk" {
   var chunks = Chunks.new("t", 0)
   expect chunks.drain() fails io.Error { reason: :not_file, .. }
 }
+
+test "another user's chunk isn't left behind until the watch reports its close" {
+  put("0.trace", "a")
+  put("1.trace", "c")
+  writer = io.open_to_write("t/0.trace")
+  Fs.user = 1000
+  expect io.is_open_for_writing("t/0.trace") is none
+
+  var chunks = Chunks.new("t", 0)
+  change = unix.Change { id: 1, kind: :written, name: "0.trace" }
+  chunks.handle_change(change)
+  expect chunks.drain() == "a"
+  writer.add("b")
+  chunks.handle_change(unix.Change { ..change, kind: :closed_after_write })
+  expect chunks.drain() == "bc"
+}
+
+test "a chunk whose arrival was among lost events is found" {
+  put("0.trace", "a")
+  var chunks = Chunks.new("t", 0)
+  chunks.handle_change(unix.Change { id: -1, kind: :events_lost })
+  expect chunks.next() is :piece(piece) and piece == "a"
+}

@@ -3,7 +3,6 @@ import file_watch
 import io
 import logging
 import sockets { SignalQueue }
-import system
 import tasks
 import unix
 import ./chunks { Broken, Chunks, Pause }
@@ -30,7 +29,6 @@ Interrupted is Shown {
 }
 
 type Session {
-  folder: Path,
   chunks: Chunks,
   collector: Collector,
   is_ending: Bool,  // The trace ends with what's in the folder.
@@ -46,7 +44,6 @@ pub fn run(folder: Path, first: chunks.Number, once: Bool, signals: SignalQueue)
   logging.log(:info, "watching", numbers: [("pid", Process.pid())])
 
   var session = Session {
-    folder,
     chunks: Chunks.new(folder, first),
     collector: Collector.new(),
     is_ending: once,
@@ -85,7 +82,7 @@ fn Session.follow(edit self, edit watch: file_watch.TreeWatch, signals: SignalQu
 
     @log_new_gap()
     (changes, signal) = wait_for_news(edit watch, signals, wait_after(pause))
-    for change in changes { @handle_change(change) }
+    for change in changes { @chunks.handle_change(change) }
     is_report_due = signal == :usr1
     if signal is some(:int | :term) { @handle_stop() }
 
@@ -132,16 +129,6 @@ table wait_after(pause: Pause?) -> Duration {
   none                  => 1ms
   some(:writer_is_busy) => writer_poll
   some(:caught_up)      => forever
-}
-
-fn Session.handle_change(edit self, change: unix.Change) {
-  match change.kind {
-    :created | :written | :closed_after_write | :moved_here =>
-      @chunks.notice(system.decode_file_name(change.name))
-    :events_lost => @chunks.scan()
-    :watch_ended => fail io.error(@folder, :missing)
-    :removed | :moved_away | :metadata_changed | :unreadable => {}
-  }
 }
 
 // The first signal ends the trace, and another gives up on reading the rest of it.

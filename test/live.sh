@@ -1,0 +1,84 @@
+#!/bin/sh
+# Runs the built program beside real writers, with real signals.
+set -eu
+
+# Each collector is started under `timeout`, which passes on a signal to stop.
+collector=
+trap '[ -z "$collector" ] || kill "$collector" 2> /dev/null || true' EXIT
+
+wait_for() {
+  for _ in $(seq 600); do
+    if grep -qF -- "$2" "$1"; then return; fi
+    sleep 0.05
+  done
+  echo "expected '$2' in $1, but got: $(tail -5 "$1")"
+  exit 1
+}
+
+start() {
+  mkdir "$1"
+  : > log
+  timeout -k 5 60 "$PROGRAM" "$1" > out 2> log &
+  collector=$!
+  wait_for log '"watching"'
+  pid=$(sed -n 's/.*"pid":\([0-9]*\).*/\1/p' log)
+}
+
+finish() {
+  kill -TERM "$collector"
+  wait "$collector"
+  collector=
+}
+
+# A chunk is read with no prompting, and isn't left behind while its writer has it open.
+start slow
+exec 3> slow/0.trace
+printf '1 sda 9 complete\n1000 sda 7 sub' >&3
+wait_for log 'orphan completion'
+printf '7 complete\n' > slow/1.trace
+kill -USR1 "$pid"
+wait_for out 'Interim report: 1 line,'
+printf 'mit\n5000 sda ' >&3
+exec 3>&-
+wait_for log '"1.trace"'
+finish
+grep -q '^Final report: 3 lines$' out
+grep -q '^sda: 1 clean pair$' out
+
+awk 'BEGIN {
+  srand(2)
+  for (i = 0; i < 10000; i++) {
+    print i * 1000, "sda", i % 50, "submit"
+    if (i % 997 != 0) print i * 1000 + int(rand() * 900000), "sda", i % 50, "complete"
+  }
+}' > trace
+mkdir pieces
+split -n 400 -d -a 3 --additional-suffix=.trace trace pieces/
+"$PROGRAM" --once pieces > expected 2> log
+
+# Four writers deliver chunks at once and out of order, each in its own way.
+by_copy() { cp "pieces/$1" "racing/$1"; }
+by_rename() { cp "pieces/$1" "racing/$1.tmp" && mv "racing/$1.tmp" "racing/$1"; }
+by_link() { ln "pieces/$1" "racing/$1"; }
+by_trickle() { dd if="pieces/$1" of="racing/$1" bs=16 status=none; }
+
+start racing
+writers=
+offset=0
+for deliver in by_copy by_rename by_link by_trickle; do
+  for name in $(seq -f '%03g.trace' "$offset" 4 399); do "$deliver" "$name"; done &
+  writers="$writers $!"
+  offset=$((offset + 1))
+done
+for writer in $writers; do wait "$writer"; done
+finish
+diff expected out
+
+# More chunks arrive than the kernel usually queues events for, while the collector is suspended.
+start flood
+kill -STOP "$pid"
+split -n 8000 -d -a 4 --additional-suffix=.trace trace flood/
+kill -CONT "$pid"
+wait_for log '"7999.trace"'
+finish
+diff expected out

@@ -171,3 +171,24 @@ test "losing the folder or a chunk's contents ends the run with what was read" w
     expect process.stdout() == "Incomplete report: 2 lines, 0 requests in flight\n\n{one_pair}"
   })
 }
+
+test "whatever read fails, a final report covers the whole trace" with scenarios {
+  with_tool(() => {
+    for number, text in ["1000 sda 7 submit\n", "5000 sda", " 7 complete\n"] {
+      write_file("t/{number}.trace", text)
+    }
+
+    calls_before_failure = each(0..60)
+    main_host().edit_disk((edit disk) => { disk.failing_calls = [calls_before_failure] })
+    result = run_command("t --once")
+    has_failed = main_host().edit_disk((edit disk) => disk.failing_calls.is_empty())
+    if calls_before_failure == 59 { expect not has_failed }  // Every call has had its turn.
+    if result.exit_code == 0 {
+      expect result.stdout == "Final report: 2 lines\n\n{one_pair}"
+    } else {
+      expect has_failed and result.stderr.contains(`"level":"error"`)
+      expect (result.exit_code == 1 and result.stdout.starts_with("Incomplete report"))
+        or (result.exit_code == 2 and result.stdout == "")
+    }
+  })
+}

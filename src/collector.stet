@@ -1,5 +1,5 @@
 // Takes a trace a piece at a time, and keeps each device's histogram and the anomalies.
-import ./device { Device, Stamp }
+import ./device { Device, Event, Stamp, open_count }
 import ./lines { Lines }
 import ./record { Record }
 
@@ -72,6 +72,25 @@ fn Collector.add_line(edit self, line: [u8]) {
 }
 
 fn Collector.add_record(edit self, found: Record) {
+  // A record goes to its own device, and to no other.
+  spec before = history_of(old @devices, found.device)
+  spec here = Stamp { line: old @line_count, time: found.time }
+  claim history_of(@devices, found.device)
+    == before + [Event { kind: found.kind, tag: found.tag, stamp: here }]
+  claim every other: Text {
+    other == found.device or history_of(@devices, other) == history_of(old @devices, other)
+  }
+
+  // Every reuse and every orphan is listed, and no earlier anomaly is lost.
+  spec subject = Subject { device: found.device, tag: found.tag, stamp: here }
+  spec was_open = open_count(before, found.tag) > 0
+  spec known = (old @anomalies).size
+  claim @anomalies.size >= known and @anomalies[..known] == old @anomalies
+  claim (found.kind is :submit and was_open)
+    == (@anomalies[known..] is [:reused_tag(listed, _)] and listed == subject)
+  claim (found.kind is :complete and not was_open)
+    == (@anomalies[known..] is [:orphan_completion(listed)] and listed == subject)
+
   stamp = Stamp { line: @line_count, time: found.time }
   edit state = @devices.get_or_insert_by(found.device, () => Device.new())
   outcome = match found.kind {
@@ -89,4 +108,8 @@ fn Collector.add_record(edit self, found: Record) {
 
 fn subject_of(found: Record, stamp: Stamp) -> Subject {
   Subject { device: found.device, tag: found.tag, stamp }
+}
+
+spec fn history_of(devices: Map<Text, Device>, name: Str) -> [Event] {
+  if devices.get(name) is some(state) { state.history } else { [] }
 }

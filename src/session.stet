@@ -10,8 +10,8 @@ import ./collector { Collector }
 import ./events
 import ./report { Coverage }
 
-// How much is read before looking for signals and changes again.
-const batch_bytes = 8 << 20
+// How long to read for before looking for signals and changes again.
+const batch_time = 100ms
 
 // How often to ask whether a chunk's writer has finished. Waiting for the watch isn't enough, since
 // Linux reports a close just before the file stops counting as open.
@@ -93,12 +93,11 @@ fn Session.follow(edit self, edit watch: file_watch.TreeWatch, signals: SignalQu
 
 // Returns none if there's more to read right away.
 fn Session.read_batch(edit self) -> Pause? {
-  var size = 0
-  while size < batch_bytes {
+  deadline = Clock.monotonic() + batch_time
+  while Clock.monotonic() < deadline {
     match @chunks.next() {
       :paused(pause) => return pause
       :piece(piece) => {
-        size += piece.size
         @collector.add(piece)
         @log_new_anomalies()
       }

@@ -82,3 +82,22 @@ kill -CONT "$pid"
 wait_for log '"7999.trace"'
 finish
 diff expected out
+
+# A signal is noticed in the middle of a backlog of small chunks. Nobody reads the log for a while,
+# which keeps the collector from getting through them first.
+mkfifo slow_log
+timeout -k 5 60 "$PROGRAM" --once flood > out 2> slow_log &
+collector=$!
+exec 4< slow_log
+read -r first_line <&4
+kill -INT "$(echo "$first_line" | sed 's/.*"pid":\([0-9]*\).*/\1/')"
+for _ in 1 2 3; do
+  sleep 0.5
+  head -c 50000 <&4 > log
+done
+cat <&4 > log
+code=0
+wait "$collector" || code=$?
+collector=
+test "$code" = 1
+grep -q '^Incomplete report' out

@@ -13,3 +13,16 @@
 4. I'm told of every completion that has no submit, and of every submit that's still open at the end.
 5. Where the trace was cut into chunks makes no difference to the histograms or the anomalies.
 6. Each chunk is read once and in order. If part of the trace couldn't be read, the report never passes for the whole.
+
+## Other rules
+- Records count in the order that they're written, and aren't sorted by time. Line numbers run through the whole trace, and the last line needs no newline.
+- Tags are compared as text, so `7` and `07` differ.
+- If only some of a reused tag's submits complete, the oldest are the ones listed as open.
+- An interim or incomplete report counts open submits as "in flight", and not as anomalies. An interim report covers what's been read so far, which during a backlog isn't yet all that's in the folder.
+- A chunk is read as it grows, so it may only be appended to. It's left behind once the next one exists and its writer has closed it. The end of the trace waits for that close too.
+- Linux only tells root and a file's owner whether it's open. For anyone else, a chunk counts as closed unless the collector has seen it written to since its last close.
+- Reading waits at a missing number. If it's still missing at the end, the report is incomplete.
+- The run ends at once, with an incomplete report, if two chunks have one number, a chunk isn't a readable file, the folder is removed, or a chunk that's been read is replaced or changes. A change is noticed by an earlier chunk's size, or by the last 64 bytes read from the current one.
+- A chunk can be removed once the next one is being read. The collector itself changes no file, and saves nothing, so a new run starts over.
+- Hidden files, subfolders, other suffixes and chunks below `--first` are ignored. So is a `.trace` file with no number, with a warning. A folder with no chunks is a trace of 0 lines.
+- Signals to stop that come within 200 ms of each other count as one. With `--once`, the first one gives up.

@@ -60,12 +60,13 @@ number of chunks and the longest line, and not with the clean pairs.
   microseconds, or in bucket zero if that's below one. So the counts add up to the clean pairs.
 - A latency is only measured when just one submit could match the completion, so never for a tag
   that was reused while it was open.
-- Each parsed record goes to its own device, and each reused tag and orphan completion is added to
-  the anomalies.
+- A record that's passed on for pairing goes to its own device, and is added to the anomalies if
+  it's a reused tag or an orphan completion.
 - The same bytes give the same lines, wherever they were cut.
 
 ## What's only tested
-- Parsing a line, listing the open requests, early completions and malformed lines, and the text of
-  the reports and the log.
+- Parsing each line and passing its record on.
+- Listing the open requests, early completions and malformed lines.
+- The text of the reports and the log.
 - That the histograms and anomalies as a whole don't depend on the cuts, and match a plain model.
 - All that touches the system: the order of the chunks, racing writers, signals and failing reads.

@@ -2,6 +2,7 @@
 //
 // A chunk is read as it grows, and is left behind once the next one exists and its own writer has
 // finished. Reading stops at a gap, since pairing across one would make up latencies.
+import file_details
 import io
 import logging
 import streams
@@ -83,7 +84,7 @@ fn Chunks.notice(edit self, name: Str) {
 
   if number < @first { return }
   position = number - @first
-  stat = io.stat(@path(name)) else return
+  stat = io.stat(@path(name)) else return @notice_absent(position, name)
   if stat.kind is not :file { fail io.error(@path(name), :not_file) }
   if position < @opened.size { return @check_unchanged(position, name, stat) }
 
@@ -93,6 +94,14 @@ fn Chunks.notice(edit self, name: Str) {
   }
 
   @unopened[position] = name
+}
+
+// Deals with a chunk's name that leads to no file.
+fn Chunks.notice_absent(self, position: Int, name: Str) {
+  if @opened.get(position)?.name == name { return }  // Removing it lost nothing.
+  if file_details.metadata(@path(name), follow: false)?.kind == :link {
+    fail io.error(@path(name), :missing)
+  }
 }
 
 // Returns the next bytes of the trace, or why there are none for now.

@@ -1,3 +1,4 @@
+import file_details
 import system { FakeDisk, FakeLog }
 
 with Fs, Disk, FileInfo, FileControl = FakeDisk.new(), Log = FakeLog.new()
@@ -94,6 +95,25 @@ test "a folder can't be a chunk" {
   io.make_folders("t/0.trace")
   var chunks = Chunks.new("t", 0)
   expect chunks.drain() fails io.Error { reason: :not_file, .. }
+}
+
+test "a link to nothing can't be a chunk, wherever it comes" {
+  put("0.trace", "a")
+  var chunks = Chunks.new("t", 0)
+  if each(false, true) { _ = chunks.drain() }
+  name = each("b0.trace", "1.trace", "2.trace")
+  file_details.make_symlink("nowhere", "t/{name}")
+  expect chunks.drain() fails io.Error { reason: :missing, .. }
+}
+
+test "a link is read through, and its target can be removed afterwards" {
+  put("data", "a")
+  file_details.make_symlink("data", "t/0.trace")
+  put("1.trace", "b")
+  var chunks = Chunks.new("t", 0)
+  expect chunks.drain() == "ab"
+  io.remove("t/data")
+  expect chunks.drain() == "" and chunks.gap() is none
 }
 
 test "another user's chunk isn't left behind until the watch reports its close" {

@@ -1,4 +1,5 @@
 // These tests run the real main on a simulated machine.
+import file_details
 import io
 import server/scenarios {
   HostProcess, becomes_true, main_host, run_command, start_command, wait, write_file,
@@ -61,6 +62,17 @@ test "nothing is paired across a missing chunk" with scenarios {
     expect complaints(result.stderr) == [
       `"the trace is incomplete","reason":"chunk 2 is missing, so the later ones weren't read"}`,
     ]
+  })
+}
+
+test "a last chunk that's a link to nothing makes the report incomplete" with scenarios {
+  with_tool(() => {
+    write_file("t/0.trace", "1000 sda 7 submit\n")
+    main_host().run_function(() => file_details.make_symlink("nowhere", "t/1.trace"))
+    result = run_command("t --once")
+    expect result.exit_code == 1 and result.stdout.starts_with("Incomplete report")
+    expect complaints(result.stderr)
+      == [`"the trace is incomplete","reason":"\"t/1.trace\": no such file or folder"}`]
   })
 }
 

@@ -4,6 +4,7 @@
 - **When is a reused tag clean again?** The spec doesn't say. Here it's once each of its submits has had a completion, since until then a completion could belong to any of them. The cost: if the tracer drops a completion, every later request with that tag is flagged and none is measured.
 - **What is a completion that's timed before its submit?** Here it's an anomaly, and not a latency "below one microsecond", so that a clock fault can't pass for a fast disk.
 - **Do devices share tags?** Here they don't, as in the block layer: tag 7 on sda has nothing to do with tag 7 on sdb.
+- **Can a report be final after Linux has dropped the watch's events?** That takes some 16,000 changes while the collector is suspended or far behind. Here it can, with a warning in the log, since a fresh look at the folder finds every chunk that's still there and every gap. The cost: if the trace's last chunks were both written and removed among the dropped events, nothing shows that they existed, and rule 6 can't be kept.
 - **What does a trace look like, and how does it end?** The spec gives no record format, no order for the chunks and no way to ask for a report. README.md has the ones that were chosen.
 
 ## Rules that must always hold
@@ -21,7 +22,7 @@
 - An interim or incomplete report counts open submits as "in flight", and not as anomalies. An interim report covers what's been read so far, which during a backlog isn't yet all that's in the folder.
 - A chunk is read as it grows, so it may only be appended to. It's left behind once the next one exists and its writer has closed it. The end of the trace waits for that close too.
 - Linux only tells root and a file's owner whether it's open. For anyone else, a chunk counts as closed unless the collector has seen it written to since its last close.
-- Reading waits at a missing number. If it's still missing at the end, the report is incomplete.
+- Reading waits at a missing number, which includes a chunk that was removed or renamed before it was read, even the last one. So a temporary name mustn't look like a chunk's. If it's still missing at the end, the report is incomplete.
 - The run ends at once, with an incomplete report, if two chunks have one number, a chunk isn't a readable file (as with a link to nothing), the folder is removed, or a chunk that's been read is replaced or changes. A change is noticed by an earlier chunk's size, or by the last 64 bytes read from the current one.
 - A chunk can be removed once the next one is being read. The collector itself changes no file, and saves nothing, so a new run starts over.
 - Hidden files, subfolders, other suffixes and chunks below `--first` are ignored. So is a `.trace` file with no number, with a warning. A folder with no chunks is a trace of 0 lines.

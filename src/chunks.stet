@@ -15,12 +15,13 @@ const suffix = ".trace"
 // How much of what was last read from a chunk is read again, to notice that it was overwritten.
 const overlap_bytes = 64
 
-pub type Broken = missing(number: Int) | duplicate(Text, Text) | changed(Text)
+pub type Broken = missing(number: Int) | removed(Text) | duplicate(Text, Text) | changed(Text)
 
 pub Broken is Shown {
   fn text(self) -> LogLine {
     match self {
       :missing(number) => "chunk {number} is missing, so the later ones weren't read"
+      :removed(name) => "{name} was removed before it was read"
       :duplicate(one, other) => "{one} and {other} have the same number"
       :changed(name) => "{name} changed after it was read"
     }
@@ -47,6 +48,7 @@ pub type Chunks {
   opened: List<Opened> = [],
   current: Current? = none,
   unopened: Map<Int, Text> = Map(),  // names by position
+  removed: Map<Int, Text> = Map(),   // names that were gone before they could be opened
   unnumbered: Set<Text> = Set(),     // names that have been warned about
 }
 
@@ -64,14 +66,18 @@ pub fn Chunks.handle_change(edit self, change: unix.Change) {
   name = system.decode_file_name(change.name)
   @writers.note(name, change.kind, Clock.monotonic())
   match change.kind {
-    :created | :written | :closed_after_write | :moved_here => @notice(name)
-    :events_lost => @scan()
+    :created | :written | :closed_after_write | :moved_here | :removed | :moved_away =>
+      @notice(name)
+    :events_lost => {
+      logging.warn("the watch lost events, so a last chunk that came and went would be missed")
+      @scan()
+    }
     :watch_ended => fail io.error(@folder, :missing)
-    :removed | :moved_away | :metadata_changed | :unreadable => {}
+    :metadata_changed | :unreadable => {}
   }
 }
 
-// Looks at a name in the folder that may have appeared or changed.
+// Looks at a name in the folder that may have appeared, changed or gone.
 fn Chunks.notice(edit self, name: Str) {
   if name.starts_with(".") or not name.ends_with(suffix) { return }
   number = number_in(name.trim_suffix(suffix)) else {
@@ -97,11 +103,15 @@ fn Chunks.notice(edit self, name: Str) {
 }
 
 // Deals with a chunk's name that leads to no file.
-fn Chunks.notice_absent(self, position: Int, name: Str) {
+fn Chunks.notice_absent(edit self, position: Int, name: Str) {
   if @opened.get(position)?.name == name { return }  // Removing it lost nothing.
   if file_details.metadata(@path(name), follow: false)?.kind == :link {
     fail io.error(@path(name), :missing)
   }
+
+  // The trace is known to go this far, though there may be no later chunk to show the gap.
+  if position >= @opened.size { @removed[position] = name }
+  if @unopened.get(position) == name { _ = @unopened.swap_remove(position) }
 }
 
 // Returns the next bytes of the trace, or why there are none for now.
@@ -119,9 +129,16 @@ pub fn Chunks.next(edit self) -> Step {
   }
 }
 
-// Returns the number of the next chunk, if that hasn't come and a later one has.
+// Returns the number of the next chunk, if that isn't there and the trace is known to go on.
 pub fn Chunks.gap(self) -> Number? {
-  if @unopened.is_empty() or @has_next() { none } else { @first + @opened.size }
+  goes_on = not @unopened.is_empty() or not @removed.is_empty()
+  if goes_on and not @has_next() { @first + @opened.size } else { none }
+}
+
+pub fn Chunks.refuse_gap(self) {
+  number = @gap() else return
+  if @removed.get(@opened.size) is some(name) { fail Broken.removed(name) }
+  fail Broken.missing(number)
 }
 
 fn Chunks.has_next(self) -> Bool { @unopened.has(@opened.size) }
@@ -134,6 +151,7 @@ fn Chunks.is_being_written(self, name: Str) -> Bool {
 
 fn Chunks.open_next(edit self) {
   name = @unopened.swap_remove(@opened.size) else panic("the next chunk is there")
+  _ = @removed.swap_remove(@opened.size)
   file = io.open(@path(name))
   logging.info("reading a chunk", [("file", "{name}")])
   @opened.push(Opened { name, identity: file.stat() })

@@ -64,6 +64,40 @@ test "removing a chunk that has been opened loses nothing" {
   expect chunks.drain() == "bc"
 }
 
+fn Chunks.hear(edit self, kind: unix.ChangeKind, name: Str) {
+  @handle_change(unix.Change { id: 1, kind, name: copy name.bytes })
+}
+
+test "a chunk that came and went unread is a gap until it's put back" {
+  put("0.trace", "a")
+  var chunks = Chunks.new("t", 0)
+  if each(false, true) {
+    put("1.trace", "b")
+    chunks.scan()
+    io.remove("t/1.trace")
+  }
+
+  chunks.hear(
+    each(:created, :written, :closed_after_write, :moved_here, :removed, :moved_away),
+    "1.trace",
+  )
+  expect chunks.drain() == "a" and chunks.gap() == 1
+  expect chunks.refuse_gap() fails Broken.removed("1.trace")
+  put(each("1.trace", "01.trace"), "b")
+  expect chunks.drain() == "b" and chunks.gap() is none
+}
+
+test "late news of a name that's gone is no gap, if that chunk is there or isn't wanted" {
+  for name in ["1.trace", "b2.trace"] { put(name, "x") }
+  var chunks = Chunks.new("t", 1)
+  chunks.scan()
+  chunks.hear(:moved_away, "a2.trace")
+  expect chunks.drain() == "xx"
+  io.remove("t/1.trace")
+  for name in ["0.trace", "1.trace", "a2.trace", "3.trace.tmp"] { chunks.hear(:removed, name) }
+  expect chunks.drain() == "" and chunks.gap() is none
+}
+
 test "two chunks can't have one number, whether or not the first has been read" {
   put("a0.trace", "a")
   var chunks = Chunks.new("t", 0)
@@ -137,4 +171,5 @@ test "a chunk whose arrival was among lost events is found" {
   var chunks = Chunks.new("t", 0)
   chunks.handle_change(unix.Change { id: -1, kind: :events_lost })
   expect chunks.next() is :piece(piece) and piece == "a"
+  expect Log.lines[0].starts_with("warn: the watch lost events")
 }

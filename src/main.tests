@@ -141,6 +141,30 @@ test "a missing chunk is logged once, and waited for" with scenarios {
   })
 }
 
+test "a last chunk that came and went unread makes the report incomplete" with scenarios {
+  with_tool(() => {
+    write_file("t/0.trace", "1000 sda 7 submit\n")
+    process = start_watching()
+    expect_logged(process, "reading a chunk")
+    process.signal(:stop)
+    write_file("t/1.trace", "5000 sda 7 complete\n")
+    main_host().run_function(() => {
+      if each(true, false) { io.remove("t/1.trace") } else { io.rename("t/1.trace", "elsewhere") }
+    })
+
+    process.signal(:cont)
+    expect_logged(process, "missing chunk")
+    process.signal(:term)
+    expect process.wait_for_exit(1s) == 1
+    expect process.stdout()
+      == "Incomplete report: 1 line, 1 request in flight\n\nsda: 0 clean pairs\n\n0 anomalies\n"
+    expect complaints(process.stderr()) == [
+      `"waiting for a missing chunk","number":1}`,
+      `"the trace is incomplete","reason":"\"1.trace\" was removed before it was read"}`,
+    ]
+  })
+}
+
 test "the end waits for a chunk's writer, unless a second signal gives up" with scenarios {
   with_tool(() => {
     process = start_watching()

@@ -5,7 +5,7 @@ import logging
 import sockets { SignalQueue }
 import tasks
 import unix
-import ./chunks { Broken, Chunks, Pause }
+import ./chunks { Chunks, Pause }
 import ./collector { Collector }
 import ./events
 import ./report { Coverage }
@@ -76,7 +76,7 @@ fn Session.follow(edit self, edit watch: file_watch.TreeWatch, signals: SignalQu
 
       // A scan can miss a chunk that arrives while it runs, and still see a later one.
       @chunks.scan()
-      if @chunks.gap() is some(number) { fail Broken.missing(number) }
+      @chunks.refuse_gap()
       continue
     }
 

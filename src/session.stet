@@ -20,6 +20,12 @@ const writer_poll = 50ms
 // Signals to stop that are this close together count as one. `timeout`, for one, sends two.
 const repeat_window = 200ms
 
+// The watch gives its queue in batches, and can't say that it's empty. So before the trace ends
+// it's asked until it has had nothing a few times. The limit is for a writer that never pauses, and
+// is enough for Linux's usual queue of 16,384 changes, even if they have the longest names.
+const quiet_polls = 5
+const max_polls = 100
+
 pub data OutputLost { cause: io.Error }
 
 data Interrupted {}
@@ -67,11 +73,19 @@ fn is_subfolder(_name: [u8], is_folder: Bool) -> Bool { is_folder }
 // Returns when the trace has ended, and all of it has been read.
 fn Session.follow(edit self, edit watch: file_watch.TreeWatch, signals: SignalQueue) {
   @chunks.scan()
-  var is_report_due = false
+  var is_report_due = false, has_emptied_watch = false
   loop {
     pause = @read_batch()
     if is_report_due { @print_report(:interim) }
+    is_report_due = false
     if @is_ending and pause == :caught_up {
+      // Only the watch knows of a chunk that came and went.
+      if not has_emptied_watch {
+        for change in queued_changes(edit watch) { @chunks.handle_change(change) }
+        has_emptied_watch = true
+        continue
+      }
+
       if @chunks.gap() is none { return }
 
       // A scan can miss a chunk that arrives while it runs, and still see a later one.
@@ -122,6 +136,21 @@ fn wait_for_news(
   )
   if failure is some(e) { fail e }
   (changes else [], signal)
+}
+
+fn queued_changes(edit watch: file_watch.TreeWatch) -> List<unix.Change> {
+  var changes = List<unix.Change>(), quiet_count = 0
+  for _ in 0..max_polls {
+    match tasks.limit_waits(1ms, () => watch.next_skipping(is_subfolder)) {
+      some(batch) => changes.extend(batch)
+      none => quiet_count += 1
+    }
+
+    if quiet_count == quiet_polls { break }
+    if changes.last()?.kind == :watch_ended { break }
+  }
+
+  changes
 }
 
 table wait_after(pause: Pause?) -> Duration {

@@ -83,6 +83,30 @@ wait_for log '"7999.trace"'
 finish
 diff expected out
 
+# The last chunk comes and goes behind a long queue of changes, and the signal gets there first.
+start vanishing
+kill -STOP "$pid"
+split -n 3000 -d -a 4 trace vanishing/other
+echo '1 sda 7 submit' > vanishing/0.trace
+rm vanishing/0.trace
+kill -TERM "$pid"
+kill -CONT "$pid"
+code=0
+wait "$collector" || code=$?
+collector=
+test "$code" = 1
+grep -q '^Incomplete report' out
+grep -q '0.trace.* was removed before it was read' log
+
+# A writer that never pauses doesn't hold up the end.
+start busy
+timeout 50 sh -c 'while :; do echo; done' > busy/other &
+writer=$!
+until [ -s busy/other ]; do sleep 0.05; done
+finish
+kill "$writer"  # This fails if the writer stopped first.
+grep -q '^Final report: 0 lines$' out
+
 # A signal is noticed in the middle of a backlog of small chunks. Nobody reads the log for a while,
 # which keeps the collector from getting through them first.
 mkfifo slow_log

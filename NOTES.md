@@ -26,4 +26,4 @@
 - The run ends at once, with an incomplete report, if two chunks have one number, a chunk isn't a readable file (as with a link to nothing), the folder is removed, or a chunk that's been read is replaced or changes. A change is noticed by an earlier chunk's size, or by the last 64 bytes read from the current one.
 - A chunk can be removed once the next one is being read. The collector itself changes no file, and saves nothing, so a new run starts over.
 - Hidden files, subfolders, other suffixes and chunks below `--first` are ignored. So is a `.trace` file with no number, with a warning. A folder with no chunks is a trace of 0 lines.
-- Signals to stop that come within 200 ms of each other count as one. With `--once`, the first one gives up.
+- Signals to stop that come within 200 ms of each other count as one, and so may a later one if the collector has been too busy to look since. With `--once`, the first one gives up.

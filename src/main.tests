@@ -192,6 +192,25 @@ test "the end waits for a chunk's writer, unless a second signal gives up" with 
   })
 }
 
+test "two close signals count as one, however late the second is looked at" with scenarios {
+  with_tool(() => {
+    process = start_watching()
+    main_host().run_function(() => {
+      writer = io.open_to_write("t/0.trace")
+      io.save("t/1.trace", "")
+      process.signal(:term)
+      wait(10ms)
+      process.signal(:stop)
+      process.signal(:term)
+      wait(1s)
+      process.signal(:cont)
+      expect process.wait_for_exit(1s) is none
+      writer.close()
+      expect process.wait_for_exit(1s) == 0
+    })
+  })
+}
+
 test "losing the folder or a chunk's contents ends the run with what was read" with scenarios {
   with_tool(() => {
     process = start_watching()

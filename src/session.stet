@@ -73,7 +73,7 @@ fn is_subfolder(_name: [u8], is_folder: Bool) -> Bool { is_folder }
 // Returns when the trace has ended, and all of it has been read.
 fn Session.follow(edit self, edit watch: file_watch.TreeWatch, signals: SignalQueue) {
   @chunks.scan()
-  var is_report_due = false, has_emptied_watch = false
+  var is_report_due = false, has_emptied_watch = false, last_look = Clock.monotonic()
   loop {
     pause = @read_batch()
     if is_report_due { @print_report(:interim) }
@@ -96,9 +96,10 @@ fn Session.follow(edit self, edit watch: file_watch.TreeWatch, signals: SignalQu
 
     @log_new_gap()
     (changes, signal) = wait_for_news(edit watch, signals, wait_after(pause))
+    previous_look = replace(edit last_look, Clock.monotonic())
     for change in changes { @chunks.handle_change(change) }
     is_report_due = signal == :usr1
-    if signal is some(:int | :term) { @handle_stop() }
+    if signal is some(:int | :term) { @handle_stop(previous_look, last_look) }
 
     // What was written before a signal belongs in its report, even if the watch hasn't said so yet.
     if signal is not none { @chunks.scan() }
@@ -159,14 +160,14 @@ table wait_after(pause: Pause?) -> Duration {
   some(:caught_up)      => forever
 }
 
-// The first signal ends the trace, and another gives up on reading the rest of it.
-fn Session.handle_stop(edit self) {
-  now = Clock.monotonic()
-  if @last_stop is some(last) and now - last < repeat_window { return }
+// The first signal ends the trace, and another gives up on reading the rest of it. A signal has no
+// time of its own, so it counts as a repeat if it could be one, however late it's seen.
+fn Session.handle_stop(edit self, sent_after: MonotonicTime, seen_at: MonotonicTime) {
+  if @last_stop is some(last) and sent_after - last < repeat_window { return }
   if @is_ending { fail Interrupted {} }
   logging.info("ending once the folder has been read")
   @is_ending = true
-  @last_stop = now
+  @last_stop = seen_at
 }
 
 fn Session.log_new_gap(edit self) {

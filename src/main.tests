@@ -4,6 +4,7 @@ import io
 import server/scenarios {
   HostProcess, becomes_true, main_host, run_command, start_command, wait, write_file,
 }
+import ./model
 
 fn with_tool(scene: fn()) {
   scenarios.run(main, autostart: false, files: [("t/notes", "")], scene)
@@ -48,6 +49,33 @@ test "each anomaly is logged once, with its fields" with scenarios {
       `"malformed line","line":7}`,
       `"open request","device":"sda","tag":"7","line":1,"time_ns":1}`,
     ]
+  })
+}
+
+type Cuts = List<u8> where it.size <= 8
+
+test "a drawn trace in drawn chunks gives the model's report and log" (
+  generated: List<model.Line>,
+  sizes: Cuts,
+  has_last_newline: Bool,
+) with scenarios {
+  (text, written) = model.write_trace(generated)
+  trace_text = if has_last_newline { text[..] } else { text.trim_suffix("\n") }
+  with_tool(() => {
+    for number, piece in model.cut(trace_text, sizes) { write_file("t/{number}.trace", piece) }
+    result = run_command("t --once")
+    expect result.exit_code == 0
+    model.expect_report(result.stdout, written)
+
+    logged = complaints(result.stderr)
+    anomalies = model.expected(written).anomalies
+    expect logged.size == anomalies.size
+    for (line, word) in anomalies {
+      expect logged.any(
+        event => event.starts_with("\"{word} ")
+          and event.replace("}", ",").contains("\"line\":{line},")
+      )
+    }
   })
 }
 

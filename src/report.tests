@@ -1,3 +1,5 @@
+import ./model
+
 fn collect(trace: Str) -> Collector {
   var collector = Collector.new()
   collector.add(trace)
@@ -52,4 +54,13 @@ test "one slow request among many still has a bar, and the columns widen for it"
   text = render(collect("{fast}0 sda 1 submit\n{Int.max_value()} sda 1 complete\n"), :whole)
   expect text.contains("  bucket                        microseconds  count\n")
   expect text.contains("      53  9007199254740992-18014398509481983      1  #\n")
+}
+
+test "the printed counts add up to the printed clean pairs, and match a plain model" (
+  generated: List<model.Line>,
+) {
+  (text, written) = model.write_trace(generated)
+  var collector = collect(text)
+  collector.finish()
+  model.expect_report(render(collector, :whole), written)
 }

@@ -1,0 +1,142 @@
+// Drawn traces, and a plain model of what should be found in them.
+import ./device
+
+// With so few devices and tags, generated records often meet.
+pub type Disk = sda | sdb
+pub type Tag = a | b
+pub data Traced { time: u16, disk: Disk, tag: Tag, kind: device.Kind }
+pub type Line = traced(Traced) | request(Disk, Tag, start: u16, latency: u32) | comment | junk
+
+// Returns the trace's text, and the record on each of its lines.
+pub fn write_trace(generated: [Line]) -> (Text, List<Written>) {
+  var text = "", written = List<Written>()
+  for line in generated {
+    match line {
+      :traced(it) => written.push(:record(Int(it.time), it.disk, it.tag, it.kind))
+      :request(disk, tag, start, latency) => {
+        written.push(:record(Int(start), disk, tag, :submit))
+        written.push(:record(Int(start) + latency, disk, tag, :complete))
+      }
+      :comment => written.push(:comment)
+      :junk => written.push(:junk)
+    }
+  }
+
+  for line in written {
+    text.add(match line {
+      :record(time, disk, tag, kind) => "{time} {disk.name} {tag.name} {kind.name}\n"
+      :comment => "# é\r\n"
+      :junk => "1 sda a\n"
+    })
+  }
+
+  (text, written)
+}
+
+// Cuts bytes into pieces of about these sizes, which may be empty.
+pub fn cut(bytes: [u8], sizes: [u8]) -> List<List<u8>> {
+  var pieces = List<List<u8>>(), at = 0
+  for size in sizes {
+    end = min(at + size % 40, bytes.size)
+    pieces.push(copy bytes[at..end])
+    at = end
+  }
+
+  pieces.push(copy bytes[at..])
+  pieces
+}
+
+pub type Written = record(Int, Disk, Tag, device.Kind) | comment | junk
+
+pub data Expected { buckets: List<(Text, Int)> = [], anomalies: List<(Int, Text)> = [] }
+
+// A plain model of the spec. It takes one tag at a time, and cuts its records into the stretches
+// for which the tag is busy. Only a stretch of one submit and one completion is a clean pair.
+pub fn expected(written: [Written]) -> Expected {
+  var found = Expected {}
+  for index, line in written {
+    if line is :junk { found.anomalies.push((index + 1, "malformed")) }
+  }
+
+  for disk in Disk.all {
+    for tag in Tag.all { model_tag(written, disk, tag, edit found) }
+  }
+
+  Expected { buckets: found.buckets.sorted(), anomalies: found.anomalies.sorted() }
+}
+
+fn model_tag(written: [Written], disk: Disk, tag: Tag, edit found: Expected) {
+  var open_lines = List<Int>(), stretch = List<Int>()
+  for index, line in written {
+    :record(time, its_disk, its_tag, kind) = line else continue
+    if (its_disk, its_tag) != (disk, tag) { continue }
+    if kind is :submit {
+      if not open_lines.is_empty() { found.anomalies.push((index + 1, "reused")) }
+      open_lines.push(index + 1)
+    } else if open_lines.pop() is none {
+      found.anomalies.push((index + 1, "orphan"))
+    }
+
+    stretch.push(time)
+    if not open_lines.is_empty() { continue }
+    if stretch is [start, end] {
+      if end < start {
+        found.anomalies.push((index + 1, "early"))
+      } else {
+        found.buckets.push((disk.name, halvings((end - start) / 1000)))
+      }
+    }
+
+    stretch.clear()
+  }
+
+  for line in open_lines { found.anomalies.push((line, "open")) }
+}
+
+fn halvings(number: Int) -> Int {
+  if number < 2 { 0 } else { 1 + halvings(number / 2) }
+}
+
+// Reads a final report as a person would, and expects it to agree with itself and with the trace.
+pub fn expect_report(report: Str, written: [Written]) {
+  sections = report.split_text("\n\n").list()
+  expect sections[0].words().get(2) == "{written.size}" and report.starts_with("Final report: ")
+
+  var printed = Expected {}
+  for section in sections[1..sections.size - 1] { read_histogram(section, edit printed) }
+  read_anomalies(sections[sections.size - 1], written, edit printed)
+  expect printed.buckets == expected(written).buckets
+  expect printed.anomalies.sorted() == expected(written).anomalies
+  expect printed.anomalies.map(anomaly => anomaly.0).is_sorted()
+}
+
+fn read_histogram(section: Str, edit printed: Expected) {
+  rows = section.lines()
+  device_name = rows[0].cut(':').0
+  var total = 0
+  for row in rows[min(2, rows.size)..] {
+    cells = row.words().list()
+    (bucket, count) = (number(cells[0]), number(cells[2]))
+    expect cells[1] == "{if bucket == 0 { 0 } else { 2.pow(bucket) }}-{2.pow(bucket + 1) - 1}"
+    expect row.contains("#") == (count > 0)
+    printed.buckets.grow_by(count, (device_name, bucket))
+    total += count
+  }
+
+  expect rows[0].starts_with("{device_name}: {total} clean pair")
+}
+
+fn read_anomalies(section: Str, written: [Written], edit printed: Expected) {
+  rows = section.lines()
+  expect rows[0].starts_with("{rows.size - 1} anomal")
+  for row in rows[1..] {
+    words = row.words().list()
+    line = number(words[1].trim_suffix(":"))
+    printed.anomalies.push((line, words[2]))
+    if written[line - 1] is :record(time, disk, tag, _) {
+      expect row.contains(": {disk.name} tag {tag.name} at {time} ns")
+    }
+  }
+}
+
+fn number(text: Str) -> Size { text.parse_digits(10) else panic("expected a number") }

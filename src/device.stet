@@ -28,6 +28,7 @@ pub type Device {
 }
   claim @histogram.latencies == clean_latencies(@history)
   claim every tag: Text { agrees(@open.get(tag), @history, tag) }
+  claim every tag: Text { stamps_in(@open.get(tag)) == open_stamps(@history, tag) }
 
 pub fn Device.new() -> Device {
   claim result.history.size == 0
@@ -38,6 +39,7 @@ pub fn Device.new() -> Device {
 pub fn Device.submit(edit self, tag: Str, stamp: Stamp) -> Outcome {
   claim @history == old @history + [Event { kind: :submit, tag, stamp }]
   claim if open_count(old @history, tag) > 0 { result is :reused(_) } else { result is :opened }
+  claim if result is :reused(earlier) { open_stamps(old @history, tag).last() == earlier }
 
   @history = proof_only(@history + [Event { kind: :submit, tag, stamp }])
   edit open = @open.get(tag) else {
@@ -64,6 +66,8 @@ pub fn Device.complete(edit self, tag: Str, stamp: Stamp) -> Outcome {
   claim (result is :orphan) == (open_count(old @history, tag) == 0)
   claim (result is :backwards(_))
     == (clean_submit(old @history, tag) is some(submit) and stamp.time < submit.time)
+  claim if result is :backwards(submit) { clean_submit(old @history, tag) == submit }
+  claim result is not (:opened | :reused(_))
 
   @history = proof_only(@history + [Event { kind: :complete, tag, stamp }])
   open = @open.swap_remove(tag) else return :orphan
@@ -101,6 +105,21 @@ pub spec fn open_count(history: [Event], tag: Str) -> Int {
   }
 }
 
+// The submits of this tag that are waiting, oldest first. A completion answers the newest.
+pub spec fn open_stamps(history: [Event], tag: Str) -> [Stamp] {
+  claim result.size == open_count(history, tag)
+
+  last = history.last() else return []
+  before = open_stamps(history[..history.size - 1], tag)
+  if last.tag != tag {
+    before
+  } else if last.kind is :submit {
+    before + [last.stamp]
+  } else {
+    before[..max(before.size - 1, 0)]
+  }
+}
+
 // The tag's latest event, if that's a submit that found the tag free.
 pub spec fn clean_submit(history: [Event], tag: Str) -> Stamp? {
   last = history.last() else return none
@@ -119,6 +138,14 @@ pub spec fn clean_latencies(history: [Event]) -> [Nanoseconds] {
     clean_latencies(earlier) + [last.stamp.time - submit.time]
   } else {
     clean_latencies(earlier)
+  }
+}
+
+pub spec fn stamps_in(open: Open?) -> [Stamp] {
+  match open {
+    none => []
+    some(:alone(submit)) => [submit]
+    some(:reused(submits)) => submits
   }
 }
 
@@ -145,6 +172,27 @@ pub proof fn only_one_submit_could_match(history: [Event], tag: Str) {
   if history.size > 0 {
     only_one_submit_could_match(history[..history.size - 1], tag)
     unanswered_submits_are_open(history[..history.size - 1], tag)
+  }
+}
+
+// No request that hung goes unnoticed: a submit is open if no completion of its tag follows it.
+pub proof fn hung_submit_is_open(history: [Event], at: Int) {
+  require 0 <= at < history.size, history[at].kind is :submit
+  require every later in at + 1..history.size {
+    history[later].tag != history[at].tag or history[later].kind is :submit
+  }
+
+  claim open_stamps(history, history[at].tag).has(history[at].stamp)
+
+  if at < history.size - 1 { hung_submit_is_open(history[..history.size - 1], at) }
+}
+
+// No open request is made up: each is one of that tag's submits.
+pub proof fn only_submits_are_open(history: [Event], tag: Str, stamp: Stamp) {
+  claim if open_stamps(history, tag).has(stamp) { history.has(Event { kind: :submit, tag, stamp }) }
+
+  if history.size > 0 {
+    only_submits_are_open(history[..history.size - 1], tag, stamp)
   }
 }
 

@@ -11,6 +11,9 @@ pub data Malformed {}
 
 // Returns none for a blank line or a comment.
 pub fn parse(line: [u8]) -> Record? {
+  claim fails == is_malformed(line)
+  claim if succeeds { result == record_in(line) }
+
   var words = line.words()
   first = try words.next()
   if first.starts_with("#") { return none }
@@ -37,4 +40,27 @@ fn parse_kind(word: [u8]) -> Kind {
   } else {
     fail Malformed {}
   }
+}
+
+// The format, in terms of a line's words.
+
+pub spec fn record_in(line: [u8]) -> Record? {
+  [time, device, tag, kind] = line.word_list() else return none
+  if not is_name(device) or not is_name(tag) { return none }
+  if kind != "submit" and kind != "complete" { return none }
+  Record {
+    time: try time.parse_digits(10),
+    device: try device.utf8(),
+    tag: try tag.utf8(),
+    kind: if kind == "submit" { :submit } else { :complete },
+  }
+}
+
+pub spec fn is_malformed(line: [u8]) -> Bool {
+  first = line.word_list().first() else return false
+  not first.starts_with("#") and record_in(line) is none
+}
+
+spec fn is_name(word: [u8]) -> Bool {
+  every byte in word { 0x20 < byte < 0x7f }
 }

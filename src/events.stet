@@ -1,6 +1,6 @@
 // Logs anomalies as structured events.
 import logging
-import ./collector { Anomaly, Subject }
+import ./findings { Anomaly, Subject }
 
 pub fn log_anomaly(anomaly: Anomaly) {
   match anomaly {

@@ -1,5 +1,5 @@
 // Writes the histograms and the anomalies for a person to read.
-import ./collector { Anomaly, Collector, Subject }
+import ./findings { Anomaly, Findings, Subject }
 import ./histogram { Histogram }
 
 // How much of the trace a report covers.
@@ -11,19 +11,19 @@ pub table Coverage | title: Str {
 
 const bar_width = 40
 
-pub fn render(collector: Collector, coverage: Coverage) -> Text {
-  var text = "{coverage.title}: {collector.line_count.with_noun("line")}"
+pub fn render(found: Findings, coverage: Coverage) -> Text {
+  var text = "{coverage.title}: {found.line_count.with_noun("line")}"
   if coverage is not :whole {
-    text.add(", {collector.open_submits().size.with_noun("request")} in flight")
+    text.add(", {found.open_submits().size.with_noun("request")} in flight")
   }
 
   text.add("\n")
-  for name in collector.devices.keys().sorted() {
-    text.add("\n{render_histogram(name, collector.devices[name].histogram)}")
+  for name in found.devices.keys().sorted() {
+    text.add("\n{render_histogram(name, found.devices[name].histogram)}")
   }
 
-  text.add("\n{collector.anomalies.size.with_noun("anomaly", "anomalies")}\n")
-  for anomaly in collector.anomalies.sorted_by(anomaly => anomaly.line()) {
+  text.add("\n{found.anomalies.size.with_noun("anomaly", "anomalies")}\n")
+  for anomaly in found.anomalies.sorted_by(anomaly => anomaly.line()) {
     text.add("  line {anomaly.line()}: {describe(anomaly)}\n")
   }
 

@@ -1,3 +1,4 @@
+import ./collector { Collector }
 import ./model
 
 fn collect(trace: Str) -> Collector {
@@ -7,7 +8,7 @@ fn collect(trace: Str) -> Collector {
 }
 
 test "a report has each device's histogram, and the anomalies in the trace's order" {
-  var collector = collect("""
+  collector = collect("""
     0 sdb 1 submit
     0 sda 1 submit
     0 sda 2 submit
@@ -22,8 +23,7 @@ test "a report has each device's histogram, and the anomalies in the trace's ord
     8000 sdb 3 complete
     oops
     """)
-  collector.finish()
-  expect render(collector, :whole) == """
+  expect render(collector.finish(), :whole) == """
     Final report: 13 lines
 
     sda: 3 clean pairs
@@ -45,13 +45,14 @@ test "a report has each device's histogram, and the anomalies in the trace's ord
 }
 
 test "until the trace ends, an open submit is in flight and isn't an anomaly" {
-  expect render(collect("0 sda 1 submit\n"), :interim)
+  expect render(collect("0 sda 1 submit\n").findings, :interim)
     == "Interim report: 1 line, 1 request in flight\n\nsda: 0 clean pairs\n\n0 anomalies\n"
 }
 
 test "one slow request among many still has a bar, and the columns widen for it" {
   fast = "0 sda 1 submit\n0 sda 1 complete\n".repeat(100)
-  text = render(collect("{fast}0 sda 1 submit\n{Int.max_value()} sda 1 complete\n"), :whole)
+  text =
+    render(collect("{fast}0 sda 1 submit\n{Int.max_value()} sda 1 complete\n").finish(), :whole)
   expect text.contains("  bucket                        microseconds  count\n")
   expect text.contains("      53  9007199254740992-18014398509481983      1  #\n")
 }
@@ -60,7 +61,6 @@ test "the printed counts add up to the printed clean pairs, and match a plain mo
   generated: List<model.Line>,
 ) {
   (text, written) = model.write_trace(generated)
-  var collector = collect(text)
-  collector.finish()
-  model.expect_report(render(collector, :whole), written)
+  collector = collect(text)
+  model.expect_report(render(collector.finish(), :whole), written)
 }

@@ -8,6 +8,7 @@ import unix
 import ./chunks { Chunks, Pause }
 import ./collector { Collector }
 import ./events
+import ./findings { Findings }
 import ./report { Coverage }
 
 // How long to read for before looking for signals and changes again.
@@ -58,13 +59,14 @@ pub fn run(folder: Path, first: chunks.Number, once: Bool, signals: SignalQueue)
   session.follow(edit watch, signals) catch e {
     if e is OutputLost(lost) { fail lost }
     logging.error("the trace is incomplete", [("reason", "{e}")])
-    session.print_report(:incomplete)
+    print_report(session.collector.findings, :incomplete)
     return :incomplete
   }
 
-  session.collector.finish()
-  session.log_new_anomalies()
-  session.print_report(:whole)
+  Session { collector, logged_count, .. } = take session
+  found = collector.finish()
+  for anomaly in found.anomalies[logged_count..] { events.log_anomaly(anomaly) }
+  print_report(found, :whole)
   :whole
 }
 
@@ -76,7 +78,7 @@ fn Session.follow(edit self, edit watch: file_watch.TreeWatch, signals: SignalQu
   var is_report_due = false, has_emptied_watch = false, last_look = Clock.monotonic()
   loop {
     pause = @read_batch()
-    if is_report_due { @print_report(:interim) }
+    if is_report_due { print_report(@collector.findings, :interim) }
     is_report_due = false
     if @is_ending and pause == :caught_up {
       // Only the watch knows of a chunk that came and went.
@@ -180,10 +182,10 @@ fn Session.log_new_gap(edit self) {
 }
 
 fn Session.log_new_anomalies(edit self) {
-  for anomaly in @collector.anomalies[@logged_count..] { events.log_anomaly(anomaly) }
-  @logged_count = @collector.anomalies.size
+  for anomaly in @collector.findings.anomalies[@logged_count..] { events.log_anomaly(anomaly) }
+  @logged_count = @collector.findings.anomalies.size
 }
 
-fn Session.print_report(self, coverage: Coverage) {
-  io.write_stdout(report.render(@collector, coverage)) catch cause { fail OutputLost { cause } }
+fn print_report(found: Findings, coverage: Coverage) {
+  io.write_stdout(report.render(found, coverage)) catch cause { fail OutputLost { cause } }
 }

@@ -1,14 +1,29 @@
 // Takes a trace a piece at a time, and passes its lines on.
 import ./findings { Findings }
-import ./lines { Lines }
+import ./lines { Lines, ended_lines }
 
 pub type Collector { pub readonly findings: Findings, lines: Lines }
+  // The findings so far depend only on the bytes so far, and not on where they were cut.
+  claim @findings.lines == ended_lines(@lines.seen) and @findings.is_up_to_date()
 
-pub fn Collector.new() -> Collector { Collector { findings: Findings.new(), lines: Lines.new() } }
+pub spec fn Collector.seen(self) -> [u8] { @lines.seen }
+
+pub fn Collector.new() -> Collector {
+  claim result.seen().size == 0
+
+  Collector { findings: Findings.new(), lines: Lines.new() }
+}
 
 // Takes the next bytes of the trace. They can begin and end anywhere, even inside a record.
 pub fn Collector.add(edit self, piece: [u8]) {
-  for line in @lines.add(piece) { @findings.add_line(line) }
+  claim @seen() == (old self).seen() + piece
+
+  ended = @lines.add(piece)
+  for at, line in ended {
+    invariant @findings.lines == old @findings.lines + ended[..at] and @findings.is_up_to_date()
+
+    @findings.add_line(line)
+  }
 }
 
 // Ends the trace, which makes an anomaly of each submit that's still open.

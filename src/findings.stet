@@ -1,6 +1,6 @@
 // Takes a trace a line at a time, and keeps each device's histogram and the anomalies.
-import ./device { Device, Event, Stamp, open_count }
-import ./record { Record }
+import ./device { Device, Event, Stamp, clean_submit, open_count, open_stamps }
+import ./record { Record, is_malformed, record_in }
 
 // The record that an anomaly is about.
 pub data Subject { device: Text, tag: Text, stamp: Stamp }
@@ -20,13 +20,20 @@ pub fn Anomaly.line(self) -> Int {
   }
 }
 
+type LineNumber = Int where 0 <= it
+
 pub type Findings {
   pub readonly devices: Map<Text, Device> = Map(),
   pub readonly anomalies: List<Anomaly> = [],  // in the order that they were found
-  pub readonly line_count: Int = 0,
+  pub readonly line_count: LineNumber = 0,
+  pub readonly lines: ProofOnly<List<List<u8>>> = proof_only([]),
 }
 
-pub fn Findings.new() -> Findings { Findings {} }
+pub fn Findings.new() -> Findings {
+  claim result.lines.size == 0 and result.is_up_to_date()
+
+  Findings {}
+}
 
 // Makes an anomaly of each submit that's still open.
 pub fn Findings.add_open_requests(edit self) {
@@ -54,6 +61,10 @@ pub fn Findings.open_submits(self) -> List<Subject> {
 }
 
 pub fn Findings.add_line(edit self, line: [u8]) {
+  proved require @is_up_to_date()
+  claim @lines == old @lines + [line] and @is_up_to_date()
+
+  @lines = proof_only(@lines + [line])
   @line_count += 1
   parsed = record.parse(line) catch _ {
     @anomalies.push(:malformed_line(@line_count))
@@ -72,6 +83,15 @@ fn Findings.add_record(edit self, found: Record) {
   claim every other: Text {
     other == found.device or history_of(@devices, other) == history_of(old @devices, other)
   }
+
+  claim every name: Text {
+    @devices.has(name) == (name == found.device or (old @devices).has(name))
+  }
+
+  claim @line_count == old @line_count and @lines == old @lines
+
+  // It adds just the anomaly that the rules give, and none if it's clean.
+  claim @anomalies == old @anomalies + anomalies_of(found, old @line_count, before)
 
   // Every reuse and every orphan is listed, and no earlier anomaly is lost.
   spec subject = Subject { device: found.device, tag: found.tag, stamp: here }
@@ -101,6 +121,67 @@ fn Findings.add_record(edit self, found: Record) {
 fn subject_of(found: Record, stamp: Stamp) -> Subject {
   Subject { device: found.device, tag: found.tag, stamp }
 }
+
+// What should be found in a trace, in terms of its lines alone.
+
+pub spec fn Findings.is_up_to_date(self) -> Bool {
+  @has_measured(@lines) and @anomalies == anomalies_in(@lines)
+}
+
+// A device's own claims say what its histogram and its open submits are, given its history.
+pub spec fn Findings.has_measured(self, lines: [[u8]]) -> Bool {
+  @line_count == lines.size
+    and (every name: Text { history_of(@devices, name) == events_in(lines, name) })
+    and (every name: Text { @devices.has(name) == (events_in(lines, name).size > 0) })
+}
+
+// One device's records.
+pub spec fn events_in(lines: [[u8]], name: Str) -> [Event] {
+  last = lines.last() else return []
+  before = events_in(lines[..lines.size - 1], name)
+  if record_in(last) is some(found) and found.device == name {
+    stamp = Stamp { line: last_number(lines), time: found.time }
+    before + [Event { kind: found.kind, tag: found.tag, stamp }]
+  } else {
+    before
+  }
+}
+
+// All the anomalies but the open requests.
+pub spec fn anomalies_in(lines: [[u8]]) -> [Anomaly] {
+  last = lines.last() else return []
+  earlier = lines[..lines.size - 1]
+  if is_malformed(last) {
+    return anomalies_in(earlier) + [:malformed_line(last_number(lines))]
+  }
+
+  found = record_in(last) else return anomalies_in(earlier)
+  anomalies_in(earlier) + anomalies_of(found, last_number(lines), events_in(earlier, found.device))
+}
+
+// What's wrong with a record, if anything, given what its device had before it.
+spec fn anomalies_of(found: Record, line: LineNumber, before: [Event]) -> [Anomaly] {
+  subject = Subject {
+    device: found.device,
+    tag: found.tag,
+    stamp: Stamp { line, time: found.time },
+  }
+
+  match (found.kind, open_stamps(before, found.tag).last()) {
+    (:submit, none) => []
+    (:submit, some(earlier)) => [:reused_tag(subject, earlier)]
+    (:complete, none) => [:orphan_completion(subject)]
+    (:complete, some(_)) => if clean_submit(before, found.tag) is some(submit)
+        and found.time < submit.time {
+      [:early_completion(subject, submit)]
+    } else {
+      []
+    }
+  }
+}
+
+// A proof's lists can be any size, but a line's number has to fit in an Int.
+spec fn last_number(lines: [[u8]]) -> LineNumber { min(lines.size, Int.max_value()) }
 
 spec fn history_of(devices: Map<Text, Device>, name: Str) -> [Event] {
   if devices.get(name) is some(state) { state.history } else { [] }

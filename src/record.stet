@@ -61,6 +61,7 @@ pub spec fn is_malformed(line: [u8]) -> Bool {
   not first.starts_with("#") and record_in(line) is none
 }
 
+// No real word is over this size, but one in a proof can be.
 spec fn is_name(word: [u8]) -> Bool {
-  every byte in word { 0x20 < byte < 0x7f }
+  word.size <= Size.max_items() and every byte in word { 0x20 < byte < 0x7f }
 }

@@ -1,6 +1,6 @@
 // Takes a trace a piece at a time, and passes its lines on.
 import ./findings { Findings }
-import ./lines { Lines, ended_lines }
+import ./lines { Lines, all_lines, ended_lines }
 
 pub type Collector { pub readonly findings: Findings, lines: Lines }
   // The findings so far depend only on the bytes so far, and not on where they were cut.
@@ -28,6 +28,8 @@ pub fn Collector.add(edit self, piece: [u8]) {
 
 // Ends the trace, which makes an anomaly of each submit that's still open.
 pub fn Collector.finish(take self) -> Findings {
+  claim result.is_final_for(all_lines((old self).seen()))
+
   Collector { findings, lines } = take self
   var final = findings
   if not lines.partial.is_empty() { final.add_line(lines.partial) }

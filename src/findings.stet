@@ -37,27 +37,73 @@ pub fn Findings.new() -> Findings {
 
 // Makes an anomaly of each submit that's still open.
 pub fn Findings.add_open_requests(edit self) {
-  @anomalies.append(
-    @open_submits()
-      .sorted_by(submit => submit.stamp.line)
-      .map(submit => Anomaly.open_request(submit))
-  )
+  proved require @is_up_to_date()
+  claim @is_final_for(old @lines)
+
+  in_order = @open_submits().sorted_by(submit => submit.stamp.line)
+  prove every submit: Subject { in_order.count_of(submit) == times_open(@lines, submit) }
+  proof open_requests_have_one_order(@lines, in_order)
+  @anomalies.append(in_order.map(submit => Anomaly.open_request(submit)))
 }
 
 pub fn Findings.open_submits(self) -> List<Subject> {
+  claim every submit: Subject {
+    result.count_of(submit) == times_open_in(history_of(@devices, submit.device), submit)
+  }
+
   var submits = List<Subject>()
   for name, state in @devices {
-    for tag, open in state.open {
-      match open {
-        :alone(stamp) => submits.push(Subject { device: name, tag, stamp })
-        :reused(stamps) => for stamp in stamps {
-          submits.push(Subject { device: name, tag, stamp })
+    invariant every submit: Subject {
+      submits.count_of(submit)
+        == if _rest.has(submit.device) {
+          0
+        } else {
+          times_open_in(history_of(@devices, submit.device), submit)
         }
-      }
     }
+
+    add_open_submits(edit submits, name, state)
   }
 
   submits
+}
+
+fn add_open_submits(edit submits: List<Subject>, name: Str, state: Device) {
+  claim every submit: Subject {
+    submits.count_of(submit)
+      == (old submits).count_of(submit)
+        + if submit.device == name { times_open_in(state.history, submit) } else { 0 }
+  }
+
+  for tag, open in state.open {
+    invariant every submit: Subject {
+      submits.count_of(submit)
+        == (old submits).count_of(submit)
+          + if submit.device == name and not _rest.has(submit.tag) {
+            times_open_in(state.history, submit)
+          } else {
+            0
+          }
+    }
+
+    spec before = submits
+    match open {
+      :alone(stamp) => submits.push(Subject { device: name, tag, stamp })
+      :reused(stamps) => for at, stamp in stamps {
+        invariant every submit: Subject {
+          submits.count_of(submit)
+            == before.count_of(submit)
+              + if submit.device == name and submit.tag == tag {
+                stamps[..at].count_of(submit.stamp)
+              } else {
+                0
+              }
+        }
+
+        submits.push(Subject { device: name, tag, stamp })
+      }
+    }
+  }
 }
 
 pub fn Findings.add_line(edit self, line: [u8]) {
@@ -128,6 +174,12 @@ pub spec fn Findings.is_up_to_date(self) -> Bool {
   @has_measured(@lines) and @anomalies == anomalies_in(@lines)
 }
 
+pub spec fn Findings.is_final_for(self, lines: [[u8]]) -> Bool {
+  @has_measured(lines)
+    and @anomalies
+      == anomalies_in(lines) + open_requests_in(lines).map(submit => Anomaly.open_request(submit))
+}
+
 // A device's own claims say what its histogram and its open submits are, given its history.
 pub spec fn Findings.has_measured(self, lines: [[u8]]) -> Bool {
   @line_count == lines.size
@@ -180,9 +232,68 @@ spec fn anomalies_of(found: Record, line: LineNumber, before: [Event]) -> [Anoma
   }
 }
 
+// The submits that are still open after these lines, in the trace's order.
+pub spec fn open_requests_in(lines: [[u8]]) -> [Subject] {
+  submits_in(lines).filter(submit => times_open(lines, submit) > 0)
+}
+
+spec fn submits_in(lines: [[u8]]) -> [Subject] {
+  last = lines.last() else return []
+  before = submits_in(lines[..lines.size - 1])
+  if record_in(last) is some(found) and found.kind is :submit {
+    stamp = Stamp { line: last_number(lines), time: found.time }
+    before + [Subject { device: found.device, tag: found.tag, stamp }]
+  } else {
+    before
+  }
+}
+
+spec fn times_open(lines: [[u8]], submit: Subject) -> Int {
+  times_open_in(events_in(lines, submit.device), submit)
+}
+
+spec fn times_open_in(history: [Event], submit: Subject) -> Int {
+  open_stamps(history, submit.tag).count_of(submit.stamp)
+}
+
 // A proof's lists can be any size, but a line's number has to fit in an Int.
 spec fn last_number(lines: [[u8]]) -> LineNumber { min(lines.size, Int.max_value()) }
 
 spec fn history_of(devices: Map<Text, Device>, name: Str) -> [Event] {
   if devices.get(name) is some(state) { state.history } else { [] }
+}
+
+// No two submits share a line, so sorting by line leaves nothing to the order of the Maps.
+proof fn open_requests_have_one_order(lines: [[u8]], listed: [Subject]) {
+  require lines.size <= Int.max_value()
+  require every submit: Subject { listed.count_of(submit) == times_open(lines, submit) }
+  require listed.sorted((a, b) => a.stamp.line < b.stamp.line)
+  claim listed == open_requests_in(lines)
+
+  submits_ascend(lines)
+  prove every submit: Subject {
+    open_requests_in(lines).count_of(submit) == times_open(lines, submit)
+  } by {
+    open_at_most_once(lines, submit)
+  }
+
+  permutation_sorted(listed, open_requests_in(lines), (a, b) => a.stamp.line < b.stamp.line)
+}
+
+proof fn submits_ascend(lines: [[u8]]) {
+  require lines.size <= Int.max_value()
+  claim every submit in submits_in(lines) { submit.stamp.line <= lines.size }
+  claim submits_in(lines).strictly_sorted((a, b) => a.stamp.line < b.stamp.line)
+
+  if lines.size > 0 { submits_ascend(lines[..lines.size - 1]) }
+}
+
+proof fn open_at_most_once(lines: [[u8]], submit: Subject) {
+  require lines.size <= Int.max_value()
+  claim times_open(lines, submit) <= submits_in(lines).count_of(submit) <= 1
+
+  if lines.size > 0 {
+    open_at_most_once(lines[..lines.size - 1], submit)
+    submits_ascend(lines[..lines.size - 1])
+  }
 }

@@ -35,6 +35,12 @@ pub fn Lines.add(edit self, piece: [u8]) -> List<List<u8>> {
   ended
 }
 
+// The last line needs no newline.
+pub spec fn all_lines(bytes: [u8]) -> [[u8]] {
+  rest = after_last_newline(bytes)
+  if rest.is_empty() { ended_lines(bytes) } else { ended_lines(bytes) + [rest] }
+}
+
 pub spec fn ended_lines(bytes: [u8]) -> [[u8]] {
   last = bytes.last() else return []
   earlier = bytes[..bytes.size - 1]

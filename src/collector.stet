@@ -36,3 +36,20 @@ pub fn Collector.finish(take self) -> Findings {
   final.add_open_requests()
   final
 }
+
+// Two collectors that were given the same bytes agree, both so far and at the end.
+pub proof fn cuts_make_no_difference(one: Collector, other: Collector) {
+  require one.seen() == other.seen()
+  claim agree(one.findings, other.findings)
+  claim if one.finish() returns first and other.finish() returns second { agree(first, second) }
+}
+
+spec fn agree(one: Findings, other: Findings) -> Bool {
+  one.line_count == other.line_count
+    and one.anomalies == other.anomalies
+    and every name: Text { counts_of(one, name) == counts_of(other, name) }
+}
+
+spec fn counts_of(found: Findings, name: Str) -> [Int]? {
+  if found.devices.get(name) is some(state) { state.histogram.counts } else { none }
+}

@@ -263,6 +263,37 @@ spec fn history_of(devices: Map<Text, Device>, name: Str) -> [Event] {
   if devices.get(name) is some(state) { state.history } else { [] }
 }
 
+// No request that hung goes unreported: a submit that no completion follows is in the final list.
+pub proof fn hung_request_is_listed(found: Findings, lines: [[u8]], at: Int, hung: Record) {
+  require found.is_final_for(lines), hangs(lines, at, hung)
+  claim found.anomalies.has(:open_request(subject_of(hung, Stamp {
+    line: at + 1,
+    time: hung.time,
+  })))
+
+  hung_request_is_open(lines, at, hung)
+  open_at_most_once(lines, subject_of(hung, Stamp { line: at + 1, time: hung.time }))
+}
+
+spec fn hangs(lines: [[u8]], at: Int, hung: Record) -> Bool {
+  0 <= at < lines.size <= Int.max_value()
+    and record_in(lines[at]) == hung
+    and hung.kind is :submit
+    and every later in at + 1..lines.size {
+      if record_in(lines[later]) is some(found) and found.kind is :complete {
+        found.device != hung.device or found.tag != hung.tag
+      }
+    }
+}
+
+proof fn hung_request_is_open(lines: [[u8]], at: Int, hung: Record) {
+  require hangs(lines, at, hung)
+  claim open_stamps(events_in(lines, hung.device), hung.tag)
+    .has(Stamp { line: at + 1, time: hung.time })
+
+  if at < lines.size - 1 { hung_request_is_open(lines[..lines.size - 1], at, hung) }
+}
+
 // No two submits share a line, so sorting by line leaves nothing to the order of the Maps.
 proof fn open_requests_have_one_order(lines: [[u8]], listed: [Subject]) {
   require lines.size <= Int.max_value()

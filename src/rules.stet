@@ -1,0 +1,137 @@
+// What should be found in a trace, in terms of its lines alone. Only proofs use this.
+import ./device { Event, Stamp, clean_submit, open_stamps }
+import ./findings { Anomaly, Findings, LineNumber, Subject }
+import ./record { Record, is_malformed, record_in }
+
+// One device's records.
+pub spec fn events_in(lines: [[u8]], name: Str) -> [Event] {
+  last = lines.last() else return []
+  before = events_in(lines[..lines.size - 1], name)
+  if record_in(last) is some(found) and found.device == name {
+    stamp = Stamp { line: last_number(lines), time: found.time }
+    before + [Event { kind: found.kind, tag: found.tag, stamp }]
+  } else {
+    before
+  }
+}
+
+// All the anomalies but the open requests.
+pub spec fn anomalies_in(lines: [[u8]]) -> [Anomaly] {
+  last = lines.last() else return []
+  earlier = lines[..lines.size - 1]
+  if is_malformed(last) {
+    return anomalies_in(earlier) + [:malformed_line(last_number(lines))]
+  }
+
+  found = record_in(last) else return anomalies_in(earlier)
+  anomalies_in(earlier) + anomalies_of(found, last_number(lines), events_in(earlier, found.device))
+}
+
+// What's wrong with a record, if anything, given what its device had before it.
+pub spec fn anomalies_of(found: Record, line: LineNumber, before: [Event]) -> [Anomaly] {
+  subject = subject_on(line, found)
+  match (found.kind, open_stamps(before, found.tag).last()) {
+    (:submit, none) => []
+    (:submit, some(earlier)) => [:reused_tag(subject, earlier)]
+    (:complete, none) => [:orphan_completion(subject)]
+    (:complete, some(_)) => if clean_submit(before, found.tag) is some(submit)
+        and found.time < submit.time {
+      [:early_completion(subject, submit)]
+    } else {
+      []
+    }
+  }
+}
+
+// The submits that are still open after these lines, in the trace's order.
+pub spec fn open_requests_in(lines: [[u8]]) -> [Subject] {
+  submits_in(lines).filter(submit => times_open(lines, submit) > 0)
+}
+
+spec fn submits_in(lines: [[u8]]) -> [Subject] {
+  last = lines.last() else return []
+  before = submits_in(lines[..lines.size - 1])
+  if record_in(last) is some(found) and found.kind is :submit {
+    before + [subject_on(last_number(lines), found)]
+  } else {
+    before
+  }
+}
+
+pub spec fn times_open(lines: [[u8]], submit: Subject) -> Int {
+  times_open_in(events_in(lines, submit.device), submit)
+}
+
+pub spec fn times_open_in(history: [Event], submit: Subject) -> Int {
+  open_stamps(history, submit.tag).count_of(submit.stamp)
+}
+
+spec fn subject_on(line: LineNumber, found: Record) -> Subject {
+  Subject { device: found.device, tag: found.tag, stamp: Stamp { line, time: found.time } }
+}
+
+// A proof's lists can be any size, but a line's number has to fit in an Int.
+spec fn last_number(lines: [[u8]]) -> LineNumber { min(lines.size, Int.max_value()) }
+
+// No request that hung goes unreported: a submit that no completion follows is in the final list.
+pub proof fn hung_request_is_listed(found: Findings, lines: [[u8]], at: Int, hung: Record) {
+  require found.is_final_for(lines), hangs(lines, at, hung)
+  claim found.anomalies.has(:open_request(subject_on(at + 1, hung)))
+
+  hung_request_is_open(lines, at, hung)
+  open_at_most_once(lines, subject_on(at + 1, hung))
+}
+
+spec fn hangs(lines: [[u8]], at: Int, hung: Record) -> Bool {
+  0 <= at < lines.size <= Int.max_value()
+    and record_in(lines[at]) == hung
+    and hung.kind is :submit
+    and every later in at + 1..lines.size {
+      if record_in(lines[later]) is some(found) and found.kind is :complete {
+        found.device != hung.device or found.tag != hung.tag
+      }
+    }
+}
+
+proof fn hung_request_is_open(lines: [[u8]], at: Int, hung: Record) {
+  require hangs(lines, at, hung)
+  claim open_stamps(events_in(lines, hung.device), hung.tag)
+    .has(Stamp { line: at + 1, time: hung.time })
+
+  if at < lines.size - 1 { hung_request_is_open(lines[..lines.size - 1], at, hung) }
+}
+
+// No two submits share a line, so sorting by line leaves nothing to the order of the Maps.
+pub proof fn open_requests_have_one_order(lines: [[u8]], listed: [Subject]) {
+  require lines.size <= Int.max_value()
+  require every submit: Subject { listed.count_of(submit) == times_open(lines, submit) }
+  require listed.sorted((a, b) => a.stamp.line < b.stamp.line)
+  claim listed == open_requests_in(lines)
+
+  submits_ascend(lines)
+  prove every submit: Subject {
+    open_requests_in(lines).count_of(submit) == times_open(lines, submit)
+  } by {
+    open_at_most_once(lines, submit)
+  }
+
+  permutation_sorted(listed, open_requests_in(lines), (a, b) => a.stamp.line < b.stamp.line)
+}
+
+proof fn submits_ascend(lines: [[u8]]) {
+  require lines.size <= Int.max_value()
+  claim every submit in submits_in(lines) { submit.stamp.line <= lines.size }
+  claim submits_in(lines).strictly_sorted((a, b) => a.stamp.line < b.stamp.line)
+
+  if lines.size > 0 { submits_ascend(lines[..lines.size - 1]) }
+}
+
+proof fn open_at_most_once(lines: [[u8]], submit: Subject) {
+  require lines.size <= Int.max_value()
+  claim times_open(lines, submit) <= submits_in(lines).count_of(submit) <= 1
+
+  if lines.size > 0 {
+    open_at_most_once(lines[..lines.size - 1], submit)
+    submits_ascend(lines[..lines.size - 1])
+  }
+}

@@ -51,6 +51,16 @@ pub type Chunks {
   removed: Map<Int, Text> = Map(),   // names that were gone before they could be opened
   unnumbered: Set<Text> = Set(),     // names that have been warned about
 }
+  // Chunks are opened in the order of their numbers, with none skipped and none twice.
+  claim every position, chunk in @opened { position_of(chunk.name, @first) == position }
+  claim every position, name in @unopened { position_of(name, @first) == position }
+
+  // No chunk is forgotten, whatever becomes of its file.
+  claim every method {
+    @first == old @first and every position: Number {
+      if (old self).knows(position) { @knows(position) }
+    }
+  }
 
 pub type Number = Int where 0 <= it
 
@@ -59,10 +69,27 @@ pub fn Chunks.new(folder: Path, first: Number) -> Chunks {
 }
 
 pub fn Chunks.scan(edit self) {
-  for name in io.list_names(@folder) { @notice(name) }
+  claim if succeeds {
+    any io.list_names(_) returned names {
+      every name in names { @has_noticed(name) }
+    }
+  }
+
+  listed = io.list_names(@folder)
+  for at, name in listed {
+    invariant every done in listed[..at] { @has_noticed(done) }
+
+    @notice(name)
+  }
 }
 
 pub fn Chunks.handle_change(edit self, change: unix.Change) {
+  claim if succeeds and change.kind is not (:metadata_changed | :unreadable | :events_lost) {
+    @has_noticed(system.decode_file_name(change.name))
+  }
+
+  claim if succeeds and change.kind is :events_lost { Chunks.scan returned _ }
+
   name = system.decode_file_name(change.name)
   @writers.note(name, change.kind, Clock.monotonic())
   match change.kind {
@@ -79,6 +106,8 @@ pub fn Chunks.handle_change(edit self, change: unix.Change) {
 
 // Looks at a name in the folder that may have appeared, changed or gone.
 fn Chunks.notice(edit self, name: Str) {
+  claim if succeeds { @has_noticed(name) }
+
   if name.starts_with(".") or not name.ends_with(suffix) { return }
   number = number_in(name.trim_suffix(suffix)) else {
     if @unnumbered.add(name) {
@@ -103,7 +132,9 @@ fn Chunks.notice(edit self, name: Str) {
 }
 
 // Deals with a chunk's name that leads to no file.
-fn Chunks.notice_absent(edit self, position: Int, name: Str) {
+fn Chunks.notice_absent(edit self, position: Number, name: Str) {
+  claim if succeeds { @knows(position) }
+
   if @opened.get(position)?.name == name { return }  // Removing it lost nothing.
   if file_details.metadata(@path(name), follow: false)?.kind == :link {
     fail io.error(@path(name), :missing)
@@ -116,6 +147,8 @@ fn Chunks.notice_absent(edit self, position: Int, name: Str) {
 
 // Returns the next bytes of the trace, or why there are none for now.
 pub fn Chunks.next(edit self) -> Step {
+  claim if succeeds and result is :paused(:caught_up) { not @has_next() }
+
   loop {
     if @read_piece() is some(piece) { return :piece(piece) }
     if not @has_next() { return :paused(:caught_up) }
@@ -131,6 +164,8 @@ pub fn Chunks.next(edit self) -> Step {
 
 // Returns the number of the next chunk, if that isn't there and the trace is known to go on.
 pub fn Chunks.gap(self) -> Number? {
+  claim if result is none and not @has_next() { @has_opened_all() }
+
   goes_on = not @unopened.is_empty() or not @removed.is_empty()
   if goes_on and not @has_next() { @first + @opened.size } else { none }
 }
@@ -150,11 +185,13 @@ fn Chunks.is_being_written(self, name: Str) -> Bool {
 }
 
 fn Chunks.open_next(edit self) {
-  name = @unopened.swap_remove(@opened.size) else panic("the next chunk is there")
-  _ = @removed.swap_remove(@opened.size)
+  position = @opened.size
+  name = @unopened.get(position) else panic("the next chunk is there")
   file = io.open(@path(name))
   logging.info("reading a chunk", [("file", "{name}")])
   @opened.push(Opened { name, identity: file.stat() })
+  _ = @unopened.swap_remove(position)
+  _ = @removed.swap_remove(position)
   @current = Current { file, recent: streams.Tail.new(overlap_bytes) }
 }
 
@@ -186,4 +223,25 @@ fn Chunks.check_unchanged(self, position: Int, name: Str, stat: io.Stat) {
 fn number_in(stem: Str) -> Number? {
   start = (stem.bytes.find_last_where(byte => not byte.is_digit()) else -1) + 1
   stem.bytes[start..].parse_digits(10)
+}
+
+spec fn position_of(name: Str, first: Number) -> Int? {
+  if name.starts_with(".") or not name.ends_with(suffix) { return none }
+  number = try number_in(name.trim_suffix(suffix))
+  if number >= first { number - first } else { none }
+}
+
+// Whether the trace is known to have a chunk at this position.
+spec fn Chunks.knows(self, position: Number) -> Bool {
+  position < @opened.size or @unopened.has(position) or @removed.has(position)
+}
+
+spec fn Chunks.has_noticed(self, name: Str) -> Bool {
+  if position_of(name, @first) is some(position) { @knows(position) } else { true }
+}
+
+pub spec fn Chunks.has_opened_all(self) -> Bool {
+  every position: Number {
+    if @knows(position) { position < @opened.size }
+  }
 }

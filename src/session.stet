@@ -46,6 +46,12 @@ type Session {
 
 // Returns how much of the trace the last report covers.
 pub fn run(folder: Path, first: chunks.Number, once: Bool, signals: SignalQueue) -> Coverage {
+  // A report is only called final once the whole trace has been read.
+  claim before print_report(_, coverage) { coverage is not :whole or Session.follow returned _ }
+  claim if succeeds {
+    last print_report(_, coverage) returned _ and coverage == result
+  }
+
   // The watch begins before the first scan, so that no chunk can arrive unseen between the two.
   var watch = file_watch.watch_tree_filtered(folder, [], is_subfolder)
   logging.log(:info, "watching", numbers: [("pid", Process.pid())])
@@ -74,9 +80,17 @@ fn is_subfolder(_name: [u8], is_folder: Bool) -> Bool { is_folder }
 
 // Returns when the trace has ended, and all of it has been read.
 fn Session.follow(edit self, edit watch: file_watch.TreeWatch, signals: SignalQueue) {
+  claim if succeeds {
+    @chunks.has_opened_all() and last Chunks.next returned :paused(:caught_up)
+  }
+
+  claim if succeeds { not has_read_failed() }
+
   @chunks.scan()
   var is_report_due = false, has_emptied_watch = false, last_look = Clock.monotonic()
   loop {
+    invariant not has_read_failed()
+
     pause = @read_batch()
     if is_report_due { print_report(@collector.findings, :interim) }
     is_report_due = false
@@ -108,8 +122,14 @@ fn Session.follow(edit self, edit watch: file_watch.TreeWatch, signals: SignalQu
   }
 }
 
+spec fn has_read_failed() -> Bool {
+  Chunks.scan failed _ or Chunks.handle_change failed _ or Chunks.next failed _
+}
+
 // Returns none if there's more to read right away.
 fn Session.read_batch(edit self) -> Pause? {
+  claim if succeeds { not has_read_failed() }
+
   deadline = Clock.monotonic() + batch_time
   while Clock.monotonic() < deadline {
     match @chunks.next() {

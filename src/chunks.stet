@@ -48,8 +48,9 @@ pub type Chunks {
   opened: List<Opened> = [],
   current: Current? = none,
   unopened: Map<Int, Text> = Map(),  // names by position
-  removed: Map<Int, Text> = Map(),   // names that were gone before they could be opened
-  unnumbered: Set<Text> = Set(),     // names that have been warned about
+  removed: Map<Int, Text> = Map(),  // names that were gone before they could be opened
+  unnumbered: Set<Text> = Set(),  // names that have been warned about
+  pub readonly given: ProofOnly<List<u8>> = proof_only([]),  // all that `next` has returned
 }
   // Chunks are opened in the order of their numbers, with none skipped and none twice.
   claim every position, chunk in @opened { position_of(chunk.name, @first) == position }
@@ -65,6 +66,8 @@ pub type Chunks {
 pub type Number = Int where 0 <= it
 
 pub fn Chunks.new(folder: Path, first: Number) -> Chunks {
+  claim result.given.size == 0
+
   Chunks { folder, first, writers: Writers.new() }
 }
 
@@ -148,6 +151,7 @@ fn Chunks.notice_absent(edit self, position: Number, name: Str) {
 // Returns the next bytes of the trace, or why there are none for now.
 pub fn Chunks.next(edit self) -> Step {
   claim if succeeds and result is :paused(:caught_up) { not @has_next() }
+  claim @given == if succeeds and result is :piece(piece) { old @given + piece } else { old @given }
 
   loop {
     if @read_piece() is some(piece) { return :piece(piece) }
@@ -196,6 +200,8 @@ fn Chunks.open_next(edit self) {
 }
 
 fn Chunks.read_piece(edit self) -> List<u8>? {
+  claim @given == if succeeds and result is some(piece) { old @given + piece } else { old @given }
+
   edit current = @current else return none
   edit chunk = @opened[@opened.size - 1]
   recent = current.recent.bytes()
@@ -205,7 +211,11 @@ fn Chunks.read_piece(edit self) -> List<u8>? {
     fail Broken.changed(chunk.name)
   }
 
-  if piece is some(bytes) { current.recent.add(bytes) }
+  if piece is some(bytes) {
+    current.recent.add(bytes)
+    @given = proof_only(@given + bytes)
+  }
+
   piece
 }
 

@@ -43,6 +43,8 @@ type Session {
   logged_count: Size = 0,
   logged_gap: Int? = none,
 }
+  // Each byte that's read is collected, once and in order.
+  claim @collector.seen() == @chunks.given
 
 // Returns how much of the trace the last report covers.
 pub fn run(folder: Path, first: chunks.Number, once: Bool, signals: SignalQueue) -> Coverage {

@@ -193,6 +193,66 @@ test "a last chunk that came and went unread makes the report incomplete" with s
   })
 }
 
+type Position = Int where 0 <= it < 3
+type Happening = write(Position) | remove(Position) | suspend | resume
+type Happenings = List<Happening> where it.size <= 12
+
+// Each chunk is one line. A chunk is only written while it's neither there nor read.
+test "the report is final exactly if every chunk that was written was read" (happenings: Happenings)
+    with scenarios {
+  with_tool(() => {
+    process = start_watching()
+    var present = Set<Int>(), written_count = 0, read_count = 0, is_suspended = false
+    for happening in happenings {
+      match happening {
+        :write(number) => if number >= read_count and present.add(number) {
+          write_file("t/{number}.trace", "{number} sda 7 complete\n")
+          written_count = max(written_count, number + 1)
+        }
+        :remove(number) => {
+          main_host().run_function(() => io.remove("t/{number}.trace"))
+          _ = present.swap_remove(number)
+        }
+        :suspend | :resume => {
+          is_suspended = happening is :suspend
+          process.signal(if is_suspended { :stop } else { :cont })
+        }
+      }
+
+      wait(100ms)
+      while not is_suspended and present.has(read_count) { read_count += 1 }
+    }
+
+    process.signal(:term)
+    process.signal(:cont)
+    while present.has(read_count) { read_count += 1 }
+    is_whole = read_count == written_count
+    expect process.wait_for_exit(1s) == if is_whole { 0 } else { 1 }
+    rows = process.stdout().lines().map(row => copy row)
+    expect rows[0].starts_with(
+      "{if is_whole { "Final" } else { "Incomplete" }} report: {read_count} line"
+    )
+    for number in 0..read_count {
+      expect rows.has("  line {number + 1}: orphan completion: sda tag 7 at {number} ns")
+    }
+  })
+}
+
+test "the end doesn't wait for the last chunk's writer" with scenarios {
+  with_tool(() => {
+    process = start_watching()
+    main_host().run_function(() => {
+      writer = io.open_to_write("t/0.trace")
+      writer.add("1000 sda 7 submit\n5000 sda 7 complete\n")
+      process.signal(:term)
+      expect process.wait_for_exit(1s) == 0
+      writer.close()
+    })
+
+    expect process.stdout() == "Final report: 2 lines\n\n{one_pair}"
+  })
+}
+
 test "the end waits for a chunk's writer, unless a second signal gives up" with scenarios {
   with_tool(() => {
     process = start_watching()

@@ -154,6 +154,35 @@ test "SIGUSR1 reports so far, and a signal to stop reports on all that was writt
   })
 }
 
+test "losing an interim or an incomplete report exits with 3 too" with scenarios {
+  with_tool(() => {
+    process = start_watching()
+    process.close_output()
+    write_file("t/1.trace", "")
+    process.signal(each(:usr1, :term))
+    expect process.wait_for_exit(1s) == 3
+  })
+}
+
+test "a report that's asked for just before the end is printed once" with scenarios {
+  with_tool(() => {
+    process = start_watching()
+    main_host().run_function(() => {
+      writer = io.open_to_write("t/0.trace")
+      io.save("t/1.trace", "")
+      process.signal(:term)
+      wait(10ms)
+      process.signal(:stop)
+      writer.close()
+      process.signal(:usr1)
+      process.signal(:cont)
+    })
+
+    expect process.wait_for_exit(1s) == 0
+    expect process.stdout().count("Interim report") == 1
+  })
+}
+
 test "a missing chunk is logged once, and waited for" with scenarios {
   with_tool(() => {
     process = start_watching()
@@ -312,6 +341,28 @@ test "losing the folder or a chunk's contents ends the run with what was read" w
 
     expect process.wait_for_exit(1s) == 1
     expect process.stdout() == "Incomplete report: 2 lines, 0 requests in flight\n\n{one_pair}"
+  })
+}
+
+test "whatever call fails while watching, a final report covers the whole trace" with scenarios {
+  with_tool(() => {
+    write_file("t/0.trace", "1000 sda 7 submit\n")
+    process = start_watching()
+    process.signal(:stop)
+    write_file("t/1.trace", "5000 sda 7 complete\n")
+    calls_before_failure = each(0..60)
+    main_host().edit_disk((edit disk) => { disk.failing_calls = [calls_before_failure] })
+    process.signal(:cont)
+    wait(1s)
+    if process.exit_code() is none { process.signal(:term) }
+    exit_code = process.wait_for_exit(1s)
+    has_failed = main_host().edit_disk((edit disk) => disk.failing_calls.is_empty())
+    if calls_before_failure == 59 { expect not has_failed }  // Every call has had its turn.
+    if exit_code == 0 {
+      expect process.stdout() == "Final report: 2 lines\n\n{one_pair}"
+    } else {
+      expect has_failed and exit_code == 1 and process.stdout().starts_with("Incomplete report")
+    }
   })
 }
 

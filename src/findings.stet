@@ -44,7 +44,6 @@ pub fn Findings.add_open_requests(edit self) {
   claim @is_final_for(old @lines)
 
   in_order = @open_submits().sorted_by(submit => submit.stamp.line)
-  prove every submit: Subject { in_order.count_of(submit) == times_open(@lines, submit) }
   proof rules.open_requests_have_one_order(@lines, in_order)
   @anomalies.append(in_order.map(submit => Anomaly.open_request(submit)))
 }

@@ -56,17 +56,33 @@ It reads about 10 million records a second. Memory grows with the anomalies, the
 number of chunks and the longest line, and not with the clean pairs.
 
 ## What's proved
+From the bytes that were read to the histograms and the list of anomalies:
+- Each byte that's read is collected once, in order. A line counts as a record exactly if it has the
+  format above, and goes to its own device.
 - Each device's histogram counts exactly its clean pairs, each in bucket floor(log2) of its
   microseconds, or in bucket zero if that's below one. So the counts add up to the clean pairs.
 - A latency is only measured when just one submit could match the completion, so never for a tag
   that was reused while it was open.
-- A record that's passed on for pairing goes to its own device, and is added to the anomalies if
-  it's a reused tag or an orphan completion.
-- The same bytes give the same lines, wherever they were cut.
+- The anomalies are exactly those in the table above, each once and with its own line. A clean record
+  adds none. The open requests are exactly the submits that are still open at the end, which
+  includes each one that no completion of its tag follows.
+- The same bytes give the same histograms and anomalies, wherever they were cut, both so far and at
+  the end.
+
+About the chunks:
+- They're opened in the order of their numbers, with none skipped and none twice.
+- A chunk that a look at the folder found, or that the watch saw come or go, is never forgotten. A
+  report is only called final if each such chunk was opened, and no read or look failed.
+
+The proofs say nothing about a run that panics or runs out of memory.
 
 ## What's only tested
-- Parsing each line and passing its record on.
-- Listing the open requests, early completions and malformed lines.
-- The text of the reports and the log.
-- That the histograms and anomalies as a whole don't depend on the cuts, and match a plain model.
-- All that touches the system: the order of the chunks, racing writers, signals and failing reads.
+- The text of the reports and the log, and the exit code. On drawn traces, the printed counts are
+  read back, added up and compared with a plain model, as are the printed and logged anomalies.
+- Reading a chunk's number from its name, and each chunk's bytes to its end.
+- That the collector hears of every chunk, and that a whole trace does get a final report. NOTES.md
+  has the one known case in which it can't hear of a chunk.
+- The rest of what touches the system: racing writers, links, signals and failing reads.
+
+That a chunk hasn't changed since it was read is checked as the collector runs, within the limits in
+NOTES.md.

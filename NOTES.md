@@ -24,6 +24,6 @@
 - Linux only tells root and a file's owner whether it's open. For anyone else, a chunk counts as closed unless the collector has seen it written to since its last close.
 - Reading waits at a missing number, which includes a chunk that was removed or renamed before it was read, even the last one. So a temporary name mustn't look like a chunk's. If it's still missing at the end, the report is incomplete.
 - The run ends at once, with an incomplete report, if two chunks have one number, a chunk isn't a readable file (as with a link to nothing), the folder is removed, or a chunk that's been read is replaced or changes. A change is noticed by an earlier chunk's size, while that's still in the folder, or by the last 64 bytes read from the current one.
-- A chunk can be removed once the next one is being read. The collector itself changes no file, and saves nothing, so a new run starts over.
+- A chunk can be removed once the next one is being read. If it's removed while its writer still has it open, the collector can't wait for that writer, and won't notice what's added once it has moved on. The collector itself changes no file, and saves nothing, so a new run starts over.
 - Hidden files, subfolders, other suffixes and chunks below `--first` are ignored. So is a `.trace` file with no number, with a warning. A folder with no chunks is a trace of 0 lines.
 - Signals to stop that come within 200 ms of each other count as one, and so may a later one if the collector has been too busy to look since. With `--once`, the first one gives up.

@@ -344,6 +344,25 @@ test "losing the folder or a chunk's contents ends the run with what was read" w
   })
 }
 
+test "a chunk that's overwritten and keeps its size makes the report incomplete" with scenarios {
+  with_tool(() => {
+    padding = "#\n".repeat(50)
+    for number in 0..2 {
+      write_file("t/{number}.trace", "1000 sda 7 submit\n5000 sda 7 complete\n{padding}")
+    }
+
+    process = start_watching()
+    expect_logged(process, "1.trace")
+    wait(100ms)
+    name = each("0.trace", "1.trace")
+    main_host().run_function(() => io.open_to_write("t/{name}").write_at(18, "9"))
+    process.signal(:term)
+    expect process.wait_for_exit(1s) == 1 and process.stdout().starts_with("Incomplete report")
+    expect complaints(process.stderr())
+      == [`"the trace is incomplete","reason":"\"` + name + `\" changed after it was read"}`]
+  })
+}
+
 test "whatever call fails while watching, a final report covers the whole trace" with scenarios {
   with_tool(() => {
     write_file("t/0.trace", "1000 sda 7 submit\n")

@@ -363,6 +363,71 @@ test "a chunk that's overwritten and keeps its size makes the report incomplete"
   })
 }
 
+// Each of these records is an orphan, so the report shows its time.
+fn orphans(times: [Int]) -> Text { times.map(time => "{time} sda 7 complete\n").join("") }
+
+fn expect_final_report_on(process: HostProcess, times: [Int]) {
+  rows = process.stdout().lines().map(row => copy row)
+  expect rows[0].starts_with("Final report: {times.size} line")
+  for index, time in times {
+    expect rows.has("  line {index + 1}: orphan completion: sda tag 7 at {time} ns")
+  }
+}
+
+type Revision = overwrite(line: u8) | recreate(line: u8) | append | shorten | touch
+data Revised { position: Position, revision: Revision, is_unseen: Bool }
+type Revisions = List<Revised> where it.size <= 4
+
+test "however the chunks are revised, a final report is about what they hold at the end" (
+  revisions: Revisions,
+) with scenarios {
+  with_tool(() => {
+    var times = List.filled_by(3, _ => List.filled(8, 100)), is_harmless = true
+    for number, held in times { write_file("t/{number}.trace", orphans(held)) }
+    process = start_watching()
+    expect_logged(process, "2.trace")
+    for step, it in revisions {
+      wait(100ms)
+      if process.exit_code() is not none { break }
+      process.signal(if it.is_unseen { :stop } else { :cont })
+      edit held = times[it.position]
+      match it.revision {
+        :overwrite(line) | :recreate(line) => held[line % held.size] = 200 + step
+        :append => held.push(200 + step)
+        :shorten => held.truncate(held.size - 1)
+        :touch => {}
+      }
+
+      if it.revision is not :touch and (it.revision, it.position) != (:append, 2) {
+        is_harmless = false
+      }
+
+      text = orphans(held)
+      main_host().run_function(() => {
+        path: Path = "t/{it.position}.trace"
+        if it.revision is :recreate(_) { io.remove(path) }
+        file = io.open_to_write(path)
+        file.write_at(0, text)
+        file.resize(text.size)
+      })
+    }
+
+    if process.exit_code() is none {
+      process.signal(:term)
+      process.signal(:cont)
+    }
+
+    exit_code = process.wait_for_exit(1s)
+    if exit_code == 0 {
+      expect_final_report_on(process, times.flat_map(held => copy held))
+    } else {
+      expect not is_harmless and exit_code == 1
+      expect process.stdout().starts_with("Incomplete report")
+      expect process.stderr().contains("changed after it was read")
+    }
+  })
+}
+
 test "whatever call fails while watching, a final report covers the whole trace" with scenarios {
   with_tool(() => {
     write_file("t/0.trace", "1000 sda 7 submit\n")

@@ -13,7 +13,7 @@
 3. The bucket counts add up to exactly the number of clean pairs.
 4. I'm told of every completion that has no submit, and of every submit that's still open at the end.
 5. Where the trace was cut into chunks makes no difference to the histograms or the anomalies.
-6. Each chunk is read once and in order. If part of the trace couldn't be read, the report never passes for the whole.
+6. Each chunk counts once, and in order. If part of the trace couldn't be read, the report never passes for the whole.
 
 ## Other rules
 - Records count in the order that they're written, and aren't sorted by time. Line numbers run through the whole trace, and the last line needs no newline.
@@ -23,7 +23,8 @@
 - A chunk is read as it grows, so it may only be appended to. It's left behind once the next one exists and its writer has closed it. The end of the trace waits for that close too, but not for the last chunk's, which is read as far as it has got.
 - Linux only tells root and a file's owner whether it's open. For anyone else, a chunk counts as closed unless the collector has seen it written to since its last close.
 - Reading waits at a missing number, which includes a chunk that was removed or renamed before it was read, even the last one. So a temporary name mustn't look like a chunk's. If it's still missing at the end, the report is incomplete.
-- The run ends at once, with an incomplete report, if two chunks have one number, a chunk isn't a readable file (as with a link to nothing), the folder is removed, or a chunk that's been read is replaced or changes. A change is noticed by an earlier chunk's size, while that's still in the folder, or by the last 64 bytes read from the current one.
+- The run ends at once, with an incomplete report, if two chunks have one number, a chunk isn't a readable file (as with a link to nothing), the folder is removed, or a chunk that's been read is replaced or changes.
+- To notice a change, a chunk that has been touched is read again and compared by checksum. For the current chunk that's put off until it's left behind or the trace ends, unless its last bytes change. A change to an earlier chunk is missed if the chunk is removed before the collector looks, or if it keeps the size and comes within a few milliseconds of the write before.
 - A chunk can be removed once the next one is being read. If it's removed while its writer still has it open, the collector can't wait for that writer, and won't notice what's added once it has moved on. The collector itself changes no file, and saves nothing, so a new run starts over.
 - Hidden files, subfolders, other suffixes and chunks below `--first` are ignored. So is a `.trace` file with no number, with a warning. A folder with no chunks is a trace of 0 lines.
 - Signals to stop that come within 200 ms of each other count as one, and so may a later one if the collector has been too busy to look since. With `--once`, the first one gives up.

@@ -8,11 +8,13 @@ import logging
 import streams
 import system
 import unix
+import ./fingerprint { Fingerprint }
 import ./writers { Writers }
 
 const suffix = ".trace"
 
-// How much of what was last read from a chunk is read again, to notice that it was overwritten.
+// How much of what was last read from a chunk is read again, to notice early that it was
+// overwritten. All of it is checked before it's left behind.
 const overlap_bytes = 64
 
 pub type Broken = missing(number: Int) | removed(Text) | duplicate(Text, Text) | changed(Text)
@@ -34,8 +36,8 @@ pub type Pause =
 
 pub type Step = piece(List<u8>) | paused(Pause)
 
-// A chunk that has been opened, and how much of it has been read.
-data Opened { name: Text, identity: io.Stat, size: Size = 0 }
+// A chunk that has been opened, and what has been read of it.
+data Opened { name: Text, contents: Fingerprint }
 
 // The last chunk that was opened. It stays open, so removing it loses nothing.
 type Current { file: io.File, recent: streams.Tail }
@@ -122,9 +124,9 @@ fn Chunks.notice(edit self, name: Str) {
 
   if number < @first { return }
   position = number - @first
-  stat = io.stat(@path(name)) else return @notice_absent(position, name)
-  if stat.kind is not :file { fail io.error(@path(name), :not_file) }
-  if position < @opened.size { return @check_unchanged(position, name, stat) }
+  now = file_details.metadata(@path(name), follow: true) else return @notice_absent(position, name)
+  if now.kind is not :file { fail io.error(@path(name), :not_file) }
+  if position < @opened.size { return @check_unchanged(position, name, now) }
 
   // The other name may be gone, if the chunk was renamed.
   if @unopened.get(position) is some(other) and other != name and io.exists(@path(other)) {
@@ -162,8 +164,17 @@ pub fn Chunks.next(edit self) -> Step {
 
     // The writer may have added its last bytes since the read above.
     if @read_piece() is some(piece) { return :piece(piece) }
+    @verify_current()
     @open_next()
   }
+}
+
+// Fails unless the current chunk still holds all that was read from it. That can take another read
+// of the whole chunk, so it isn't done each time that the chunk grows.
+pub fn Chunks.verify_current(edit self) {
+  current = @current else return
+  edit chunk = @opened[@opened.size - 1]
+  if not chunk.contents.verify(current.file) { fail Broken.changed(chunk.name) }
 }
 
 // Returns the number of the next chunk, if that isn't there and the trace is known to go on.
@@ -193,7 +204,7 @@ fn Chunks.open_next(edit self) {
   name = @unopened.get(position) else panic("the next chunk is there")
   file = io.open(@path(name))
   logging.info("reading a chunk", [("file", "{name}")])
-  @opened.push(Opened { name, identity: file.stat() })
+  @opened.push(Opened { name, contents: Fingerprint.new(file) })
   _ = @unopened.swap_remove(position)
   _ = @removed.swap_remove(position)
   @current = Current { file, recent: streams.Tail.new(overlap_bytes) }
@@ -205,14 +216,16 @@ fn Chunks.read_piece(edit self) -> List<u8>? {
   edit current = @current else return none
   edit chunk = @opened[@opened.size - 1]
   recent = current.recent.bytes()
-  recent_at = chunk.size - recent.size
-  piece = current.file.next_at(edit chunk.size)
+  var at = chunk.contents.size
+  recent_at = at - recent.size
+  piece = current.file.next_at(edit at)
   if current.file.read_exact(recent_at, recent.size) is not some(again) or again != recent {
     fail Broken.changed(chunk.name)
   }
 
   if piece is some(bytes) {
     current.recent.add(bytes)
+    chunk.contents.add(bytes)
     @given = proof_only(@given + bytes)
   }
 
@@ -220,13 +233,19 @@ fn Chunks.read_piece(edit self) -> List<u8>? {
 }
 
 // Only the current chunk may still grow, and none may be replaced.
-fn Chunks.check_unchanged(self, position: Int, name: Str, stat: io.Stat) {
-  chunk = @opened[position]
-  if not stat.is_same_file(chunk.identity) {
+fn Chunks.check_unchanged(edit self, position: Int, name: Str, now: unix.Metadata) {
+  path = @path(name)
+  is_current = position == @opened.size - 1
+  edit chunk = @opened[position]
+  if not chunk.contents.is_same_file(now) {
     fail if name == chunk.name { Broken.changed(name) } else { Broken.duplicate(chunk.name, name) }
   }
 
-  if position < @opened.size - 1 and stat.size != chunk.size { fail Broken.changed(name) }
+  if is_current { return }
+  if now.size != chunk.contents.size { fail Broken.changed(name) }
+  if chunk.contents.is_untouched(now) { return }
+  file = io.open(path) catch io.Error { reason: :missing, .. } { return }  // It may be removed.
+  if not chunk.contents.verify(file) { fail Broken.changed(name) }
 }
 
 // Returns the number that a name ends with, such as 7 for nvme0-007.

@@ -125,6 +125,27 @@ test "a change to what has been read is a failure" {
   expect chunks.drain() fails Broken.changed(name)
 }
 
+test "a chunk that's filled out of order isn't left behind as it was read" {
+  put("1.trace", "")
+  writer = io.open_to_write("t/0.trace")
+  writer.write_at(1, "b".repeat(overlap_bytes))
+  var chunks = Chunks.new("t", 0)
+  _ = chunks.drain()
+  writer.write_at(0, "a")
+  writer.close()
+  expect chunks.drain() fails Broken.changed("0.trace")
+}
+
+test "a change is noticed even if the chunk's time is put back" {
+  for name in ["0.trace", "1.trace"] { put(name, "aa") }
+  before = file_details.metadata_of(io.open("t/0.trace"))
+  var chunks = Chunks.new("t", 0)
+  _ = chunks.drain()
+  io.open_to_write("t/0.trace").write_at(0, "b")
+  file_details.set_times("t/0.trace", before.modified, before.accessed)
+  expect chunks.drain() fails Broken.changed("0.trace")
+}
+
 test "a folder can't be a chunk" {
   io.make_folders("t/0.trace")
   var chunks = Chunks.new("t", 0)

@@ -86,7 +86,9 @@ fn Session.follow(edit self, edit watch: file_watch.TreeWatch, signals: SignalQu
     @chunks.has_opened_all() and last Chunks.next returned :paused(:caught_up)
   }
 
-  claim if succeeds { not has_read_failed() }
+  claim if succeeds {
+    not has_read_failed() and last Chunks.verify_current returned _
+  }
 
   @chunks.scan()
   var is_report_due = false, has_emptied_watch = false, last_look = Clock.monotonic()
@@ -104,7 +106,7 @@ fn Session.follow(edit self, edit watch: file_watch.TreeWatch, signals: SignalQu
         continue
       }
 
-      if @chunks.gap() is none { return }
+      if @chunks.gap() is none { return @chunks.verify_current() }
 
       // A scan can miss a chunk that arrives while it runs, and still see a later one.
       @chunks.scan()

@@ -363,6 +363,29 @@ test "a chunk that's overwritten and keeps its size makes the report incomplete"
   })
 }
 
+test "what's added to a chunk after its removal and its turn makes the report incomplete"
+    with scenarios {
+  with_tool(() => {
+    process = start_watching()
+    main_host().run_function(() => {
+      writer = io.open_to_write("t/0.trace")
+      writer.add("1000 sda 7 submit\n5000 sda 7 complete\n")
+      expect_logged(process, "0.trace")
+      if each(true, false) { io.remove("t/0.trace") } else { io.rename("t/0.trace", "elsewhere") }
+      io.save("t/1.trace", "")
+      expect_logged(process, "1.trace")
+      writer.add("6000 sda 7 submit\n900000000 sda 7 complete\n")
+      writer.close()
+    })
+
+    process.signal(:term)
+    expect process.wait_for_exit(1s) == 1
+    expect process.stdout() == "Incomplete report: 2 lines, 0 requests in flight\n\n{one_pair}"
+    expect complaints(process.stderr())
+      == [`"the trace is incomplete","reason":"\"0.trace\" changed after it was read"}`]
+  })
+}
+
 // Each of these records is an orphan, so the report shows its time.
 fn orphans(times: [Int]) -> Text { times.map(time => "{time} sda 7 complete\n").join("") }
 

@@ -451,6 +451,42 @@ test "however the chunks are revised, a final report is about what they hold at 
   })
 }
 
+type Turn = add(Position) | close(Position) | remove(Position) | move_away(Position)
+type Turns = List<Turn> where it.size <= 8
+
+test "a final report has all that the writers wrote, whatever became of the names" (turns: Turns)
+    with scenarios {
+  with_tool(() => {
+    process = start_watching()
+    var times = List.filled(3, List<Int>()), gone = Set<Int>()
+    main_host().run_function(() => {
+      var writers = Map<Int, io.File>()
+      for number in 0..3 { writers[number] = io.open_to_write("t/{number}.trace") }
+      for step, turn in turns {
+        wait(100ms)
+        match turn {
+          :add(number) => if writers.get(number) is some(writer) {
+            writer.add(orphans([step]))
+            times[number].push(step)
+          }
+          :close(number) => _ = writers.swap_remove(number)
+          :remove(number) => if gone.add(number) { io.remove("t/{number}.trace") }
+          :move_away(number) => if gone.add(number) { io.rename("t/{number}.trace", "./{number}") }
+        }
+      }
+    })
+
+    if process.exit_code() is none { process.signal(:term) }
+    exit_code = process.wait_for_exit(2s)
+    if exit_code == 0 {
+      expect_final_report_on(process, times.flat_map(held => copy held))
+    } else {
+      expect not gone.is_empty() and exit_code == 1
+      expect process.stdout().starts_with("Incomplete report")
+    }
+  })
+}
+
 test "whatever call fails while watching, a final report covers the whole trace" with scenarios {
   with_tool(() => {
     write_file("t/0.trace", "1000 sda 7 submit\n")

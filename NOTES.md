@@ -25,6 +25,6 @@
 - Reading waits at a missing number, which includes a chunk that was removed or renamed before it was read, even the last one. So a temporary name mustn't look like a chunk's. If it's still missing at the end, the report is incomplete.
 - The run ends at once, with an incomplete report, if two chunks have one number, a chunk isn't a readable file (as with a link to nothing), the folder is removed, or a chunk that's been read is replaced or changes.
 - To notice a change, a chunk that has been touched is read again and compared by checksum. For the current chunk that's put off until it's left behind or the trace ends, unless its last bytes change. A change to an earlier chunk is missed if the chunk is removed before the collector looks, or if it keeps the size and comes within a few milliseconds of the write before.
-- A chunk can be removed once the next one is being read. If it's removed while its writer still has it open, the collector can't wait for that writer, and won't notice what's added once it has moved on. The collector itself changes no file, and saves nothing, so a new run starts over.
+- A chunk can be removed once the next one is being read. If it's removed or moved sooner, the collector can't wait for its writer. So it keeps the last 8 such chunks open, which holds their space on the disk, and the report is incomplete if one of those changes. The collector itself changes no file, and saves nothing, so a new run starts over.
 - Hidden files, subfolders, other suffixes and chunks below `--first` are ignored. So is a `.trace` file with no number, with a warning. A folder with no chunks is a trace of 0 lines.
 - Signals to stop that come within 200 ms of each other count as one, and so may a later one if the collector has been too busy to look since. With `--once`, the first one gives up.

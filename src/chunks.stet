@@ -17,6 +17,9 @@ const suffix = ".trace"
 // overwritten. All of it is checked before it's left behind.
 const overlap_bytes = 64
 
+// Each chunk that's kept open after its removal keeps its space on the disk too.
+const max_nameless = 8
+
 pub type Broken = missing(number: Int) | removed(Text) | duplicate(Text, Text) | changed(Text)
 
 pub Broken is Shown {
@@ -39,8 +42,12 @@ pub type Step = piece(List<u8>) | paused(Pause)
 // A chunk that has been opened, and what has been read of it.
 data Opened { name: Text, contents: Fingerprint }
 
-// The last chunk that was opened. It stays open, so removing it loses nothing.
+// The chunk that's being read. It stays open, so it can be read even once it's removed.
 type Current { file: io.File, recent: streams.Tail }
+
+// A chunk whose name was gone when it was left behind. Without one, Linux can't say whether its
+// writer has finished, so it's kept open to see whether it grows.
+type Nameless { position: Int, file: io.File }
 
 // A chunk's position is its number less `first`.
 pub type Chunks {
@@ -49,6 +56,7 @@ pub type Chunks {
   writers: Writers,
   opened: List<Opened> = [],
   current: Current? = none,
+  nameless: List<Nameless> = [],  // oldest first
   unopened: Map<Int, Text> = Map(),  // names by position
   removed: Map<Int, Text> = Map(),  // names that were gone before they could be opened
   unnumbered: Set<Text> = Set(),  // names that have been warned about
@@ -164,17 +172,20 @@ pub fn Chunks.next(edit self) -> Step {
 
     // The writer may have added its last bytes since the read above.
     if @read_piece() is some(piece) { return :piece(piece) }
-    @verify_current()
+    @leave_current()
     @open_next()
   }
 }
 
-// Fails unless the current chunk still holds all that was read from it. That can take another read
-// of the whole chunk, so it isn't done each time that the chunk grows.
-pub fn Chunks.verify_current(edit self) {
-  current = @current else return
-  edit chunk = @opened[@opened.size - 1]
-  if not chunk.contents.verify(current.file) { fail Broken.changed(chunk.name) }
+// Fails unless the chunks that are still open hold what was read from them. That can take another
+// read of the whole current chunk, so it isn't done each time that the chunk grows.
+pub fn Chunks.verify(edit self) {
+  for left in @nameless {
+    edit chunk = @opened[left.position]
+    if chunk.needs_verifying(file_details.metadata_of(left.file)) { chunk.verify(left.file) }
+  }
+
+  if @current is some(current) { @opened[@opened.size - 1].verify(current.file) }
 }
 
 // Returns the number of the next chunk, if that isn't there and the trace is known to go on.
@@ -197,6 +208,17 @@ fn Chunks.path(self, name: Str) -> Path { "{@folder}/{name}" }
 
 fn Chunks.is_being_written(self, name: Str) -> Bool {
   @writers.is_busy(name, io.is_open_for_writing(@path(name)), Clock.monotonic())
+}
+
+fn Chunks.leave_current(edit self) {
+  @verify()
+  current = @current.take() else return
+  position = @opened.size - 1
+  chunk = @opened[position]
+  now = file_details.metadata(@path(chunk.name), follow: true)
+  if now is some(found) and chunk.contents.is_same_file(found) { return }
+  if @nameless.size == max_nameless { _ = @nameless.remove(0) }
+  @nameless.push(Nameless { position, file: take current.file })
 }
 
 fn Chunks.open_next(edit self) {
@@ -241,11 +263,19 @@ fn Chunks.check_unchanged(edit self, position: Int, name: Str, now: unix.Metadat
     fail if name == chunk.name { Broken.changed(name) } else { Broken.duplicate(chunk.name, name) }
   }
 
-  if is_current { return }
-  if now.size != chunk.contents.size { fail Broken.changed(name) }
-  if chunk.contents.is_untouched(now) { return }
+  if is_current or not chunk.needs_verifying(now) { return }
   file = io.open(path) catch io.Error { reason: :missing, .. } { return }  // It may be removed.
-  if not chunk.contents.verify(file) { fail Broken.changed(name) }
+  chunk.verify(file)
+}
+
+// This is for a chunk that has been left behind, so it fails if the size is wrong.
+fn Opened.needs_verifying(self, now: unix.Metadata) -> Bool {
+  if now.size != @contents.size { fail Broken.changed(@name) }
+  not @contents.is_untouched(now)
+}
+
+fn Opened.verify(edit self, file: io.File) {
+  if not @contents.verify(file) { fail Broken.changed(@name) }
 }
 
 // Returns the number that a name ends with, such as 7 for nvme0-007.

@@ -64,6 +64,18 @@ test "removing a chunk that has been opened loses nothing" {
   expect chunks.drain() == "bc"
 }
 
+test "only chunks that were removed before they were left stay open, and only a few" {
+  is_removed_early = each(false, true)
+  var chunks = Chunks.new("t", 0)
+  for number in 0..20 {
+    put("{number}.trace", "a")
+    expect chunks.drain() == "a"
+    if is_removed_early { io.remove("t/{number}.trace") }
+  }
+
+  expect Fs.open_count() == if is_removed_early { 9 } else { 1 }
+}
+
 fn Chunks.hear(edit self, kind: unix.ChangeKind, name: Str) {
   @handle_change(unix.Change { id: 1, kind, name: copy name.bytes })
 }

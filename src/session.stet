@@ -86,9 +86,7 @@ fn Session.follow(edit self, edit watch: file_watch.TreeWatch, signals: SignalQu
     @chunks.has_opened_all() and last Chunks.next returned :paused(:caught_up)
   }
 
-  claim if succeeds {
-    not has_read_failed() and last Chunks.verify_current returned _
-  }
+  claim if succeeds { not has_read_failed() and last Chunks.verify returned _ }
 
   @chunks.scan()
   var is_report_due = false, has_emptied_watch = false, last_look = Clock.monotonic()
@@ -106,7 +104,7 @@ fn Session.follow(edit self, edit watch: file_watch.TreeWatch, signals: SignalQu
         continue
       }
 
-      if @chunks.gap() is none { return @chunks.verify_current() }
+      if @chunks.gap() is none { return @chunks.verify() }
 
       // A scan can miss a chunk that arrives while it runs, and still see a later one.
       @chunks.scan()

@@ -107,6 +107,13 @@ finish
 kill "$writer"  # This fails if the writer stopped first.
 grep -q '^Final report: 0 lines$' out
 
+# Nor does a tracer that stays ahead of the collector. The collector's own log stands in for one,
+# since each malformed line that's read adds another.
+mkdir endless
+echo junk > endless/0.trace
+timeout -k 5 10 "$PROGRAM" --once endless > out 2>> endless/0.trace
+grep -q '^Final report' out
+
 # A signal is noticed in the middle of a backlog of small chunks. Nobody reads the log for a while,
 # which keeps the collector from getting through them first.
 mkfifo slow_log

@@ -487,6 +487,36 @@ test "a final report has all that the writers wrote, whatever became of the name
   })
 }
 
+data Latecomer { offset: Position, is_removed: Bool }
+type Latecomers = List<Latecomer> where it.size <= 4
+
+test "the trace ends with the chunks that were there, whatever comes while they're read" (
+  is_once: Bool,
+  last: Position,
+  latecomers: Latecomers,
+) with scenarios {
+  with_tool(() => {
+    for number in 0..=last + 1 { write_file("t/{number}.trace", orphans([number])) }
+    main_host().run_function(() => {
+      writer = io.open_to_write("t/0.trace")  // This holds up the end.
+      process = start_command(if is_once { "t --once" } else { "t" })
+      expect_logged(process, "0.trace")
+      if not is_once { process.signal(:term) }
+      for late in latecomers {
+        wait(100ms)
+        path: Path = "t/{last + 2 + late.offset}.trace"
+        io.save(path, orphans([100]))
+        if late.is_removed { io.remove(path) }
+      }
+
+      wait(100ms)
+      writer.close()
+      expect process.wait_for_exit(1s) == 0
+      expect_final_report_on(process, List.filled_by(last + 2, number => number))
+    })
+  })
+}
+
 test "whatever call fails while watching, a final report covers the whole trace" with scenarios {
   with_tool(() => {
     write_file("t/0.trace", "1000 sda 7 submit\n")

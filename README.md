@@ -72,7 +72,8 @@ From the bytes that were read to the histograms and the list of anomalies:
 About the chunks:
 - They're opened in the order of their numbers, with none skipped and none twice.
 - Once the collector has heard of a chunk, it never forgets it, even if the file is gone. A report
-  is only called final if each such chunk was opened, and no read of a chunk or the folder failed.
+  is only called final if each chunk that was heard of when the trace was ended has been opened, and
+  no read of a chunk or the folder failed.
 
 The proofs say nothing about a run that panics or runs out of memory.
 

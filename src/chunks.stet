@@ -43,7 +43,11 @@ pub type Step = piece(List<u8>) | paused(Pause)
 data Opened { name: Text, contents: Fingerprint }
 
 // The chunk that's being read. It stays open, so it can be read even once it's removed.
-type Current { file: io.File, recent: streams.Tail }
+type Current {
+  file: io.File,
+  recent: streams.Tail,
+  final_size: Size? = none,  // for the trace's last chunk, how far it had got when its turn came
+}
 
 // A chunk whose name was gone when it was left behind. Without one, Linux can't say whether its
 // writer has finished, so it's kept open to see whether it grows.
@@ -60,11 +64,16 @@ pub type Chunks {
   unopened: Map<Int, Text> = Map(),  // names by position
   removed: Map<Int, Text> = Map(),  // names that were gone before they could be opened
   unnumbered: Set<Text> = Set(),  // names that have been warned about
+  last: Int? = none,  // the last position, once the trace has been ended, or -1 if it's empty
   pub readonly given: ProofOnly<List<u8>> = proof_only([]),  // all that `next` has returned
 }
   // Chunks are opened in the order of their numbers, with none skipped and none twice.
   claim every position, chunk in @opened { position_of(chunk.name, @first) == position }
   claim every position, name in @unopened { position_of(name, @first) == position }
+
+  // The end never moves, and no chunk after it is opened.
+  claim every method { old @last is none or @last == old @last }
+  claim if @last is some(last) { @opened.size - 1 <= last }
 
   // No chunk is forgotten, whatever becomes of its file.
   claim every method {
@@ -158,6 +167,37 @@ fn Chunks.notice_absent(edit self, position: Number, name: Str) {
   if @unopened.get(position) == name { _ = @unopened.swap_remove(position) }
 }
 
+// Ends the trace with the chunks that are known now. Otherwise a tracer that's faster than the
+// reader would put the end off forever.
+pub fn Chunks.end(edit self) {
+  proved require not @has_ended()
+  claim @last is some(last) and every position: Number {
+    if @knows(position) { position <= last }
+  }
+
+  @last = max(@opened.size - 1, max(highest_in(@unopened), highest_in(@removed)))
+}
+
+fn highest_in(names: Map<Int, Text>) -> Int {
+  claim every position: Int {
+    if names.has(position) { position <= result }
+  }
+
+  names.keys().max() else -1
+}
+
+pub fn Chunks.has_ended(self) -> Bool { @last is not none }
+
+pub fn Chunks.has_opened_all(self) -> Bool { @last is some(last) and last < @opened.size }
+
+// Returns whether there are signs of more than was read, once all the chunks have been.
+pub fn Chunks.has_outrun_end(self) -> Bool {
+  if @knows_of_more() { return true }
+  current = @current else return false
+  chunk = @opened[@opened.size - 1]
+  current.file.size() > chunk.contents.size or io.is_open_for_writing(@path(chunk.name)) == true
+}
+
 // Returns the next bytes of the trace, or why there are none for now.
 pub fn Chunks.next(edit self) -> Step {
   claim if succeeds and result is :paused(:caught_up) { not @has_next() }
@@ -190,9 +230,7 @@ pub fn Chunks.verify(edit self) {
 
 // Returns the number of the next chunk, if that isn't there and the trace is known to go on.
 pub fn Chunks.gap(self) -> Number? {
-  claim if result is none and not @has_next() { @has_opened_all() }
-
-  goes_on = not @unopened.is_empty() or not @removed.is_empty()
+  goes_on = if @has_ended() { not @has_opened_all() } else { @knows_of_more() }
   if goes_on and not @has_next() { @first + @opened.size } else { none }
 }
 
@@ -202,7 +240,9 @@ pub fn Chunks.refuse_gap(self) {
   fail Broken.missing(number)
 }
 
-fn Chunks.has_next(self) -> Bool { @unopened.has(@opened.size) }
+fn Chunks.knows_of_more(self) -> Bool { not @unopened.is_empty() or not @removed.is_empty() }
+
+fn Chunks.has_next(self) -> Bool { @unopened.has(@opened.size) and not @has_opened_all() }
 
 fn Chunks.path(self, name: Str) -> Path { "{@folder}/{name}" }
 
@@ -222,6 +262,8 @@ fn Chunks.leave_current(edit self) {
 }
 
 fn Chunks.open_next(edit self) {
+  proved require not @has_opened_all()
+
   position = @opened.size
   name = @unopened.get(position) else panic("the next chunk is there")
   file = io.open(@path(name))
@@ -235,8 +277,12 @@ fn Chunks.open_next(edit self) {
 fn Chunks.read_piece(edit self) -> List<u8>? {
   claim @given == if succeeds and result is some(piece) { old @given + piece } else { old @given }
 
+  is_last = @has_opened_all()
   edit current = @current else return none
   edit chunk = @opened[@opened.size - 1]
+  if is_last and current.final_size is none { current.final_size = current.file.size() }
+  if current.final_size is some(size) and chunk.contents.size >= size { return none }
+
   recent = current.recent.bytes()
   var at = chunk.contents.size
   recent_at = at - recent.size
@@ -297,10 +343,4 @@ spec fn Chunks.knows(self, position: Number) -> Bool {
 
 spec fn Chunks.has_noticed(self, name: Str) -> Bool {
   if position_of(name, @first) is some(position) { @knows(position) } else { true }
-}
-
-pub spec fn Chunks.has_opened_all(self) -> Bool {
-  every position: Number {
-    if @knows(position) { position < @opened.size }
-  }
 }

@@ -76,6 +76,18 @@ test "only chunks that were removed before they were left stay open, and only a 
   expect Fs.open_count() == if is_removed_early { 9 } else { 1 }
 }
 
+test "the last chunk is read as far as it had got when its turn came" {
+  put("0.trace", "a")
+  put("1.trace", "b")
+  var chunks = Chunks.new("t", 0)
+  chunks.scan()
+  chunks.end()
+  append("1.trace", "c")
+  expect chunks.drain() == "abc" and not chunks.has_outrun_end()
+  append("1.trace", "d")
+  expect chunks.drain() == "" and chunks.has_outrun_end()
+}
+
 fn Chunks.hear(edit self, kind: unix.ChangeKind, name: Str) {
   @handle_change(unix.Change { id: 1, kind, name: copy name.bytes })
 }

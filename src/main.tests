@@ -279,6 +279,8 @@ test "the end doesn't wait for the last chunk's writer" with scenarios {
     })
 
     expect process.stdout() == "Final report: 2 lines\n\n{one_pair}"
+    expect complaints(process.stderr())
+      == [`"the trace was ended while it was still being written"}`]
   })
 }
 
@@ -513,6 +515,7 @@ test "the trace ends with the chunks that were there, whatever comes while they'
       writer.close()
       expect process.wait_for_exit(1s) == 0
       expect_final_report_on(process, List.filled_by(last + 2, number => number))
+      expect process.stderr().contains("still being written") == not latecomers.is_empty()
     })
   })
 }

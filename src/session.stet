@@ -89,25 +89,24 @@ fn Session.follow(edit self, edit watch: file_watch.TreeWatch, signals: SignalQu
   claim if succeeds { not has_read_failed() and last Chunks.verify returned _ }
 
   @chunks.scan()
-  var is_report_due = false, has_emptied_watch = false, last_look = Clock.monotonic()
+  var is_report_due = false, last_look = Clock.monotonic()
   loop {
     invariant not has_read_failed()
+
+    if @is_ending and not @chunks.has_ended() {
+      // Only the watch knows of a chunk that came and went.
+      for change in queued_changes(edit watch) { @chunks.handle_change(change) }
+      @chunks.end()
+    }
 
     pause = @read_batch()
     if is_report_due { print_report(@collector.findings, :interim) }
     is_report_due = false
     if @is_ending and pause == :caught_up {
-      // Only the watch knows of a chunk that came and went.
-      if not has_emptied_watch {
-        for change in queued_changes(edit watch) { @chunks.handle_change(change) }
-        has_emptied_watch = true
-        continue
-      }
-
-      if @chunks.gap() is none { return @chunks.verify() }
-
-      // A scan can miss a chunk that arrives while it runs, and still see a later one.
+      // A chunk may have changed since the last scan, and that scan can have missed one that
+      // arrived while it ran, and still seen a later one.
       @chunks.scan()
+      if @chunks.has_opened_all() { break }
       @chunks.refuse_gap()
       continue
     }
@@ -121,6 +120,11 @@ fn Session.follow(edit self, edit watch: file_watch.TreeWatch, signals: SignalQu
 
     // What was written before a signal belongs in its report, even if the watch hasn't said so yet.
     if signal is not none { @chunks.scan() }
+  }
+
+  @chunks.verify()
+  if @chunks.has_outrun_end() {
+    logging.warn("the trace was ended while it was still being written")
   }
 }
 

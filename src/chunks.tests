@@ -111,6 +111,18 @@ test "a chunk that came and went unread is a gap until it's put back" {
   expect chunks.drain() == "b" and chunks.gap() is none
 }
 
+test "a chunk that's renamed just before its turn is a gap until the watch says so" {
+  put("0.trace", "a")
+  put("tmp1.trace", "b")
+  var chunks = Chunks.new("t", 0)
+  chunks.scan()
+  io.rename("t/tmp1.trace", "t/1.trace")
+  expect chunks.next() == :piece("a") and chunks.next() == :paused(:caught_up)
+  expect chunks.gap() == 1
+  chunks.hear(:moved_here, "1.trace")
+  expect chunks.next() == :piece("b")
+}
+
 test "late news of a name that's gone is no gap, if that chunk is there or isn't wanted" {
   for name in ["1.trace", "b2.trace"] { put(name, "x") }
   var chunks = Chunks.new("t", 1)

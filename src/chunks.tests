@@ -123,6 +123,43 @@ test "a chunk that's renamed just before its turn is a gap until the watch says 
   expect chunks.next() == :piece("b")
 }
 
+type Position = Int where 0 <= it < 3
+type Place = usual | renamed | hidden
+type Shuffle = move(Position, Place) | scan | read
+type Shuffles = List<Shuffle> where it.size <= 12
+
+fn path_in(place: Place, number: Int) -> Path {
+  prefix = match place {
+    :usual => ""
+    :renamed => "b"
+    :hidden => "."
+  }
+
+  name = "{prefix}{number}.trace"
+  "t/{name}"
+}
+
+test "wherever chunks go between two looks, they're all read once they're back" (
+  shuffles: Shuffles,
+) {
+  for number in 0..3 { put("{number}.trace", "{number}") }
+  var chunks = Chunks.new("t", 0), places = List.filled(3, Place.usual), bytes = List<u8>()
+  chunks.scan()
+  for shuffle in shuffles {
+    match shuffle {
+      :move(number, place) => {
+        io.rename(path_in(places[number], number), path_in(place, number))
+        places[number] = place
+      }
+      :scan => chunks.scan()
+      :read => if chunks.next() is :piece(piece) { bytes.extend(piece) }
+    }
+  }
+
+  for number, place in places { io.rename(path_in(place, number), path_in(:usual, number)) }
+  expect bytes.utf8_lossy() + chunks.drain() == "012" and chunks.gap() is none
+}
+
 test "late news of a name that's gone is no gap, if that chunk is there or isn't wanted" {
   for name in ["1.trace", "b2.trace"] { put(name, "x") }
   var chunks = Chunks.new("t", 1)

@@ -212,7 +212,6 @@ pub fn Chunks.next(edit self) -> Step {
 
     // The writer may have added its last bytes since the read above.
     if @read_piece() is some(piece) { return :piece(piece) }
-    @leave_current()
     @open_next()
   }
 }
@@ -261,12 +260,17 @@ fn Chunks.leave_current(edit self) {
   @nameless.push(Nameless { position, file: take current.file })
 }
 
+// If the name has gone since it was noticed, this leaves a gap.
 fn Chunks.open_next(edit self) {
   proved require not @has_opened_all()
 
   position = @opened.size
   name = @unopened.get(position) else panic("the next chunk is there")
-  file = io.open(@path(name))
+  file = io.open(@path(name)) catch io.Error { reason: :missing, .. } {
+    return @notice_absent(position, name)
+  }
+
+  @leave_current()
   logging.info("reading a chunk", [("file", "{name}")])
   @opened.push(Opened { name, contents: Fingerprint.new(file) })
   _ = @unopened.swap_remove(position)

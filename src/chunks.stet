@@ -188,7 +188,15 @@ fn highest_in(names: Map<Int, Text>) -> Int {
 
 pub fn Chunks.has_ended(self) -> Bool { @last is not none }
 
-pub fn Chunks.has_opened_all(self) -> Bool { @last is some(last) and last < @opened.size }
+pub fn Chunks.has_opened_all(self) -> Bool {
+  claim if result {
+    @last is some(last) and every position: Number {
+      if position <= last { @opened.get(position) is not none }
+    }
+  }
+
+  @last is some(last) and last < @opened.size
+}
 
 // Returns whether there are signs of more than was read, once all the chunks have been.
 pub fn Chunks.has_outrun_end(self) -> Bool {
@@ -201,6 +209,7 @@ pub fn Chunks.has_outrun_end(self) -> Bool {
 // Returns the next bytes of the trace, or why there are none for now.
 pub fn Chunks.next(edit self) -> Step {
   claim if succeeds and result is :paused(:caught_up) { not @has_next() }
+  claim if succeeds { io.File.next_at never failed _ }  // A failed read isn't a chunk's end.
   claim @given == if succeeds and result is :piece(piece) { old @given + piece } else { old @given }
 
   loop {
@@ -279,6 +288,7 @@ fn Chunks.open_next(edit self) {
 }
 
 fn Chunks.read_piece(edit self) -> List<u8>? {
+  claim if succeeds { io.File.next_at never failed _ }
   claim @given == if succeeds and result is some(piece) { old @given + piece } else { old @given }
 
   is_last = @has_opened_all()

@@ -71,9 +71,9 @@ From the bytes that were read to the histograms and the list of anomalies:
 
 About the chunks:
 - They're opened in the order of their numbers, with none skipped and none twice.
-- Once the collector has heard of a chunk, it never forgets it, even if the file is gone. A report
-  is only called final if each chunk that was heard of when the trace was ended has been opened, and
-  no read of a chunk or the folder failed.
+- Once the collector has heard of a chunk, it never forgets it, even if the file is gone.
+- A report is only called final if each chunk that had been heard of when the trace was ended has
+  been opened, and no read of the folder or of a chunk's next bytes failed.
 
 The proofs say nothing about a run that panics or runs out of memory.
 
@@ -83,7 +83,8 @@ The proofs say nothing about a run that panics or runs out of memory.
 - Reading a chunk's number from its name, and each chunk's bytes to its end.
 - That the collector hears of every chunk, and that a whole trace does get a final report. NOTES.md
   has the one known case in which it can't hear of a chunk.
+- That the trace ends with the chunks that were there, however fast more arrive.
 - The rest of what touches the system: racing writers, links, signals and failing reads.
 
 That a chunk hasn't changed since it was read is checked as the collector runs, within the limits in
-NOTES.md.
+NOTES.md. That check is tested on drawn rewrites, renames and removals.

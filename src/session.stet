@@ -134,6 +134,7 @@ spec fn has_read_failed() -> Bool {
 
 // Returns none if there's more to read right away.
 fn Session.read_batch(edit self) -> Pause? {
+  claim if succeeds and result == :caught_up { last Chunks.next returned :paused(:caught_up) }
   claim if succeeds { not has_read_failed() }
 
   deadline = Clock.monotonic() + batch_time

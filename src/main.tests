@@ -562,3 +562,73 @@ test "whatever read fails, a final report covers the whole trace" with scenarios
     }
   })
 }
+
+// Runs the tool on a folder t that holds these files.
+fn run_on(files: [(Str, Str)], arguments: Str = "--once t") -> scenarios.CommandResult {
+  for (name, text) in files { write_file("t/{name}", text) }
+  run_command(arguments)
+}
+
+const pair_text = "0 sda 1 submit\n5000 sda 1 complete\n"
+
+const one_bucket = """
+  sda: 1 clean pair
+    bucket  microseconds  count
+         2           4-7      1  ########################################
+
+  """
+
+test "the numbered chunks from split -x are read, but aren't the whole trace" with scenarios {
+  with_tool(() => {
+    result = run_on(
+      [
+        ("09.trace", "{pair_text}6000 sda 2 submit\n"),
+        ("0a.trace", "7000 sda 2 complete\n7500 sda 3 submit\n"),
+        ("10.trace", "8000 sda 3 complete\n"),
+      ],
+      "--once --first 9 t",
+    )
+    expect result.exit_code == 1 and result.stderr.contains("0a.trace")
+    expect result.stdout
+      == "Incomplete report: 4 lines, 1 request in flight\n\n{one_bucket}\n"
+        + "1 anomaly\n  line 4: orphan completion: sda tag 3 at 8000 ns\n"
+  })
+}
+
+test "chunks that all lack numbers aren't a trace of 0 lines" with scenarios {
+  with_tool(() => {
+    result = run_on([("aa.trace", "0 sda 1 submit\n"), ("ab.trace", "5000 sda 1 complete\n")])
+    expect result.exit_code == 1
+    expect result.stdout == "Incomplete report: 0 lines, 0 requests in flight\n\n0 anomalies\n"
+    expect result.stderr.contains("aa.trace") and result.stderr.contains("ab.trace")
+  })
+}
+
+test "even an empty file with no number makes the report incomplete" with scenarios {
+  with_tool(() => {
+    result = run_on([("0.trace", pair_text), ("run.trace", "")])
+    expect result.exit_code == 1 and result.stderr.contains("run.trace")
+    expect result.stdout == "Incomplete report: 2 lines, 0 requests in flight\n\n{one_pair}"
+  })
+}
+
+test "hidden files, other suffixes, subfolders and chunks below --first are ignored"
+    with scenarios {
+  with_tool(() => {
+    result = run_on(
+      [
+        ("0.trace", "1 sdb 9 complete\n"),
+        ("1.trace", "{pair_text}6000 sda 2 submit"),
+        (".all.trace", pair_text),
+        ("all.trace.bak", pair_text),
+        ("notes.txt", "fio\n"),
+        ("old.trace/2.trace", pair_text),
+      ],
+      "--once --first 1 t",
+    )
+    expect result.exit_code == 0
+    expect result.stdout
+      == "Final report: 3 lines\n\n{one_bucket}\n"
+        + "1 anomaly\n  line 3: open request: sda tag 2 at 6000 ns\n"
+  })
+}

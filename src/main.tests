@@ -4,6 +4,7 @@ import io
 import server/scenarios {
   HostProcess, becomes_true, main_host, run_command, start_command, wait, write_file,
 }
+import unix
 import ./model
 
 fn with_tool(scene: fn()) {
@@ -630,5 +631,82 @@ test "hidden files, other suffixes, subfolders and chunks below --first are igno
     expect result.stdout
       == "Final report: 3 lines\n\n{one_bucket}\n"
         + "1 anomaly\n  line 3: open request: sda tag 2 at 6000 ns\n"
+  })
+}
+
+table Extra | file: Str                    | looks_like_trace: Bool {
+  letters   | "aa.trace"                   | true
+  hex       | "0a.trace"                   | true
+  too_large | "99999999999999999999.trace" | true
+  hidden    | ".aa.trace"                  | false
+  temporary | "1.trace.tmp"                | false
+}
+
+type ExtraKind = file | folder | link_to_folder | link_to_nothing
+type Clutter = make(Extra, ExtraKind) | remove(Extra) | rename(Extra, Extra)
+type Clutters = List<Clutter> where it.size <= 6
+type Ending = once | signal | signal_while_suspended
+
+fn apply_clutter(clutter: Clutter, edit present: Map<Extra, ExtraKind>) {
+  match clutter {
+    :make(extra, kind) => if not present.has(extra) {
+      present[extra] = kind
+      path: Path = "t/{extra.file}"
+      match kind {
+        :file => io.save(path, pair_text)
+        :folder => io.make_folders(path)
+        :link_to_folder => file_details.make_symlink(".", path)
+        :link_to_nothing => file_details.make_symlink("nowhere", path)
+      }
+    }
+    :remove(extra) => if present.swap_remove(extra) is not none { io.remove("t/{extra.file}") }
+    :rename(from, to) => if not present.has(to) and present.swap_remove(from) is some(kind) {
+      present[to] = kind
+      io.rename("t/{from.file}", "t/{to.file}")
+    }
+  }
+}
+
+test "the report is final exactly if it covers each trace file that was there at the end" (
+  clutters: Clutters,
+  ending: Ending,
+  is_cleared_afterwards: Bool,
+) with scenarios {
+  with_tool(() => {
+    write_file("t/0.trace", pair_text)
+    write_file("t/1.trace", "")
+    main_host().run_function(() => {
+      writer = io.open_to_write("t/0.trace")  // This holds up the report.
+      watcher = if ending is :once { none } else { start_watching() }
+      if watcher is some(process) and ending is :signal_while_suspended { process.signal(:stop) }
+      var present = Map<Extra, ExtraKind>()
+      for clutter in clutters {
+        apply_clutter(clutter, edit present)
+        wait(100ms)
+      }
+
+      process = watcher else start_command("t --once")
+      if ending is not :once {
+        for signal in [unix.SignalKind.term, :cont] { process.signal(signal) }
+      }
+
+      wait(100ms)
+      if is_cleared_afterwards {
+        for extra, _ in present { io.remove("t/{extra.file}") }
+      }
+
+      writer.close()
+
+      left_out = present.keys()
+        .filter(extra => extra.looks_like_trace and present[extra] is :file | :link_to_nothing)
+      if left_out.is_empty() {
+        expect process.wait_for_exit(1s) == 0
+        expect process.stdout() == "Final report: 2 lines\n\n{one_pair}"
+      } else {
+        expect process.wait_for_exit(1s) == 1
+        expect process.stdout() == "Incomplete report: 2 lines, 0 requests in flight\n\n{one_pair}"
+        expect left_out.all(extra => process.stderr().contains(extra.file))
+      }
+    })
   })
 }

@@ -6,7 +6,6 @@
 - **Do devices share tags?** Here they don't, as in the block layer: tag 7 on sda has nothing to do with tag 7 on sdb.
 - **Can a report be final after Linux has dropped the watch's events?** That takes some 16,000 changes while the collector is suspended or far behind. Here it can, with a warning in the log, since a fresh look at the folder finds every chunk that's still there and every gap. The cost: if the trace's last chunks were both written and removed among the dropped events, nothing shows that they existed, and rule 6 can't be kept.
 - **Can a report be final if a chunk changed where the collector couldn't see it?** Here it can, in the cases under "Other rules": chiefly an earlier chunk that's changed and then removed before the collector looks. The alternative is to keep every chunk open, so that removing one would free no space until the run ends.
-- **Can a report be final if a `.trace` file has no number?** Here it can, with a warning, since the file may be no part of the trace. The cost: chunks from `split` with no `-d`, or with `-x`, are wholly or partly left out, and the exit code is 0.
 - **Can a report be final while the tracer is still writing?** Here it can, with a warning, since that's how Ctrl-C ends a test. The cost: `--once` on a folder that's still being copied exits with 0, and shows the cut as open requests and perhaps a malformed line.
 - **May a chunk be a link to a file outside the folder?** Here it may not, and the report is incomplete, since the program may only read the folder that it's given.
 - **Should a signal to stop cut off a report that nobody is reading?** Here it doesn't, so behind a stalled pipe only a signal such as SIGHUP or SIGKILL ends the run. SIGHUP, as from closing the terminal, always ends it with no report.
@@ -19,6 +18,7 @@
 4. I'm told of every completion that has no submit, and of every submit that's still open at the end.
 5. Where the trace was cut into chunks makes no difference to the histograms or the anomalies.
 6. Each chunk counts once, and in order. If part of the trace couldn't be read, the report never passes for the whole.
+7. If the collector can tell that it left out part of the trace that I asked for, the report isn't final and the exit code isn't 0.
 
 ## Other rules
 - Records count in the order that they're written, and aren't sorted by time. Line numbers run through the whole trace, and the last line needs no newline.
@@ -32,5 +32,6 @@
 - The run ends at once, with an incomplete report, if two chunks have one number, a chunk isn't a readable file (as with a link to nothing, or a subfolder that's named like a chunk), the folder is removed, or a chunk that's been read is replaced or changes.
 - To notice a change, a chunk that has been touched is read again and compared by checksum. For the current chunk that's put off until it's left behind or the trace ends, unless its last bytes change. A change to an earlier chunk is missed if the chunk is removed before the collector looks, or if it keeps the size and comes within a few milliseconds of the write before.
 - A chunk can be removed once the next one is being read. If it's removed or moved sooner, the collector can't wait for its writer. So it keeps the last 8 such chunks open, which holds their space on the disk, and the report is incomplete if one of those changes. The collector itself changes no file, and saves nothing, so a new run starts over.
-- Hidden files, other subfolders, other suffixes and chunks below `--first` are ignored. So is a `.trace` file with no number, with a warning. A folder with no chunks is a trace of 0 lines.
+- A `.trace` file with no number makes the report incomplete if it's there when the trace ends, even if it's empty or is removed while the rest is being read. One that was renamed or removed before then only gets a warning. A link counts as such a file unless it leads to a subfolder, and a number of 2^63 or more counts as none.
+- Hidden files, subfolders with no number, other suffixes and chunks below `--first` are ignored. A folder with no chunks is a trace of 0 lines.
 - Signals to stop that come within 200 ms of each other count as one, and so may a later one if the collector has been too busy to look since. With `--once`, the first one gives up.

@@ -44,6 +44,10 @@ A chunk's name ends with its number and `.trace`, as in `0.trace` or `nvme-0001.
 numbers count up by one. Chunks can be cut at any byte and can arrive in any order. To pipe a tracer
 in, use `split -b 10M -d -a 6 --additional-suffix=.trace - traces/`.
 
+A `.trace` file with no number, such as `0a.trace` from `split -x`, isn't read. If one is there when
+the trace ends, the log names it and the report is incomplete. The numbered chunks are still read,
+so beware: the pairs in such a report may span what was skipped, and its anomalies may not be real.
+
 | Anomaly | Meaning |
 |-|-|
 | reused tag | A submit whose tag was still open. None of the overlapping requests becomes a latency |

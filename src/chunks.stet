@@ -20,7 +20,12 @@ const overlap_bytes = 64
 // Each chunk that's kept open after its removal keeps its space on the disk too.
 const max_nameless = 8
 
-pub type Broken = missing(number: Int) | removed(Text) | duplicate(Text, Text) | changed(Text)
+pub type Broken =
+  | missing(number: Int)
+  | removed(Text)
+  | duplicate(Text, Text)
+  | changed(Text)
+  | unnumbered(Text)
 
 pub Broken is Shown {
   fn text(self) -> LogLine {
@@ -29,6 +34,7 @@ pub Broken is Shown {
       :removed(name) => "{name} was removed before it was read"
       :duplicate(one, other) => "{one} and {other} have the same number"
       :changed(name) => "{name} changed after it was read"
+      :unnumbered(name) => "{name} has no number, so it wasn't read"
     }
   }
 }
@@ -63,7 +69,8 @@ pub type Chunks {
   nameless: List<Nameless> = [],  // oldest first
   unopened: Map<Int, Text> = Map(),  // names by position
   removed: Map<Int, Text> = Map(),  // names that were gone before they could be opened
-  unnumbered: Set<Text> = Set(),  // names that have been warned about
+  unnumbered: Set<Text> = Set(),  // .trace files with no number, seen at the last scan or since
+  pub readonly skipped: Text? = none,  // one of those, if there were any when the trace was ended
   last: Int? = none,  // the last position, once the trace has been ended, or -1 if it's empty
   pub readonly given: ProofOnly<List<u8>> = proof_only([]),  // all that `next` has returned
 }
@@ -72,7 +79,9 @@ pub type Chunks {
   claim every position, name in @unopened { position_of(name, @first) == position }
 
   // The end never moves, and no chunk after it is opened.
-  claim every method { old @last is none or @last == old @last }
+  claim every method {
+    old @last is none or (@last == old @last and @skipped == old @skipped)
+  }
   claim if @last is some(last) { @opened.size - 1 <= last }
 
   // No chunk is forgotten, whatever becomes of its file.
@@ -96,6 +105,9 @@ pub fn Chunks.scan(edit self) {
       every name in names { @has_noticed(name) }
     }
   }
+
+  // This comes before the listing, so that a file that's renamed is seen by one name or the other.
+  @unnumbered = Set.of(@unnumbered.keys().filter(name => @has_file(name)))
 
   listed = io.list_names(@folder)
   for at, name in listed {
@@ -132,7 +144,8 @@ fn Chunks.notice(edit self, name: Str) {
 
   if name.starts_with(".") or not name.ends_with(suffix) { return }
   number = number_in(name.trim_suffix(suffix)) else {
-    if @unnumbered.add(name) {
+    if not @unnumbered.has(name) and @has_file(name) {
+      _ = @unnumbered.add(name)
       logging.warn("ignoring a file with no number", [("file", "{name}")])
     }
 
@@ -151,6 +164,15 @@ fn Chunks.notice(edit self, name: Str) {
   }
 
   @unopened[position] = name
+}
+
+// Returns whether the name is taken by anything but a subfolder, even a link that can't be
+// followed.
+fn Chunks.has_file(self, name: Str) -> Bool {
+  entry = file_details.metadata(@path(name), follow: false) else return false
+  if entry.kind is not :link { return entry.kind is not :folder }
+  target = file_details.metadata(@path(name), follow: true) catch _ { return true }
+  target?.kind != :folder
 }
 
 // Deals with a chunk's name that leads to no file.
@@ -175,7 +197,10 @@ pub fn Chunks.end(edit self) {
     if @knows(position) { position <= last }
   }
 
+  claim (@skipped is none) == @unnumbered.is_empty()
+
   @last = max(@opened.size - 1, max(highest_in(@unopened), highest_in(@removed)))
+  @skipped = @unnumbered.keys().first()
 }
 
 fn highest_in(names: Map<Int, Text>) -> Int {

@@ -86,6 +86,7 @@ fn Session.follow(edit self, edit watch: file_watch.TreeWatch, signals: SignalQu
     @chunks.has_opened_all() and last Chunks.next returned :paused(:caught_up)
   }
 
+  claim if succeeds { @chunks.skipped is none }
   claim if succeeds { not has_read_failed() and last Chunks.verify returned _ }
 
   @chunks.scan()
@@ -123,6 +124,7 @@ fn Session.follow(edit self, edit watch: file_watch.TreeWatch, signals: SignalQu
   }
 
   @chunks.verify()
+  if @chunks.skipped is some(name) { fail chunks.Broken.unnumbered(name) }
   if @chunks.has_outrun_end() {
     logging.warn("the trace was ended while it was still being written")
   }

@@ -710,3 +710,17 @@ test "the report is final exactly if it covers each trace file that was there at
     })
   })
 }
+
+test "--once doesn't take a record that's half written for the end of the trace" with scenarios {
+  with_tool(() => {
+    main_host().run_function(() => {
+      writer = io.open_to_write("t/0.trace")
+      writer.add("0 sda 1 submit\n5000 sda 1 comp")
+      result = run_command("t --once")
+      writer.close()
+      expect result.exit_code == 1 and result.stderr.contains("still being written")
+      expect result.stdout
+        == "Incomplete report: 1 line, 1 request in flight\n\nsda: 0 clean pairs\n\n0 anomalies\n"
+    })
+  })
+}

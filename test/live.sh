@@ -111,8 +111,10 @@ grep -q '^Final report: 0 lines$' out
 # since each malformed line that's read adds another.
 mkdir endless
 echo junk > endless/0.trace
-timeout -k 5 10 "$PROGRAM" --once endless > out 2>> endless/0.trace
-grep -q '^Final report' out
+code=0
+timeout -k 5 10 "$PROGRAM" --once endless > out 2>> endless/0.trace || code=$?
+test "$code" = 1
+grep -q '^Incomplete report' out
 
 # A signal is noticed in the middle of a backlog of small chunks. Nobody reads the log for a while,
 # which keeps the collector from getting through them first.

@@ -380,6 +380,12 @@ spec fn Chunks.knows(self, position: Number) -> Bool {
   position < @opened.size or @unopened.has(position) or @removed.has(position)
 }
 
+pub spec fn Chunks.has_opened_all_known(self) -> Bool {
+  every position: Number {
+    if @knows(position) { position < @opened.size }
+  }
+}
+
 spec fn Chunks.has_noticed(self, name: Str) -> Bool {
   if position_of(name, @first) is some(position) { @knows(position) } else { true }
 }

@@ -392,9 +392,9 @@ test "what's added to a chunk after its removal and its turn makes the report in
 // Each of these records is an orphan, so the report shows its time.
 fn orphans(times: [Int]) -> Text { times.map(time => "{time} sda 7 complete\n").join("") }
 
-fn expect_final_report_on(process: HostProcess, times: [Int]) {
+fn expect_report_on(process: HostProcess, title: Str, times: [Int]) {
   rows = process.stdout().lines().map(row => copy row)
-  expect rows[0].starts_with("Final report: {times.size} line")
+  expect rows[0].starts_with("{title} report: {times.size} line")
   for index, time in times {
     expect rows.has("  line {index + 1}: orphan completion: sda tag 7 at {time} ns")
   }
@@ -445,7 +445,7 @@ test "however the chunks are revised, a final report is about what they hold at 
 
     exit_code = process.wait_for_exit(1s)
     if exit_code == 0 {
-      expect_final_report_on(process, times.flat_map(held => copy held))
+      expect_report_on(process, "Final", times.flat_map(held => copy held))
     } else {
       expect not is_harmless and exit_code == 1
       expect process.stdout().starts_with("Incomplete report")
@@ -482,7 +482,7 @@ test "a final report has all that the writers wrote, whatever became of the name
     if process.exit_code() is none { process.signal(:term) }
     exit_code = process.wait_for_exit(2s)
     if exit_code == 0 {
-      expect_final_report_on(process, times.flat_map(held => copy held))
+      expect_report_on(process, "Final", times.flat_map(held => copy held))
     } else {
       expect not gone.is_empty() and exit_code == 1
       expect process.stdout().starts_with("Incomplete report")
@@ -514,8 +514,10 @@ test "the trace ends with the chunks that were there, whatever comes while they'
 
       wait(100ms)
       writer.close()
-      expect process.wait_for_exit(1s) == 0
-      expect_final_report_on(process, List.filled_by(last + 2, number => number))
+      is_whole = not is_once or latecomers.is_empty()
+      expect process.wait_for_exit(1s) == if is_whole { 0 } else { 1 }
+      title = if is_whole { "Final" } else { "Incomplete" }
+      expect_report_on(process, title, List.filled_by(last + 2, number => number))
       expect process.stderr().contains("still being written") == not latecomers.is_empty()
     })
   })
@@ -721,6 +723,52 @@ test "--once doesn't take a record that's half written for the end of the trace"
       expect result.exit_code == 1 and result.stderr.contains("still being written")
       expect result.stdout
         == "Incomplete report: 1 line, 1 request in flight\n\nsda: 0 clean pairs\n\n0 anomalies\n"
+    })
+  })
+}
+
+type Tracing = append | close | next_chunk | fleeting_chunk | unnumbered_file
+type Tracings = List<Tracing> where it.size <= 4
+
+// The tracer acts while the collector is suspended, so that it has only its last look to go by.
+test "--once is final exactly if the tracer has finished, and all that it wrote was read" (
+  tracings: Tracings,
+  is_another_users: Bool,
+) with scenarios {
+  with_tool(() => {
+    main_host().run_function(() => {
+      earlier = io.open_to_write("t/0.trace")  // This holds up the end.
+      var writer: io.File? = io.open_to_write("t/1.trace"), times: List<Int> = [0]
+      if is_another_users {
+        main_host().edit_disk((edit disk) => { disk.user = 1000 })
+      }
+
+      process = start_command("t --once")
+      expect_logged(process, "0.trace")
+      if writer is some(file) { file.add(orphans(times)) }
+      wait(100ms)
+      process.signal(:stop)
+      for step, tracing in tracings {
+        match tracing {
+          :append => if writer is some(file) {
+            file.add(orphans([step]))
+            times.push(step)
+          }
+          :close => writer = none
+          :next_chunk | :fleeting_chunk => io.save("t/2.trace", orphans([100]))
+          :unnumbered_file => io.save("t/aa.trace", orphans([100]))
+        }
+
+        if tracing is :fleeting_chunk { io.remove("t/2.trace") }
+      }
+
+      earlier.close()
+      wait(100ms)
+      process.signal(:cont)
+      is_whole = writer is none and tracings.all(tracing => tracing is :append | :close)
+      expect process.wait_for_exit(1s) == if is_whole { 0 } else { 1 }
+      expect_report_on(process, if is_whole { "Final" } else { "Incomplete" }, times)
+      expect process.stderr().contains("still being written") == not is_whole
     })
   })
 }

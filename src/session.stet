@@ -87,6 +87,7 @@ fn Session.follow(edit self, edit watch: file_watch.TreeWatch, signals: SignalQu
   }
 
   claim if succeeds { @chunks.skipped is none }
+  claim if succeeds and old @is_ending { @chunks.has_opened_all_known() }  // as with --once
   claim if succeeds { not has_read_failed() and last Chunks.verify returned _ }
 
   @chunks.scan()

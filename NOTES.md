@@ -6,7 +6,6 @@
 - **Do devices share tags?** Here they don't, as in the block layer: tag 7 on sda has nothing to do with tag 7 on sdb.
 - **Can a report be final after Linux has dropped the watch's events?** That takes some 16,000 changes while the collector is suspended or far behind. Here it can, with a warning in the log, since a fresh look at the folder finds every chunk that's still there and every gap. The cost: if the trace's last chunks were both written and removed among the dropped events, nothing shows that they existed, and rule 6 can't be kept.
 - **Can a report be final if a chunk changed where the collector couldn't see it?** Here it can, in the cases under "Other rules": chiefly an earlier chunk that's changed and then removed before the collector looks. The alternative is to keep every chunk open, so that removing one would free no space until the run ends.
-- **Can a report be final while the tracer is still writing?** Here it can, with a warning, since that's how Ctrl-C ends a test. The cost: `--once` on a folder that's still being copied exits with 0, and shows the cut as open requests and perhaps a malformed line.
 - **May a chunk be a link to a file outside the folder?** Here it may not, and the report is incomplete, since the program may only read the folder that it's given.
 - **Should a signal to stop cut off a report that nobody is reading?** Here it doesn't, so behind a stalled pipe only a signal such as SIGHUP or SIGKILL ends the run. SIGHUP, as from closing the terminal, always ends it with no report.
 - **What does a trace look like, and how does it end?** The spec gives no record format, no order for the chunks and no way to ask for a report. README.md has the ones that were chosen.
@@ -26,7 +25,7 @@
 - If only some of a reused tag's submits complete, the oldest are the ones listed as open.
 - An interim or incomplete report counts open submits as "in flight", and not as anomalies. An interim report covers what's been read so far, which during a backlog isn't yet all that's in the folder.
 - A chunk is read as it grows, so it may only be appended to. It's left behind once the next one exists and its writer has closed it. The end of the trace waits for that close too, but not for the last chunk's, which is read as far as it has got when its turn comes.
-- The trace ends with the highest chunk that's known at the signal to stop, or at the start of `--once`. Later chunks aren't read. The log warns if there are any, or if the last chunk has grown or is still open.
+- The trace ends with the highest chunk that's known at the signal to stop, or at the start of `--once`. Later chunks aren't read. The log warns if there are any, if a `.trace` file with no number has come since, or if the last chunk has grown or is still open. With `--once` the report is then incomplete. After a signal it's still final, and may show the cut as open requests and a malformed line.
 - Linux only tells root and a file's owner whether it's open. For anyone else, and for a symbolic link, a chunk counts as closed unless the collector has seen it written to since its last close.
 - Reading waits at a missing number, which includes a chunk that was removed or renamed before it was read, even the last one. So a temporary name mustn't look like a chunk's. If it's still missing at the end, the report is incomplete.
 - The run ends at once, with an incomplete report, if two chunks have one number, a chunk isn't a readable file (as with a link to nothing, or a subfolder that's named like a chunk), the folder is removed, or a chunk that's been read is replaced or changes.

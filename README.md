@@ -28,7 +28,7 @@ prints
 |-|-|
 | See a report so far | Send SIGUSR1. The log's first line has the pid |
 | End the trace, and see the final report | Press Ctrl-C or send SIGTERM. It first reads what's in the folder, unless you do so again |
-| Report on a finished trace | `tmp/main --once traces` |
+| Report on a finished trace | `tmp/main --once traces`. If it's still being written, the report is incomplete |
 | Start at a chunk other than 0 | `tmp/main --first 1 traces` |
 
 Reports go to standard output. Standard error gets a line of JSON for each anomaly as it's found.
@@ -78,6 +78,7 @@ About the chunks:
 - Once the collector has heard of a chunk, it never forgets it, even if the file is gone.
 - A report is only called final if each chunk that had been heard of when the trace was ended has
   been opened, and no read of the folder or of a chunk's next bytes failed.
+- With `--once`, that goes for each chunk that was heard of at any time in the run.
 
 The proofs say nothing about a run that panics or runs out of memory.
 

@@ -225,10 +225,15 @@ pub fn Chunks.has_opened_all(self) -> Bool {
 
 // Returns whether there are signs of more than was read, once all the chunks have been.
 pub fn Chunks.has_outrun_end(self) -> Bool {
-  if @knows_of_more() { return true }
+  claim if succeeds and not result { @has_opened_all_known() }
+
+  if @knows_of_more() or not @unnumbered.is_empty() { return true }
   current = @current else return false
   chunk = @opened[@opened.size - 1]
-  current.file.size() > chunk.contents.size or io.is_open_for_writing(@path(chunk.name)) == true
+
+  // The size comes last, since a writer may add to the chunk and close it between the two looks.
+  @writers.is_open(chunk.name, io.is_open_for_writing(@path(chunk.name)))
+    or current.file.size() > chunk.contents.size
 }
 
 // Returns the next bytes of the trace, or why there are none for now.

@@ -740,6 +740,8 @@ test "--once is final exactly if the tracer has finished, and all that it wrote 
       earlier = io.open_to_write("t/0.trace")  // This holds up the end.
       var writer: io.File? = io.open_to_write("t/1.trace"), times: List<Int> = [0]
       if is_another_users {
+        // The collector runs as the owner of 0.trace, and 1.trace is root's.
+        file_details.chown("t/0.trace", 1000, none)
         main_host().edit_disk((edit disk) => { disk.user = 1000 })
       }
 

@@ -29,15 +29,21 @@ const max_polls = 100
 
 pub data OutputLost { cause: io.Error }
 
-data Interrupted {}
+type Unfinished = interrupted | still_growing
 
-Interrupted is Shown {
-  fn text(self) -> LogLine { "interrupted before all of it was read" }
+Unfinished is Shown {
+  fn text(self) -> LogLine {
+    match self {
+      :interrupted => "interrupted before all of it was read"
+      :still_growing => "--once needs a trace that has finished"
+    }
+  }
 }
 
 type Session {
   chunks: Chunks,
   collector: Collector,
+  is_once: Bool,
   is_ending: Bool,  // The trace ends with what's in the folder.
   last_stop: MonotonicTime? = none,
   logged_count: Size = 0,
@@ -61,6 +67,7 @@ pub fn run(folder: Path, first: chunks.Number, once: Bool, signals: SignalQueue)
   var session = Session {
     chunks: Chunks.new(folder, first),
     collector: Collector.new(),
+    is_once: once,
     is_ending: once,
   }
 
@@ -87,7 +94,7 @@ fn Session.follow(edit self, edit watch: file_watch.TreeWatch, signals: SignalQu
   }
 
   claim if succeeds { @chunks.skipped is none }
-  claim if succeeds and old @is_ending { @chunks.has_opened_all_known() }  // as with --once
+  claim if succeeds and old @is_once { @chunks.has_opened_all_known() }
   claim if succeeds { not has_read_failed() and last Chunks.verify returned _ }
 
   @chunks.scan()
@@ -96,8 +103,7 @@ fn Session.follow(edit self, edit watch: file_watch.TreeWatch, signals: SignalQu
     invariant not has_read_failed()
 
     if @is_ending and not @chunks.has_ended() {
-      // Only the watch knows of a chunk that came and went.
-      for change in queued_changes(edit watch) { @chunks.handle_change(change) }
+      @catch_up(edit watch)
       @chunks.end()
     }
 
@@ -124,11 +130,32 @@ fn Session.follow(edit self, edit watch: file_watch.TreeWatch, signals: SignalQu
     if signal is not none { @chunks.scan() }
   }
 
+  @check_end(edit watch)
+}
+
+// Once the last chunk has been read, fails if that still isn't the whole trace.
+fn Session.check_end(edit self, edit watch: file_watch.TreeWatch) {
+  proved require @chunks.has_opened_all()
+  claim if succeeds { @chunks.has_opened_all() and @chunks.skipped is none }
+  claim if succeeds and old @is_once { @chunks.has_opened_all_known() }
+  claim if succeeds { not has_read_failed() and last Chunks.verify returned _ }
+
   @chunks.verify()
   if @chunks.skipped is some(name) { fail chunks.Broken.unnumbered(name) }
+  @catch_up(edit watch)
   if @chunks.has_outrun_end() {
     logging.warn("the trace was ended while it was still being written")
+
+    // A signal asks for the trace so far, but --once asks for all of it.
+    if @is_once { fail Unfinished.still_growing }
   }
+}
+
+// Only the watch knows of a chunk that came and went, or of another user's writes.
+fn Session.catch_up(edit self, edit watch: file_watch.TreeWatch) {
+  claim if succeeds { not has_read_failed() }
+
+  for change in queued_changes(edit watch) { @chunks.handle_change(change) }
 }
 
 spec fn has_read_failed() -> Bool {
@@ -196,7 +223,7 @@ table wait_after(pause: Pause?) -> Duration {
 // time of its own, so it counts as a repeat if it could be one, however late it's seen.
 fn Session.handle_stop(edit self, sent_after: MonotonicTime, seen_at: MonotonicTime) {
   if @last_stop is some(last) and sent_after - last < repeat_window { return }
-  if @is_ending { fail Interrupted {} }
+  if @is_ending { fail Unfinished.interrupted }
   logging.info("ending once the folder has been read")
   @is_ending = true
   @last_stop = seen_at

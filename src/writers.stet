@@ -23,13 +23,14 @@ pub fn Writers.note(edit self, name: Str, change: unix.ChangeKind, now: Monotoni
   }
 }
 
-// `is_open` is the system's answer, if it gave one.
-pub fn Writers.is_busy(self, name: Str, is_open: Bool?, now: MonotonicTime) -> Bool {
-  if is_open == true { return true }
-  match @unclosed.get(name) {
-    none => false
-    some(:written) => is_open is none
-    // A new file is reported just before it starts to count as open, so a "no" isn't trusted yet.
-    some(:created(at)) => now - at < link_wait
-  }
+// `answer` is the system's, if it gave one.
+pub fn Writers.is_open(self, name: Str, answer: Bool?) -> Bool {
+  answer else (@unclosed.get(name) is some(:written))
+}
+
+pub fn Writers.is_busy(self, name: Str, answer: Bool?, now: MonotonicTime) -> Bool {
+  if @is_open(name, answer) { return true }
+
+  // A new file is reported just before it starts to count as open, so a "no" isn't trusted yet.
+  @unclosed.get(name) is some(:created(at)) and now - at < link_wait
 }

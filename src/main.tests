@@ -774,3 +774,49 @@ test "--once is final exactly if the tracer has finished, and all that it wrote 
     })
   })
 }
+
+type Switch = repoint_link | move_parent | remove_and_remake
+
+// Sets up runs/now/t, which the path that this returns leads to.
+fn set_up_switch(switch: Switch) -> Str {
+  io.make_folders("runs/now/t")
+  if switch is not :repoint_link { return "runs/now/t" }
+  file_details.make_symlink("runs/now/t", "cur")
+  "cur"
+}
+
+// Makes that path lead to a new folder, and returns the new folder's own path.
+fn switch_folder(switch: Switch) -> Path {
+  match switch {
+    :repoint_link => {
+      io.make_folders("runs/next")
+      file_details.make_symlink("runs/next", "new")
+      io.rename("new", "cur")
+      return "runs/next"
+    }
+    :move_parent => io.rename("runs/now", "runs/old")
+    :remove_and_remake => io.remove_tree("runs/now/t")
+  }
+
+  io.make_folders("runs/now/t")
+  "runs/now/t"
+}
+
+test "a submit isn't paired with a completion in the folder that took its place" with scenarios {
+  with_tool(() => {
+    switch = each(Switch.all)
+    main_host().run_function(() => {
+      process = start_command(set_up_switch(switch))
+      io.save("runs/now/t/0.trace", "0 sda 1 submit\n")
+      expect_logged(process, "0.trace")
+      wait(100ms)
+      process.signal(:stop)
+      io.save("{switch_folder(switch)}/1.trace", "9000000000 sda 1 complete\n")
+      process.signal(:term)
+      process.signal(:cont)
+      expect process.wait_for_exit(1s) == 1
+      expect process.stdout()
+        == "Incomplete report: 1 line, 1 request in flight\n\nsda: 0 clean pairs\n\n0 anomalies\n"
+    })
+  })
+}

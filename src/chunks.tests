@@ -267,3 +267,49 @@ test "a chunk whose arrival was among lost events is found" {
   expect chunks.next() is :piece(piece) and piece == "a"
   expect Log.lines[0].starts_with("warn: the watch lost events")
 }
+
+type Look = repoint | scan | hear(Position) | read
+type Looks = List<Look> where it.size <= 16
+
+test "however the path goes back and forth, all the bytes are from the first folder" (
+  looks: Looks,
+  first_count: Position,
+  are_links: Bool,
+) {
+  for (folder, count) in [("a", first_count + 1), ("b", 3)] {
+    io.make_folders("./{folder}")
+    for number in 0..count {
+      name = if are_links { "{folder}{number}" } else { "{number}.trace" }
+      io.save("./{folder}/{name}", "{folder}{number}")
+      if are_links {
+        file_details.make_symlink_below(
+          io.Folder.open_to_edit("./{folder}"),
+          "{number}.trace",
+          name,
+        )
+      }
+    }
+  }
+
+  file_details.make_symlink("a", "cur")
+  var chunks = Chunks.new("cur", 0), bytes = List<u8>(), is_first = true
+  for look in looks {
+    // Reading on after a failure stands for a path that's put back before the collector's check.
+    {
+      match look {
+        :repoint => {
+          is_first = not is_first
+          io.remove("cur")
+          file_details.make_symlink(if is_first { "a" } else { "b" }, "cur")
+        }
+        :scan => chunks.scan()
+        :hear(number) => chunks.hear(:closed_after_write, "{number}.trace")
+        :read => if chunks.next() is :piece(piece) { bytes.extend(piece) }
+      }
+    } catch _ {
+      expect not is_first
+    }
+  }
+
+  expect "a0a1a2".bytes.starts_with(bytes)
+}

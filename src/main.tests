@@ -820,3 +820,47 @@ test "a submit isn't paired with a completion in the folder that took its place"
     })
   })
 }
+
+type Aftermath = write(Position) | ask_for_report | resume
+type Aftermaths = List<Aftermath> where it.size <= 5
+
+test "once the path leads elsewhere, nothing there counts, and the last report is incomplete" (
+  switch: Switch,
+  old_count: Position,
+  is_once: Bool,
+  is_unseen: Bool,
+  aftermath: Aftermaths,
+) with scenarios {
+  with_tool(() => main_host().run_function(() => {
+    path = set_up_switch(switch)
+    for number in 0..old_count { io.save("runs/now/t/{number}.trace", orphans([number])) }
+
+    // --once is only still running if a chunk's writer holds it up.
+    runs_once = is_once and old_count == 2
+    writer = if runs_once { some(io.open_to_write("runs/now/t/0.trace")) } else { none }
+    process = start_command(if runs_once { "{path} --once" } else { path })
+    wait(100ms)
+    if is_unseen { process.signal(:stop) }
+    folder = switch_folder(switch)
+    for after in aftermath {
+      match after {
+        :write(number) => io.save("{folder}/{number}.trace", "0 intruder 1 complete\n")
+        :ask_for_report => if process.exit_code() is none { process.signal(:usr1) }
+        :resume => if process.exit_code() is none { process.signal(:cont) }
+      }
+
+      wait(100ms)
+    }
+
+    if take writer is some(file) { file.close() }
+    if process.exit_code() is none {
+      if not runs_once { process.signal(:term) }
+      process.signal(:cont)
+    }
+
+    expect process.wait_for_exit(1s) == 1
+    expect not process.stdout().contains("intruder") and not process.stderr().contains("intruder")
+    titles = process.stdout().lines().filter(row => row.contains(" report: ")).map(row => copy row)
+    expect titles.last() is some(title) and title.starts_with("Incomplete")
+  }))
+}

@@ -18,6 +18,7 @@
 5. Where the trace was cut into chunks makes no difference to the histograms or the anomalies.
 6. Each chunk counts once, and in order. If part of the trace couldn't be read, the report never passes for the whole.
 7. If the collector can tell that it left out part of the trace that I asked for, the report isn't final and the exit code isn't 0.
+8. A report never mixes the chunks of two folders.
 
 ## Other rules
 - Records count in the order that they're written, and aren't sorted by time. Line numbers run through the whole trace, and the last line needs no newline.
@@ -29,6 +30,7 @@
 - Linux only tells root and a file's owner whether it's open. For anyone else, and for a symbolic link, a chunk counts as closed unless the collector has seen it written to since its last close.
 - Reading waits at a missing number, which includes a chunk that was removed or renamed before it was read, even the last one. So a temporary name mustn't look like a chunk's. If it's still missing at the end, the report is incomplete.
 - The run ends at once, with an incomplete report, if two chunks have one number, a chunk isn't a readable file (as with a link to nothing, or a subfolder that's named like a chunk), the folder is removed, or a chunk that's been read is replaced or changes.
+- Only the folder that the path led to at the start is read. If the path comes to lead to another, the run ends with an incomplete report. The collector looks twice a second, at each signal and at the end, so it can miss a path that goes away and comes back. A path that leads nowhere ends the run too, at the latest at the next signal, unless it's put back first.
 - To notice a change, a chunk that has been touched is read again and compared by checksum. For the current chunk that's put off until it's left behind or the trace ends, unless its last bytes change. A change to an earlier chunk is missed if the chunk is removed before the collector looks, or if it keeps the size and comes within a few milliseconds of the write before.
 - A chunk can be removed once the next one is being read. If it's removed or moved sooner, the collector can't wait for its writer. So it keeps the last 8 such chunks open, which holds their space on the disk, and the report is incomplete if one of those changes. The collector itself changes no file, and saves nothing, so a new run starts over.
 - A `.trace` file with no number makes the report incomplete if it's there when the trace ends, even if it's empty or is removed while the rest is being read. One that was renamed or removed before then only gets a warning. A link counts as such a file unless it leads to a subfolder, and a number of 2^63 or more counts as none.

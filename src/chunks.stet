@@ -9,6 +9,7 @@ import streams
 import system
 import unix
 import ./fingerprint { Fingerprint }
+import ./folder { Folder }
 import ./writers { Writers }
 
 const suffix = ".trace"
@@ -61,7 +62,7 @@ type Nameless { position: Int, file: io.File }
 
 // A chunk's position is its number less `first`.
 pub type Chunks {
-  folder: Path,
+  pub readonly folder: Folder,
   first: Number,
   writers: Writers,
   opened: List<Opened> = [],
@@ -93,23 +94,25 @@ pub type Chunks {
 
 pub type Number = Int where 0 <= it
 
-pub fn Chunks.new(folder: Path, first: Number) -> Chunks {
-  claim result.given.size == 0
+pub fn Chunks.new(path: Path, first: Number) -> Chunks {
+  claim if succeeds { result.given.size == 0 }
 
-  Chunks { folder, first, writers: Writers.new() }
+  Chunks { folder: Folder.new(path), first, writers: Writers.new() }
 }
 
 pub fn Chunks.scan(edit self) {
   claim if succeeds {
-    any io.list_names(_) returned names {
+    any Folder.list_names(_) returned names {
       every name in names { @has_noticed(name) }
     }
   }
 
+  @folder.check_path()
+
   // This comes before the listing, so that a file that's renamed is seen by one name or the other.
   @unnumbered = Set.of(@unnumbered.keys().filter(name => @has_file(name)))
 
-  listed = io.list_names(@folder)
+  listed = @folder.list_names()
   for at, name in listed {
     invariant every done in listed[..at] { @has_noticed(done) }
 
@@ -133,7 +136,7 @@ pub fn Chunks.handle_change(edit self, change: unix.Change) {
       logging.warn("the watch lost events, so a last chunk that came and went would be missed")
       @scan()
     }
-    :watch_ended => fail io.error(@folder, :missing)
+    :watch_ended => fail @folder.error("", :missing)
     :metadata_changed | :unreadable => {}
   }
 }
@@ -154,12 +157,12 @@ fn Chunks.notice(edit self, name: Str) {
 
   if number < @first { return }
   position = number - @first
-  now = file_details.metadata(@path(name), follow: true) else return @notice_absent(position, name)
-  if now.kind is not :file { fail io.error(@path(name), :not_file) }
+  now = @folder.target(name) else return @notice_absent(position, name)
+  if now.kind is not :file { fail @folder.error(name, :not_file) }
   if position < @opened.size { return @check_unchanged(position, name, now) }
 
   // The other name may be gone, if the chunk was renamed.
-  if @unopened.get(position) is some(other) and other != name and io.exists(@path(other)) {
+  if @unopened.get(position) is some(other) and other != name and @folder.entry(other) is not none {
     fail Broken.duplicate(other, name)
   }
 
@@ -169,9 +172,9 @@ fn Chunks.notice(edit self, name: Str) {
 // Returns whether the name is taken by anything but a subfolder, even a link that can't be
 // followed.
 fn Chunks.has_file(self, name: Str) -> Bool {
-  entry = file_details.metadata(@path(name), follow: false) else return false
+  entry = @folder.entry(name) else return false
   if entry.kind is not :link { return entry.kind is not :folder }
-  target = file_details.metadata(@path(name), follow: true) catch _ { return true }
+  target = @folder.target(name) catch _ { return true }
   target?.kind != :folder
 }
 
@@ -180,9 +183,7 @@ fn Chunks.notice_absent(edit self, position: Number, name: Str) {
   claim if succeeds { @knows(position) }
 
   if @opened.get(position)?.name == name { return }  // Removing it lost nothing.
-  if file_details.metadata(@path(name), follow: false)?.kind == :link {
-    fail io.error(@path(name), :missing)
-  }
+  if @folder.entry(name)?.kind == :link { fail @folder.error(name, :missing) }
 
   // The trace is known to go this far, though there may be no later chunk to show the gap.
   if position >= @opened.size { @removed[position] = name }
@@ -232,7 +233,7 @@ pub fn Chunks.has_outrun_end(self) -> Bool {
   chunk = @opened[@opened.size - 1]
 
   // The size comes last, since a writer may add to the chunk and close it between the two looks.
-  @writers.is_open(chunk.name, io.is_open_for_writing(@path(chunk.name)))
+  @writers.is_open(chunk.name, @folder.is_open_for_writing(chunk.name))
     or current.file.size() > chunk.contents.size
 }
 
@@ -282,10 +283,8 @@ fn Chunks.knows_of_more(self) -> Bool { not @unopened.is_empty() or not @removed
 
 fn Chunks.has_next(self) -> Bool { @unopened.has(@opened.size) and not @has_opened_all() }
 
-fn Chunks.path(self, name: Str) -> Path { "{@folder}/{name}" }
-
 fn Chunks.is_being_written(self, name: Str) -> Bool {
-  @writers.is_busy(name, io.is_open_for_writing(@path(name)), Clock.monotonic())
+  @writers.is_busy(name, @folder.is_open_for_writing(name), Clock.monotonic())
 }
 
 fn Chunks.leave_current(edit self) {
@@ -293,7 +292,7 @@ fn Chunks.leave_current(edit self) {
   current = @current.take() else return
   position = @opened.size - 1
   chunk = @opened[position]
-  now = file_details.metadata(@path(chunk.name), follow: true)
+  now = @folder.target(chunk.name)
   if now is some(found) and chunk.contents.is_same_file(found) { return }
   if @nameless.size == max_nameless { _ = @nameless.remove(0) }
   @nameless.push(Nameless { position, file: take current.file })
@@ -305,7 +304,7 @@ fn Chunks.open_next(edit self) {
 
   position = @opened.size
   name = @unopened.get(position) else panic("the next chunk is there")
-  file = io.open(@path(name)) catch io.Error { reason: :missing, .. } {
+  file = @folder.open(name) catch io.Error { reason: :missing, .. } {
     return @notice_absent(position, name)
   }
 
@@ -346,7 +345,6 @@ fn Chunks.read_piece(edit self) -> List<u8>? {
 
 // Only the current chunk may still grow, and none may be replaced.
 fn Chunks.check_unchanged(edit self, position: Int, name: Str, now: unix.Metadata) {
-  path = @path(name)
   is_current = position == @opened.size - 1
   edit chunk = @opened[position]
   if not chunk.contents.is_same_file(now) {
@@ -354,7 +352,9 @@ fn Chunks.check_unchanged(edit self, position: Int, name: Str, now: unix.Metadat
   }
 
   if is_current or not chunk.needs_verifying(now) { return }
-  file = io.open(path) catch io.Error { reason: :missing, .. } { return }  // It may be removed.
+
+  // It may be removed.
+  file = @folder.open(name) catch io.Error { reason: :missing, .. } { return }
   chunk.verify(file)
 }
 

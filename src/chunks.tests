@@ -66,6 +66,7 @@ test "removing a chunk that has been opened loses nothing" {
 
 test "only chunks that were removed before they were left stay open, and only a few" {
   is_removed_early = each(false, true)
+  io.make_folders("t")
   var chunks = Chunks.new("t", 0)
   for number in 0..20 {
     put("{number}.trace", "a")
@@ -73,7 +74,7 @@ test "only chunks that were removed before they were left stay open, and only a 
     if is_removed_early { io.remove("t/{number}.trace") }
   }
 
-  expect Fs.open_count() == if is_removed_early { 9 } else { 1 }
+  expect Fs.open_count() == 1 + (if is_removed_early { 9 } else { 1 })  // The folder is open too.
 }
 
 test "the last chunk is read as far as it had got when its turn came" {
@@ -232,6 +233,13 @@ test "a link to nothing can't be a chunk, wherever it comes" {
   name = each("b0.trace", "1.trace", "2.trace")
   file_details.make_symlink("nowhere", "t/{name}")
   expect chunks.drain() fails io.Error { reason: :missing, .. }
+}
+
+test "a link that can't be followed is named in the failure" {
+  io.make_folders("t")
+  file_details.make_symlink("0.trace", "t/0.trace")
+  var chunks = Chunks.new("t", 0)
+  expect chunks.drain() fails io.Error { path: "t/0.trace", reason: :invalid, .. }
 }
 
 test "a link is read through, and its target can be removed afterwards" {

@@ -864,3 +864,29 @@ test "once the path leads elsewhere, nothing there counts, and the last report i
     expect titles.last() is some(title) and title.starts_with("Incomplete")
   }))
 }
+
+test "a folder that's replaced or removed ends the run with no signal, and says why"
+    with scenarios {
+  with_tool(() => main_host().run_function(() => {
+    process = start_command(set_up_switch(:repoint_link))
+    expect_logged(process, "watching")
+    is_replaced = each(true, false)
+    if is_replaced { _ = switch_folder(:repoint_link) } else { io.remove("runs/now/t") }
+    expect process.wait_for_exit(1s) == 1
+    expect process.stderr().contains(if is_replaced { "another folder" } else { "no such file" })
+  }))
+}
+
+test "a link that's made again, to the same folder, loses nothing" with scenarios {
+  with_tool(() => main_host().run_function(() => {
+    process = start_command(set_up_switch(:repoint_link))
+    expect_logged(process, "watching")
+    io.remove("cur")
+    io.open_to_write("runs/now/t/0.trace").add(pair_text)  // A rename now would end the watch.
+    wait(2s)
+    file_details.make_symlink("runs/now/t", "cur")
+    process.signal(:term)
+    expect process.wait_for_exit(1s) == 0
+    expect process.stdout() == "Final report: 2 lines\n\n{one_pair}"
+  }))
+}

@@ -18,6 +18,10 @@ const batch_time = 100ms
 // Linux reports a close just before the file stops counting as open.
 const writer_poll = 50ms
 
+// How often to look at where the folder's path leads. The watch can't tell, and may not even report
+// the removal of a folder that's open.
+const folder_poll = 500ms
+
 // Signals to stop that are this close together count as one. `timeout`, for one, sends two.
 const repeat_window = 200ms
 
@@ -60,16 +64,16 @@ pub fn run(folder: Path, first: chunks.Number, once: Bool, signals: SignalQueue)
     last print_report(_, coverage) returned _ and coverage == result
   }
 
-  // The watch begins before the first scan, so that no chunk can arrive unseen between the two.
-  var watch = file_watch.watch_tree_filtered(folder, [], is_subfolder)
-  logging.log(:info, "watching", numbers: [("pid", Process.pid())])
-
   var session = Session {
     chunks: Chunks.new(folder, first),
     collector: Collector.new(),
     is_once: once,
     is_ending: once,
   }
+
+  // The watch begins before the first scan, so that no chunk can arrive unseen between the two.
+  var watch = file_watch.watch_tree_filtered(folder, [], is_subfolder)
+  logging.log(:info, "watching", numbers: [("pid", Process.pid())])
 
   session.follow(edit watch, signals) catch e {
     if e is OutputLost(lost) { fail lost }
@@ -122,6 +126,7 @@ fn Session.follow(edit self, edit watch: file_watch.TreeWatch, signals: SignalQu
     @log_new_gap()
     (changes, signal) = wait_for_news(edit watch, signals, wait_after(pause))
     previous_look = replace(edit last_look, Clock.monotonic())
+    @chunks.folder.check_not_lost()
     for change in changes { @chunks.handle_change(change) }
     is_report_due = signal == :usr1
     if signal is some(:int | :term) { @handle_stop(previous_look, last_look) }
@@ -143,6 +148,7 @@ fn Session.check_end(edit self, edit watch: file_watch.TreeWatch) {
   @chunks.verify()
   if @chunks.skipped is some(name) { fail chunks.Broken.unnumbered(name) }
   @catch_up(edit watch)
+  @chunks.folder.check_path()
   if @chunks.has_outrun_end() {
     logging.warn("the trace was ended while it was still being written")
 
@@ -216,7 +222,7 @@ fn queued_changes(edit watch: file_watch.TreeWatch) -> List<unix.Change> {
 table wait_after(pause: Pause?) -> Duration {
   none                  => 1ms
   some(:writer_is_busy) => writer_poll
-  some(:caught_up)      => forever
+  some(:caught_up)      => folder_poll
 }
 
 // The first signal ends the trace, and another gives up on reading the rest of it. A signal has no

@@ -30,6 +30,14 @@ finish() {
   collector=
 }
 
+expect_incomplete() {
+  code=0
+  wait "$collector" || code=$?
+  collector=
+  test "$code" = 1
+  grep -q '^Incomplete report' out
+}
+
 # A chunk is read with no prompting, and isn't left behind while its writer has it open.
 start slow
 exec 3> slow/0.trace
@@ -91,12 +99,30 @@ echo '1 sda 7 submit' > vanishing/0.trace
 rm vanishing/0.trace
 kill -TERM "$pid"
 kill -CONT "$pid"
-code=0
-wait "$collector" || code=$?
-collector=
-test "$code" = 1
-grep -q '^Incomplete report' out
+expect_incomplete
 grep -q '0.trace.* was removed before it was read' log
+
+# The path comes to lead to another folder, which Linux doesn't report.
+mkdir parent
+start parent/run
+echo '0 sda 1 submit' > parent/run/0.trace
+kill -USR1 "$pid"
+wait_for out 'Interim report: 1 line,'
+kill -STOP "$pid"
+mv parent old_parent
+mkdir -p parent/run
+echo '9000000000 sda 1 complete' > parent/run/1.trace
+kill -TERM "$pid"
+kill -CONT "$pid"
+expect_incomplete
+grep -q '^sda: 0 clean pairs$' out
+grep -q 'leads to another folder' log
+
+# Nor does it report the removal of a folder that's open.
+start removed
+rmdir removed
+wait_for log 'no such file or folder'
+expect_incomplete
 
 # A writer that never pauses doesn't hold up the end.
 start busy
@@ -129,8 +155,4 @@ for _ in 1 2 3; do
   head -c 50000 <&4 > log
 done
 cat <&4 > log
-code=0
-wait "$collector" || code=$?
-collector=
-test "$code" = 1
-grep -q '^Incomplete report' out
+expect_incomplete

@@ -149,7 +149,7 @@ test "SIGUSR1 reports so far, and a signal to stop reports on all that was writt
     expect becomes_true(1s, () => process.stdout() == interim)
 
     write_file("t/1.trace", "00 sda 7 complete\n")
-    process.signal(each(:int, :term))
+    process.signal(each(:int, :term, :hup))
     expect process.wait_for_exit(1s) == 0
     expect process.stdout() == "{interim}Final report: 2 lines\n\n{one_pair}"
   })

@@ -890,3 +890,45 @@ test "a link that's made again, to the same folder, loses nothing" with scenario
     expect process.stdout() == "Final report: 2 lines\n\n{one_pair}"
   }))
 }
+
+type Stop = int | term | hup
+type Stops = List<Stop> where 1 <= it.size <= 3
+
+fn send(process: HostProcess, stop: Stop) {
+  process.signal(match stop {
+    :int => :int
+    :term => :term
+    :hup => :hup
+  })
+}
+
+// A hangup often comes twice, from the shell and from Linux.
+test "whichever signals ask it to stop, and whenever, what was read is reported" (
+  burst: Stops,
+  later: Stop?,
+  is_once: Bool,
+) with scenarios {
+  with_tool(() => main_host().run_function(() => {
+    writer = io.open_to_write("t/0.trace")  // This holds up the end.
+    writer.add(pair_text)
+    io.save("t/1.trace", "")
+    process = start_command(if is_once { "t --once" } else { "t" })
+    expect_logged(process, "0.trace")
+    for stop in burst {
+      if process.exit_code() is none { send(process, stop) }
+      wait(10ms)
+    }
+
+    wait(1s)
+    if later is some(stop) and not is_once { send(process, stop) }
+    wait(100ms)
+    writer.close()
+    if is_once or later is not none {
+      expect process.wait_for_exit(1s) == 1
+      expect process.stdout() == "Incomplete report: 2 lines, 0 requests in flight\n\n{one_pair}"
+    } else {
+      expect process.wait_for_exit(1s) == 0
+      expect process.stdout() == "Final report: 2 lines\n\n{one_pair}"
+    }
+  }))
+}

@@ -7,7 +7,7 @@
 - **Can a report be final after Linux has dropped the watch's events?** That takes some 16,000 changes while the collector is suspended or far behind. Here it can, with a warning in the log, since a fresh look at the folder finds every chunk that's still there and every gap. The cost: if the trace's last chunks were both written and removed among the dropped events, nothing shows that they existed, and rule 6 can't be kept.
 - **Can a report be final if a chunk changed where the collector couldn't see it?** Here it can, in the cases under "Other rules": chiefly an earlier chunk that's changed and then removed before the collector looks. The alternative is to keep every chunk open, so that removing one would free no space until the run ends.
 - **May a chunk be a link to a file outside the folder?** Here it may not, and the report is incomplete, since the program may only read the folder that it's given.
-- **Should a signal to stop cut off a report that nobody is reading?** Here it doesn't, so behind a stalled pipe only a signal such as SIGHUP or SIGKILL ends the run. SIGHUP, as from closing the terminal, always ends it with no report.
+- **Should a signal to stop cut off a report that nobody is reading?** Here it doesn't, so behind a stalled pipe only a signal such as SIGKILL ends the run.
 - **What does a trace look like, and how does it end?** The spec gives no record format, no order for the chunks and no way to ask for a report. README.md has the ones that were chosen.
 
 ## Rules that must always hold
@@ -35,4 +35,5 @@
 - A chunk can be removed once the next one is being read. If it's removed or moved sooner, the collector can't wait for its writer. So it keeps the last 8 such chunks open, which holds their space on the disk, and the report is incomplete if one of those changes. The collector itself changes no file, and saves nothing, so a new run starts over.
 - A `.trace` file with no number makes the report incomplete if it's there when the trace ends, even if it's empty or is removed while the rest is being read. One that was renamed or removed before then only gets a warning. A link counts as such a file unless it leads to a subfolder, and a number of 2^63 or more counts as none.
 - Hidden files, subfolders with no number, other suffixes and chunks below `--first` are ignored. A folder with no chunks is a trace of 0 lines.
+- If the log can't be written, as when its terminal has gone, its lines are lost. That changes neither the report nor the exit code.
 - Signals to stop that come within 200 ms of each other count as one, and so may a later one if the collector has been too busy to look since. With `--once`, the first one gives up.

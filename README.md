@@ -27,11 +27,14 @@ prints
 | To | Do |
 |-|-|
 | See a report so far | Send SIGUSR1. The log's first line has the pid |
-| End the trace, and see the final report | Press Ctrl-C or send SIGTERM. It first reads what's in the folder, unless you do so again |
+| End the trace, and see the final report | Press Ctrl-C, or send SIGTERM or SIGHUP. It first reads what's in the folder, unless you do so again |
 | Report on a finished trace | `tmp/main --once traces`. If it's still being written, the report is incomplete |
 | Start at a chunk other than 0 | `tmp/main --first 1 traces` |
 
 Reports go to standard output. Standard error gets a line of JSON for each anomaly as it's found.
+Send the reports to a file, and a dropped connection still leaves you the final one. Under `nohup`,
+SIGHUP does nothing, and the run goes on.
+
 The exit code is 0 if the whole trace was read, even with anomalies, 1 if it wasn't, 2 for a wrong
 command line or a folder that can't be watched, and 3 if a report couldn't be written.
 

@@ -7,7 +7,7 @@ import ./chunks
 import ./session
 
 // Pairs the submits and completions in a folder of trace chunks, and prints latency histograms.
-// SIGUSR1 prints a report so far. Ctrl-C or SIGTERM ends the trace, and prints the final one.
+// SIGUSR1 prints a report so far. Ctrl-C, SIGTERM or SIGHUP ends the trace, with a final report.
 data Options {
   folder: cli.File,
   once: Bool,                // end the trace with the chunks that are there now
@@ -17,7 +17,8 @@ data Options {
 Options is cli.Cli { folder as "FOLDER" }
 
 fn run(options: Options) -> u8 {
-  coverage = sockets.receive_signals([:usr1, :int, :term], signals => {
+  // Under nohup, receive_signals leaves SIGHUP ignored.
+  coverage = sockets.receive_signals([:usr1, :int, :term, :hup], signals => {
     session.run(options.folder.path(), options.first, options.once, signals)
   }) catch e {
     return match e {

@@ -129,7 +129,7 @@ fn Session.follow(edit self, edit watch: file_watch.TreeWatch, signals: SignalQu
     @chunks.folder.check_not_lost()
     for change in changes { @chunks.handle_change(change) }
     is_report_due = signal == :usr1
-    if signal is some(:int | :term) { @handle_stop(previous_look, last_look) }
+    if signal is some(:int | :term | :hup) { @handle_stop(previous_look, last_look) }
 
     // What was written before a signal belongs in its report, even if the watch hasn't said so yet.
     if signal is not none { @chunks.scan() }

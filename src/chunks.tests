@@ -220,8 +220,21 @@ test "a change is noticed even if the chunk's time is put back" {
   expect chunks.drain() fails Broken.changed("0.trace")
 }
 
-test "a folder can't be a chunk" {
-  io.make_folders("t/0.trace")
+test "a folder can't be a chunk, and nor can a link to one" {
+  io.make_folders("t/sub")
+  if each(true, false) {
+    io.rename("t/sub", "t/0.trace")
+  } else {
+    file_details.make_symlink("sub", "t/0.trace")
+  }
+
+  var chunks = Chunks.new("t", 0)
+  expect chunks.drain() fails io.Error { reason: :is_folder, .. }
+}
+
+test "a pipe can't be a chunk" {
+  io.make_folders("t")
+  file_details.make_pipe("t/0.trace", 0o644)
   var chunks = Chunks.new("t", 0)
   expect chunks.drain() fails io.Error { reason: :not_file, .. }
 }

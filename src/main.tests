@@ -932,3 +932,13 @@ test "whichever signals ask it to stop, and whenever, what was read is reported"
     }
   }))
 }
+
+test "the log says that a subfolder that's named like a chunk is a folder" with scenarios {
+  with_tool(() => {
+    result = run_on([("0.trace/notes.txt", "fio\n")])
+    expect result.exit_code == 1
+    expect result.stdout == "Incomplete report: 0 lines, 0 requests in flight\n\n0 anomalies\n"
+    expect complaints(result.stderr)
+      == [`"the trace is incomplete","reason":"\"t/0.trace\": it's a folder"}`]
+  })
+}

@@ -158,6 +158,7 @@ fn Chunks.notice(edit self, name: Str) {
   if number < @first { return }
   position = number - @first
   now = @folder.target(name) else return @notice_absent(position, name)
+  if now.kind is :folder { fail @folder.error(name, :is_folder) }
   if now.kind is not :file { fail @folder.error(name, :not_file) }
   if position < @opened.size { return @check_unchanged(position, name, now) }
 

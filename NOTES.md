@@ -1,14 +1,7 @@
 # Notes
 
 ## Open questions about the spec
-- **When is a reused tag clean again?** The spec doesn't say. Here it's once each of its submits has had a completion, since until then a completion could belong to any of them. The cost: if the tracer drops a completion, every later request with that tag is flagged and none is measured.
-- **What is a completion that's timed before its submit?** Here it's an anomaly, and not a latency "below one microsecond", so that a clock fault can't pass for a fast disk.
-- **Do devices share tags?** Here they don't, as in the block layer: tag 7 on sda has nothing to do with tag 7 on sdb.
-- **Can a report be final after Linux has dropped the watch's events?** That takes some 16,000 changes while the collector is suspended or far behind. Here it can, with a warning in the log, since a fresh look at the folder finds every chunk that's still there and every gap. The cost: if the trace's last chunks were both written and removed among the dropped events, nothing shows that they existed, and rule 6 can't be kept.
-- **Can a report be final if a chunk changed where the collector couldn't see it?** Here it can, in the cases under "Other rules": chiefly an earlier chunk that's changed and then removed before the collector looks. The alternative is to keep every chunk open, so that removing one would free no space until the run ends.
-- **May a chunk be a link to a file outside the folder?** Here it may not, and the report is incomplete, since the program may only read the folder that it's given.
-- **Should a signal to stop cut off a report that nobody is reading?** Here it doesn't, so behind a stalled pipe only a signal such as SIGKILL ends the run.
-- **What does a trace look like, and how does it end?** The spec gives no record format, no order for the chunks and no way to ask for a report. README.md has the ones that were chosen.
+None.
 
 ## Rules that must always hold
 1. A latency lands in bucket floor(log2) of its microseconds, on its own device, and one below a microsecond lands in bucket zero.
@@ -21,19 +14,24 @@
 8. A report never mixes the chunks of two folders.
 
 ## Other rules
+- README.md gives the format of the records, the order of the chunks and the ways to ask for a report.
 - Records count in the order that they're written, and aren't sorted by time. Line numbers run through the whole trace, and the last line needs no newline.
-- Tags are compared as text, so `7` and `07` differ.
+- Tags are compared as text, so `7` and `07` differ. Devices don't share them: tag 7 on sda has nothing to do with tag 7 on sdb.
+- A reused tag is clean again once each of its submits has had a completion, since until then a completion could belong to any of them. So if the tracer drops a completion, every later request with that tag is flagged and none is measured.
+- A completion that's timed before its submit is an anomaly, and not a latency below one microsecond, so that a clock fault can't pass for a fast disk.
 - If only some of a reused tag's submits complete, the oldest are the ones listed as open.
 - An interim or incomplete report counts open submits as "in flight", and not as anomalies. An interim report covers what's been read so far, which during a backlog isn't yet all that's in the folder.
 - A chunk is read as it grows, so it may only be appended to. It's left behind once the next one exists and its writer has closed it. The end of the trace waits for that close too, but not for the last chunk's, which is read as far as it has got when its turn comes.
 - The trace ends with the highest chunk that's known at the signal to stop, or at the start of `--once`. Later chunks aren't read. The log warns if there are any, if a `.trace` file with no number has come since, or if the last chunk has grown or is still open. With `--once` the report is then incomplete. After a signal it's still final, and may show the cut as open requests and a malformed line.
 - Linux only tells root and a file's owner whether it's open. For anyone else, and for a symbolic link, a chunk counts as closed unless the collector has seen it written to since its last close.
 - Reading waits at a missing number, which includes a chunk that was removed or renamed before it was read, even the last one. So a temporary name mustn't look like a chunk's. If it's still missing at the end, the report is incomplete.
-- The run ends at once, with an incomplete report, if two chunks have one number, a chunk isn't a readable file (as with a link to nothing, or a subfolder that's named like a chunk), the folder is removed, or a chunk that's been read is replaced or changes.
+- The run ends at once, with an incomplete report, if two chunks have one number, a chunk isn't a readable file (as with a link to nothing or to a file outside the folder), the folder is removed, or a chunk that's been read is replaced or changes. A subfolder that's named like a chunk ends it too, but one that's made during the run may only be found at the next signal.
 - Only the folder that the path led to at the start is read. If the path comes to lead to another, the run ends with an incomplete report. The collector looks twice a second, at each signal and at the end, so it can miss a path that goes away and comes back. A path that leads nowhere ends the run too, at the latest at the next signal, unless it's put back first.
-- To notice a change, a chunk that has been touched is read again and compared by checksum. For the current chunk that's put off until it's left behind or the trace ends, unless its last bytes change. A change to an earlier chunk is missed if the chunk is removed before the collector looks, or if it keeps the size and comes within a few milliseconds of the write before.
+- To notice a change, a chunk that has been touched is read again and compared by checksum. For the current chunk that's put off until it's left behind or the trace ends, unless its last bytes change. A change to an earlier chunk is missed if the chunk is removed before the collector looks, or if it keeps the size and comes within a few milliseconds of the write before. The report can then be final.
+- Linux drops the watch's events after some 16,000 changes while the collector is suspended or far behind. The log warns, and the report can still be final, since a fresh look finds every chunk that's still there and every gap. But if the trace's last chunks were both written and removed among the dropped events, nothing shows that they existed, and rule 6 can't be kept.
 - A chunk can be removed once the next one is being read. If it's removed or moved sooner, the collector can't wait for its writer. So it keeps the last 8 such chunks open, which holds their space on the disk, and the report is incomplete if one of those changes. The collector itself changes no file, and saves nothing, so a new run starts over.
 - A `.trace` file with no number makes the report incomplete if it's there when the trace ends, even if it's empty or is removed while the rest is being read. One that was renamed or removed before then only gets a warning. A link counts as such a file unless it leads to a subfolder, and a number of 2^63 or more counts as none.
 - Hidden files, subfolders with no number, other suffixes and chunks below `--first` are ignored. A folder with no chunks is a trace of 0 lines.
 - If the log can't be written, as when its terminal has gone, its lines are lost. That changes neither the report nor the exit code.
+- A signal to stop doesn't cut off a report that nobody is reading, so behind a stalled pipe only a signal such as SIGKILL ends the run.
 - Signals to stop that come within 200 ms of each other count as one, and so may a later one if the collector has been too busy to look since. With `--once`, the first one gives up.

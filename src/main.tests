@@ -942,3 +942,28 @@ test "the log says that a subfolder that's named like a chunk is a folder" with 
       == [`"the trace is incomplete","reason":"\"t/0.trace\": it's a folder"}`]
   })
 }
+
+test "a reused tag is clean again once each of its submits has had a completion" with scenarios {
+  with_tool(() => {
+    result = run_on([
+      (
+        "0.trace",
+        "0 sda 1 submit\n1000 sda 1 submit\n2000 sda 1 complete\n3000 sda 1 submit\n4000 sda 1 complete\n",
+      ),
+      ("1.trace", "5000 sda 1 complete\n6000 sda 1 submit\n14000 sda 1 complete\n"),
+    ])
+    expect result.exit_code == 0
+    expect result.stdout == """
+      Final report: 8 lines
+
+      sda: 1 clean pair
+        bucket  microseconds  count
+             3          8-15      1  ########################################
+
+      2 anomalies
+        line 2: reused tag: sda tag 1 at 1000 ns, still open from line 1
+        line 4: reused tag: sda tag 1 at 3000 ns, still open from line 1
+
+      """
+  })
+}

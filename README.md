@@ -92,7 +92,10 @@ The proofs say nothing about a run that panics or runs out of memory.
 - That the collector hears of every chunk, and that a whole trace does get a final report. NOTES.md
   has the one known case in which it can't hear of a chunk.
 - That the trace ends with the chunks that were there, however fast more arrive.
-- The rest of what touches the system: racing writers, links, signals and failing reads.
+- That a file with no number makes the report incomplete, and that with `--once` so does a last
+  chunk that's still open or has grown.
+- That all the chunks come from one folder, wherever its path comes to lead.
+- The rest of what touches the system: racing writers, links, signals, hangups and failing reads.
 
 That a chunk hasn't changed since it was read is checked as the collector runs, within the limits in
 NOTES.md. That check is tested on drawn rewrites, renames and removals.

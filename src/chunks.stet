@@ -102,7 +102,7 @@ pub fn Chunks.new(path: Path, first: Number) -> Chunks {
 
 pub fn Chunks.scan(edit self) {
   claim if succeeds {
-    any Folder.list_names(_) returned names {
+    any io.Folder.list_names(_, _) returned names {
       every name in names { @has_noticed(name) }
     }
   }

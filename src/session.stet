@@ -60,6 +60,7 @@ type Session {
 pub fn run(folder: Path, first: chunks.Number, once: Bool, signals: SignalQueue) -> Coverage {
   // A report is only called final once the whole trace has been read.
   claim before print_report(_, coverage) { coverage is not :whole or Session.follow returned _ }
+  claim before Session.follow(started, _, _) { started.is_once == once }
   claim if succeeds {
     last print_report(_, coverage) returned _ and coverage == result
   }

@@ -7,19 +7,23 @@ None.
 1. A latency lands in bucket floor(log2) of its microseconds, on its own device, and one below a microsecond lands in bucket zero.
 2. If a tag is submitted again before it completes, I'm told, and neither request becomes a latency.
 3. The bucket counts add up to exactly the number of clean pairs.
-4. I'm told of every completion that has no submit, and of every submit that's still open at the end.
+4. I'm told of every completion that has no submit, and of every submit that's still open at the end. With `--lossy`, a submit that was replaced is lost and not open, and its reused tag names it.
 5. Where the trace was cut into chunks makes no difference to the histograms or the anomalies.
 6. Each chunk counts once, and in order. If part of the trace couldn't be read, the report never passes for the whole.
 7. If the collector can tell that it left out part of the trace that I asked for, the report isn't final and the exit code isn't 0.
 8. A report never mixes the chunks of two folders.
+9. No latency spans a gap on its device, or comes from either request of a reused tag, wherever the chunks are cut.
+10. With `--lossy`, each submit is counted exactly once, as measured, lost, discarded or open.
+11. Without `--lossy`, the rules for dropped records change nothing in the report on a trace with no gap line.
 
 ## Other rules
-- README.md gives the format of the records, the order of the chunks and the ways to ask for a report.
+- README.md gives the format of the records, the order of the chunks, the ways to ask for a report, and the rules for `--lossy`, gap lines and the count of submits.
 - Records count in the order that they're written, and aren't sorted by time. Line numbers run through the whole trace, and the last line needs no newline.
 - Tags are compared as text, so `7` and `07` differ. Devices don't share them: tag 7 on sda has nothing to do with tag 7 on sdb.
-- A reused tag is clean again once each of its submits has had a completion, since until then a completion could belong to any of them. So if the tracer drops a completion, every later request with that tag is flagged and none is measured.
-- A completion that's timed before its submit is an anomaly, and not a latency below one microsecond, so that a clock fault can't pass for a fast disk.
-- If only some of a reused tag's submits complete, the oldest are the ones listed as open.
+- Without `--lossy`, a reused tag is clean again once each of its submits has had a completion, since until then a completion could belong to any of them. So if the tracer drops a completion, every later request with that tag is flagged and none is measured, even after a gap line. With `--lossy`, the tag's next completion makes it clean.
+- A completion that's timed before its submit is an anomaly, and not a latency below one microsecond, so that a clock fault can't pass for a fast disk. If the tag was reused or the request spans a gap, its time isn't looked at.
+- Without `--lossy`, if only some of a reused tag's submits complete, the oldest are the ones listed as open.
+- A request spans a gap if the gap's line is between its two records, whatever their times. A malformed line isn't a gap, and a gap isn't something that the collector left out, so rules 6 and 7 don't apply to it.
 - An interim or incomplete report counts open submits as "in flight", and not as anomalies. An interim report covers what's been read so far, which during a backlog isn't yet all that's in the folder.
 - A chunk is read as it grows, so it may only be appended to. It's left behind once the next one exists and its writer has closed it. The end of the trace waits for that close too, but not for the last chunk's, which is read as far as it has got when its turn comes.
 - The trace ends with the highest chunk that's known at the signal to stop, or at the start of `--once`. Later chunks aren't read. The log warns if there are any, if a `.trace` file with no number has come since, or if the last chunk has grown or is still open. With `--once` the report is then incomplete. After a signal it's still final, and may show the cut as open requests and a malformed line.

@@ -39,6 +39,7 @@ fn word_for(anomaly: Anomaly) -> Text {
     :early_completion(_, _) => "early"
     :open_request(_) => "open"
     :malformed_line(_) => "malformed"
+    :gap(_, _) => "gap"
   }
 }
 

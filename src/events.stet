@@ -10,6 +10,9 @@ pub fn log_anomaly(anomaly: Anomaly) {
       warn("early completion", subject, [("submit_line", submit.line)])
     :open_request(subject) => warn("open request", subject)
     :malformed_line(line) => logging.log(:warn, "malformed line", numbers: [("line", line)])
+    :gap(line, none) => logging.log(:warn, "gap", numbers: [("line", line)])
+    :gap(line, some(device)) =>
+      logging.log(:warn, "gap", [("device", "{device}")], [("line", line)])
   }
 }
 

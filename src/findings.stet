@@ -14,12 +14,13 @@ pub type Anomaly =
   | early_completion(Subject, submit: Stamp)
   | open_request(Subject)
   | malformed_line(Int)
+  | gap(Int, device: Text?)
 
 pub fn Anomaly.line(self) -> Int {
   match self {
     :reused_tag(subject, _) | :early_completion(subject, _) => subject.stamp.line
     :orphan_completion(subject) | :open_request(subject) => subject.stamp.line
-    :malformed_line(line) => line
+    :malformed_line(line) | :gap(line, _) => line
   }
 }
 
@@ -119,7 +120,11 @@ pub fn Findings.add_line(edit self, line: [u8]) {
     return
   }
 
-  if parsed is some(found) { @add_record(found) }
+  match parsed {
+    some(:record(found)) => @add_record(found)
+    some(:gap(gap)) => @anomalies.push(:gap(@line_count, gap.device))
+    none => {}
+  }
 }
 
 fn Findings.add_record(edit self, found: Record) {

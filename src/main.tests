@@ -967,3 +967,22 @@ test "a reused tag is clean again once each of its submits has had a completion"
       """
   })
 }
+
+test "each gap is listed and logged, and changes neither the title nor the exit code"
+    with scenarios {
+  with_tool(() => {
+    result = run_on([("0.trace", "gap\ngap sd"), ("1.trace", "a\ngap\n")])
+    expect result.exit_code == 0
+    expect result.stdout == """
+      Final report: 3 lines
+
+      3 anomalies
+        line 1: gap: all devices
+        line 2: gap: sda
+        line 3: gap: all devices
+
+      """
+    expect complaints(result.stderr)
+      == [`"gap","line":1}`, `"gap","device":"sda","line":2}`, `"gap","line":3}`]
+  })
+}

@@ -1,7 +1,18 @@
 test "a record is a time, a device, a tag and a kind" {
-  expect parse("1500 sda 7 submit") == Record { time: 1500, device: "sda", tag: "7", kind: :submit }
+  expect parse("1500 sda 7 submit")
+    == :record(Record { time: 1500, device: "sda", tag: "7", kind: :submit })
   expect parse(" 9223372036854775807\t259,0  3:17 complete\r")
-    == Record { time: Int.max_value(), device: "259,0", tag: "3:17", kind: :complete }
+    == :record(Record { time: Int.max_value(), device: "259,0", tag: "3:17", kind: :complete })
+}
+
+test "a gap names one device, or none" {
+  expect parse(each("gap", " \tgap \r")) == :gap(Gap { device: none })
+  expect parse(each("gap 259,0", " gap\t 259,0\r")) == :gap(Gap { device: "259,0" })
+}
+
+test "a line that's nearly a gap is malformed" {
+  line = each("Gap", "ga", "gaps", "gap:", "7 gap", "gap sda sdb", "gap sda 7 submit", "gap é")
+  expect parse(line) fails Malformed {}
 }
 
 test "blank lines and comments hold no record" {

@@ -68,6 +68,8 @@ fn describe(anomaly: Anomaly) -> Text {
       "early completion: {identify(subject)}, before its submit on line {submit.line}"
     :open_request(subject) => "open request: {identify(subject)}"
     :malformed_line(_) => "malformed line"
+    :gap(_, none) => "gap: all devices"
+    :gap(_, some(device)) => "gap: {device}"
   }
 }
 

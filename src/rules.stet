@@ -1,7 +1,7 @@
 // What should be found in a trace, in terms of its lines alone. Only proofs use this.
 import ./device { Event, Stamp, clean_submit, open_stamps }
 import ./findings { Anomaly, Findings, LineNumber, Subject }
-import ./record { Record, is_malformed, record_in }
+import ./record { Record, gap_in, is_malformed, record_in }
 
 // One device's records.
 pub spec fn events_in(lines: [[u8]], name: Str) -> [Event] {
@@ -21,6 +21,10 @@ pub spec fn anomalies_in(lines: [[u8]]) -> [Anomaly] {
   earlier = lines[..lines.size - 1]
   if is_malformed(last) {
     return anomalies_in(earlier) + [:malformed_line(last_number(lines))]
+  }
+
+  if gap_in(last) is some(gap) {
+    return anomalies_in(earlier) + [:gap(last_number(lines), gap.device)]
   }
 
   found = record_in(last) else return anomalies_in(earlier)

@@ -6,7 +6,8 @@ pub type Kind = submit | complete
 // Where a record is: its line in the whole trace, and its time.
 pub data Stamp { line: Int, time: Nanoseconds }
 
-pub data Event { kind: Kind, tag: Text, stamp: Stamp }
+// For a completion, `last_gap` is the line of its device's latest gap, or 0 if there's been none.
+pub data Event { kind: Kind, tag: Text, stamp: Stamp, last_gap: Int = 0 }
 
 // The submits of one tag that haven't completed. A tag stays `reused` until each of its submits has
 // had a completion, since any of those completions could belong to any of the submits.
@@ -17,7 +18,7 @@ pub type Outcome =
   | opened
   | paired
   | reused(earlier: Stamp)    // a submit whose tag was already open
-  | discarded                 // a completion whose tag was reused
+  | discarded                 // a completion whose tag was reused, or that spans a gap
   | orphan                    // a completion whose tag wasn't open
   | backwards(submit: Stamp)  // a completion that's timed before its submit
 
@@ -61,18 +62,20 @@ pub fn Device.submit(edit self, tag: Str, stamp: Stamp) -> Outcome {
   }
 }
 
-pub fn Device.complete(edit self, tag: Str, stamp: Stamp) -> Outcome {
-  claim @history == old @history + [Event { kind: :complete, tag, stamp }]
+pub fn Device.complete(edit self, tag: Str, stamp: Stamp, last_gap: Int) -> Outcome {
+  spec event = Event { kind: :complete, tag, stamp, last_gap }
+  claim @history == old @history + [event]
   claim (result is :orphan) == (open_count(old @history, tag) == 0)
   claim (result is :backwards(_))
-    == (clean_submit(old @history, tag) is some(submit) and stamp.time < submit.time)
-  claim if result is :backwards(submit) { clean_submit(old @history, tag) == submit }
+    == (matching_submit(old @history, event) is some(submit) and stamp.time < submit.time)
+  claim if result is :backwards(submit) { matching_submit(old @history, event) == submit }
   claim result is not (:opened | :reused(_))
 
-  @history = proof_only(@history + [Event { kind: :complete, tag, stamp }])
+  @history = proof_only(@history + [event])
   open = @open.swap_remove(tag) else return :orphan
   match take open {
     :alone(submit) => {
+      if submit.line < last_gap { return :discarded }
       if stamp.time < submit.time { return :backwards(submit) }
       @histogram.add(stamp.time - submit.time)
       :paired
@@ -128,12 +131,18 @@ pub spec fn clean_submit(history: [Event], tag: Str) -> Stamp? {
   if last.kind is :submit and open_count(earlier, tag) == 0 { last.stamp } else { none }
 }
 
-// The latency of each clean pair, which is a clean submit and the completion that follows it.
+// The clean submit that a completion answers, unless there's a gap between them.
+pub spec fn matching_submit(earlier: [Event], completion: Event) -> Stamp? {
+  submit = try clean_submit(earlier, completion.tag)
+  if submit.line < completion.last_gap { none } else { submit }
+}
+
+// The latency of each clean pair, which is a completion and its matching submit.
 pub spec fn clean_latencies(history: [Event]) -> [Nanoseconds] {
   last = history.last() else return []
   earlier = history[..history.size - 1]
   if last.kind is :complete
-      and clean_submit(earlier, last.tag) is some(submit)
+      and matching_submit(earlier, last) is some(submit)
       and submit.time <= last.stamp.time {
     clean_latencies(earlier) + [last.stamp.time - submit.time]
   } else {

@@ -1,10 +1,13 @@
+const no_gap = 0
+
 // A stamp whose line is the same as its time in microseconds.
 fn at(microseconds: Size) -> Stamp { Stamp { line: microseconds, time: microseconds * 1000 } }
 
 test "completions find their submits by tag, in any order" {
   var device = Device.new()
   expect device.submit("a", at(0)) == :opened and device.submit("b", at(1)) == :opened
-  expect device.complete("b", at(3)) == :paired and device.complete("a", at(8)) == :paired
+  expect device.complete("b", at(3), no_gap) == :paired
+    and device.complete("a", at(8), no_gap) == :paired
   expect device.histogram.counts[..5] == [0, 1, 0, 1, 0] and device.open.is_empty()
 }
 
@@ -12,33 +15,43 @@ test "neither request with a reused tag becomes a latency" {
   var device = Device.new()
   _ = device.submit("a", at(0))
   expect device.submit("a", at(1)) == :reused(at(0))
-  expect device.complete("a", at(2)) == :discarded and device.complete("a", at(3)) == :discarded
+  expect device.complete("a", at(2), no_gap) == :discarded
+    and device.complete("a", at(3), no_gap) == :discarded
   expect device.histogram.total() == 0
 
   // Both have now completed, so the tag is clean again.
-  expect device.submit("a", at(4)) == :opened and device.complete("a", at(5)) == :paired
+  expect device.submit("a", at(4)) == :opened and device.complete("a", at(5), no_gap) == :paired
 }
 
 test "a tag stays reused while any of its submits is open" {
   var device = Device.new()
   for time in [0, 1] { _ = device.submit("a", at(time)) }
-  _ = device.complete("a", at(2))
+  _ = device.complete("a", at(2), no_gap)
   expect device.submit("a", at(3)) == :reused(at(0))
-  expect device.complete("a", at(4)) == :discarded
+  expect device.complete("a", at(4), no_gap) == :discarded
   expect device.open.get("a") == :reused([at(0)]) and device.histogram.total() == 0
 }
 
 test "a completion with no submit is an orphan, and doesn't answer a later submit" {
   var device = Device.new()
-  expect device.complete("a", at(0)) == :orphan
-  expect device.submit("a", at(1)) == :opened and device.complete("a", at(2)) == :paired
-  expect device.complete("a", at(3)) == :orphan
+  expect device.complete("a", at(0), no_gap) == :orphan
+  expect device.submit("a", at(1)) == :opened and device.complete("a", at(2), no_gap) == :paired
+  expect device.complete("a", at(3), no_gap) == :orphan
 }
 
 test "a completion may tie with its submit, but not come before it" {
   var device = Device.new()
   for tag in ["a", "b"] { _ = device.submit(tag, at(5)) }
-  expect device.complete("a", at(5)) == :paired
-  expect device.complete("b", at(4)) == :backwards(at(5))
+  expect device.complete("a", at(5), no_gap) == :paired
+  expect device.complete("b", at(4), no_gap) == :backwards(at(5))
   expect device.histogram.total() == 1 and device.open.is_empty()
+}
+
+test "a completion ends a request that spans a gap, whatever its time, and frees its tag" {
+  var device = Device.new()
+  _ = device.submit("a", at(5))
+  expect device.complete("a", Stamp { line: 7, time: each(0, 9000) }, last_gap: 6) == :discarded
+  expect device.histogram.total() == 0 and device.open.is_empty()
+  expect device.submit("a", at(8)) == :opened
+    and device.complete("a", at(9), last_gap: 6) == :paired
 }

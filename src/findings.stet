@@ -1,8 +1,10 @@
 // Takes a trace a line at a time, and keeps each device's histogram and the anomalies.
 import ./device { Device, Event, Stamp, open_count }
+import ./gaps { Gaps }
 import ./record { Record }
 import ./rules {
-  anomalies_in, anomalies_of, events_in, open_requests_in, times_open, times_open_in,
+  anomalies_in, anomalies_of, event_on, events_in, last_gap_in, open_requests_in, times_open,
+  times_open_in,
 }
 
 // The record that an anomaly is about.
@@ -31,6 +33,7 @@ pub type Findings {
   pub readonly anomalies: List<Anomaly> = [],  // in the order that they were found
   pub readonly line_count: LineNumber = 0,
   pub readonly lines: ProofOnly<List<List<u8>>> = proof_only([]),
+  gaps: Gaps = Gaps.new(),
 }
 
 pub fn Findings.new() -> Findings {
@@ -122,7 +125,10 @@ pub fn Findings.add_line(edit self, line: [u8]) {
 
   match parsed {
     some(:record(found)) => @add_record(found)
-    some(:gap(gap)) => @anomalies.push(:gap(@line_count, gap.device))
+    some(:gap(gap)) => {
+      @gaps.add(gap, @line_count)
+      @anomalies.push(:gap(@line_count, gap.device))
+    }
     none => {}
   }
 }
@@ -131,8 +137,8 @@ fn Findings.add_record(edit self, found: Record) {
   // A record goes to its own device, and to no other.
   spec before = history_of(old @devices, found.device)
   spec here = Stamp { line: old @line_count, time: found.time }
-  claim history_of(@devices, found.device)
-    == before + [Event { kind: found.kind, tag: found.tag, stamp: here }]
+  spec last_gap = (old @gaps).latest(found.device)
+  claim history_of(@devices, found.device) == before + [event_on(old @line_count, found, last_gap)]
   claim every other: Text {
     other == found.device or history_of(@devices, other) == history_of(old @devices, other)
   }
@@ -141,10 +147,10 @@ fn Findings.add_record(edit self, found: Record) {
     @devices.has(name) == (name == found.device or (old @devices).has(name))
   }
 
-  claim @line_count == old @line_count and @lines == old @lines
+  claim @line_count == old @line_count and @lines == old @lines and identical(@gaps, old @gaps)
 
   // It adds just the anomaly that the rules give, and none if it's clean.
-  claim @anomalies == old @anomalies + anomalies_of(found, old @line_count, before)
+  claim @anomalies == old @anomalies + anomalies_of(found, old @line_count, before, last_gap)
 
   // Every reuse and every orphan is listed, and no earlier anomaly is lost.
   spec subject = Subject { device: found.device, tag: found.tag, stamp: here }
@@ -160,7 +166,7 @@ fn Findings.add_record(edit self, found: Record) {
   edit state = @devices.get_or_insert_by(found.device, () => Device.new())
   outcome = match found.kind {
     :submit => state.submit(found.tag, stamp)
-    :complete => state.complete(found.tag, stamp)
+    :complete => state.complete(found.tag, stamp, @gaps.latest(found.device))
   }
 
   match outcome {
@@ -176,7 +182,9 @@ fn subject_of(found: Record, stamp: Stamp) -> Subject {
 }
 
 pub spec fn Findings.is_up_to_date(self) -> Bool {
-  @has_measured(@lines) and @anomalies == anomalies_in(@lines)
+  @has_measured(@lines)
+    and @anomalies == anomalies_in(@lines)
+    and every name: Text { @gaps.latest(name) == last_gap_in(@lines, name) }
 }
 
 pub spec fn Findings.is_final_for(self, lines: [[u8]]) -> Bool {

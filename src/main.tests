@@ -72,9 +72,9 @@ test "a drawn trace in drawn chunks gives the model's report and log" (
     anomalies = model.expected(written).anomalies
     expect logged.size == anomalies.size
     for (line, word) in anomalies {
+      start = if word == "gap" { "\"gap\"," } else { "\"{word} " }
       expect logged.any(
-        event => event.starts_with("\"{word} ")
-          and event.replace("}", ",").contains("\"line\":{line},")
+        event => event.starts_with(start) and event.replace("}", ",").contains("\"line\":{line},")
       )
     }
   })
@@ -984,5 +984,67 @@ test "each gap is listed and logged, and changes neither the title nor the exit 
       """
     expect complaints(result.stderr)
       == [`"gap","line":1}`, `"gap","device":"sda","line":2}`, `"gap","line":3}`]
+  })
+}
+
+test "a gap on one device spoils only that device's requests, and adds no device" with scenarios {
+  with_tool(() => {
+    write_file(
+      "t/0.trace",
+      "0 sda 1 submit\n0 sdb 1 submit\n \tgap  sda \ngap sdc\nGap\ngap sda sdb\n7 gap\n"
+        + "# gap\n5000 sda 1 complete\n5000 sdb 1 complete\n6000 gap 1 submit\n"
+        + "7000 gap 1 complete\ngap",
+    )
+    result = run_command("--once t")
+    expect result.exit_code == 0
+    expect result.stdout == """
+      Final report: 13 lines
+
+      gap: 1 clean pair
+        bucket  microseconds  count
+             0           0-1      1  ########################################
+
+      sda: 0 clean pairs
+
+      sdb: 1 clean pair
+        bucket  microseconds  count
+             2           4-7      1  ########################################
+
+      6 anomalies
+        line 3: gap: sda
+        line 4: gap: sdc
+        line 5: malformed line
+        line 6: malformed line
+        line 7: malformed line
+        line 13: gap: all devices
+
+      """
+  })
+}
+
+test "a gap frees no tag, and what's open stays open" with scenarios {
+  with_tool(() => {
+    write_file(
+      "t/0.trace",
+      "0 sda 1 submit\n0 sda 2 submit\ngap\n1000 sda 1 submit\n2000 sda 1 complete\n"
+        + "3000 sda 1 submit\n4000 sda 1 complete\n5000 sda 2 complete\n6000 sda 2 submit\n"
+        + "6500 sda 2 complete\n",
+    )
+    result = run_command("--once t")
+    expect result.exit_code == 0
+    expect result.stdout == """
+      Final report: 10 lines
+
+      sda: 1 clean pair
+        bucket  microseconds  count
+             0           0-1      1  ########################################
+
+      4 anomalies
+        line 1: open request: sda tag 1 at 0 ns
+        line 3: gap: all devices
+        line 4: reused tag: sda tag 1 at 1000 ns, still open from line 1
+        line 6: reused tag: sda tag 1 at 3000 ns, still open from line 1
+
+      """
   })
 }

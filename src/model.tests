@@ -5,7 +5,13 @@ import ./device
 pub type Disk = sda | sdb
 pub type Tag = a | b
 pub data Traced { time: u16, disk: Disk, tag: Tag, kind: device.Kind }
-pub type Line = traced(Traced) | request(Disk, Tag, start: u16, latency: u32) | comment | junk
+
+pub type Line =
+  | traced(Traced)
+  | request(Disk, Tag, start: u16, latency: u32)
+  | gap(Disk?)
+  | comment
+  | junk
 
 // Returns the trace's text, and the record on each of its lines.
 pub fn write_trace(generated: [Line]) -> (Text, List<Written>) {
@@ -17,6 +23,7 @@ pub fn write_trace(generated: [Line]) -> (Text, List<Written>) {
         written.push(:record(Int(start), disk, tag, :submit))
         written.push(:record(Int(start) + latency, disk, tag, :complete))
       }
+      :gap(disk) => written.push(:gap(disk))
       :comment => written.push(:comment)
       :junk => written.push(:junk)
     }
@@ -25,6 +32,8 @@ pub fn write_trace(generated: [Line]) -> (Text, List<Written>) {
   for line in written {
     text.add(match line {
       :record(time, disk, tag, kind) => "{time} {disk.name} {tag.name} {kind.name}\n"
+      :gap(none) => "gap\n"
+      :gap(some(disk)) => "gap {disk.name}\n"
       :comment => "# é\r\n"
       :junk => "1 sda a\n"
     })
@@ -46,16 +55,18 @@ pub fn cut(bytes: [u8], sizes: [u8]) -> List<List<u8>> {
   pieces
 }
 
-pub type Written = record(Int, Disk, Tag, device.Kind) | comment | junk
+pub type Written = record(Int, Disk, Tag, device.Kind) | gap(Disk?) | comment | junk
 
 pub data Expected { buckets: List<(Text, Int)> = [], anomalies: List<(Int, Text)> = [] }
 
 // A plain model of the spec. It takes one tag at a time, and cuts its records into the stretches
-// for which the tag is busy. Only a stretch of one submit and one completion is a clean pair.
+// for which the tag is busy. Only a stretch of one submit and one completion is a clean pair,
+// and only if no gap on its disk falls inside it.
 pub fn expected(written: [Written]) -> Expected {
   var found = Expected {}
   for index, line in written {
     if line is :junk { found.anomalies.push((index + 1, "malformed")) }
+    if line is :gap(_) { found.anomalies.push((index + 1, "gap")) }
   }
 
   for disk in Disk.all {
@@ -66,8 +77,9 @@ pub fn expected(written: [Written]) -> Expected {
 }
 
 fn model_tag(written: [Written], disk: Disk, tag: Tag, edit found: Expected) {
-  var open_lines = List<Int>(), stretch = List<Int>()
+  var open_lines = List<Int>(), stretch = List<Int>(), has_gap = false
   for index, line in written {
+    if (line == :gap(none) or line == :gap(disk)) and not stretch.is_empty() { has_gap = true }
     :record(time, its_disk, its_tag, kind) = line else continue
     if (its_disk, its_tag) != (disk, tag) { continue }
     if kind is :submit {
@@ -79,7 +91,7 @@ fn model_tag(written: [Written], disk: Disk, tag: Tag, edit found: Expected) {
 
     stretch.push(time)
     if not open_lines.is_empty() { continue }
-    if stretch is [start, end] {
+    if stretch is [start, end] and not has_gap {
       if end < start {
         found.anomalies.push((index + 1, "early"))
       } else {
@@ -88,6 +100,7 @@ fn model_tag(written: [Written], disk: Disk, tag: Tag, edit found: Expected) {
     }
 
     stretch.clear()
+    has_gap = false
   }
 
   for line in open_lines { found.anomalies.push((line, "open")) }
@@ -132,9 +145,13 @@ fn read_anomalies(section: Str, written: [Written], edit printed: Expected) {
   for row in rows[1..] {
     words = row.words().list()
     line = number(words[1].trim_suffix(":"))
-    printed.anomalies.push((line, words[2]))
+    printed.anomalies.push((line, words[2].trim_suffix(":")))
     if written[line - 1] is :record(time, disk, tag, _) {
       expect row.contains(": {disk.name} tag {tag.name} at {time} ns")
+    }
+
+    if written[line - 1] is :gap(disk) {
+      expect row.ends_with(": gap: {disk?.name else "all devices"}")
     }
   }
 }

@@ -1,18 +1,42 @@
 // What should be found in a trace, in terms of its lines alone. Only proofs use this.
-import ./device { Event, Stamp, clean_submit, open_stamps }
+import ./device { Event, Stamp, matching_submit, open_stamps }
 import ./findings { Anomaly, Findings, LineNumber, Subject }
 import ./record { Record, gap_in, is_malformed, record_in }
 
 // One device's records.
 pub spec fn events_in(lines: [[u8]], name: Str) -> [Event] {
   last = lines.last() else return []
-  before = events_in(lines[..lines.size - 1], name)
+  earlier = lines[..lines.size - 1]
+  before = events_in(earlier, name)
   if record_in(last) is some(found) and found.device == name {
-    stamp = Stamp { line: last_number(lines), time: found.time }
-    before + [Event { kind: found.kind, tag: found.tag, stamp }]
+    before + [event_on(last_number(lines), found, last_gap_in(earlier, name))]
   } else {
     before
   }
+}
+
+pub spec fn event_on(line: LineNumber, found: Record, last_gap: Int) -> Event {
+  stamp = Stamp { line, time: found.time }
+  match found.kind {
+    :submit => Event { kind: :submit, tag: found.tag, stamp }
+    :complete => Event { kind: :complete, tag: found.tag, stamp, last_gap }
+  }
+}
+
+// The line of the latest gap on this device, or 0.
+pub spec fn last_gap_in(lines: [[u8]], name: Str) -> LineNumber {
+  claim result <= lines.size
+
+  last = lines.last() else return 0
+  if is_gap_on(last, name) {
+    last_number(lines)
+  } else {
+    last_gap_in(lines[..lines.size - 1], name)
+  }
+}
+
+spec fn is_gap_on(line: [u8], name: Str) -> Bool {
+  gap_in(line) is some(gap) and (gap.device is none or gap.device == name)
 }
 
 // All the anomalies but the open requests.
@@ -28,17 +52,25 @@ pub spec fn anomalies_in(lines: [[u8]]) -> [Anomaly] {
   }
 
   found = record_in(last) else return anomalies_in(earlier)
-  anomalies_in(earlier) + anomalies_of(found, last_number(lines), events_in(earlier, found.device))
+  before = events_in(earlier, found.device)
+  anomalies_in(earlier)
+    + anomalies_of(found, last_number(lines), before, last_gap_in(earlier, found.device))
 }
 
 // What's wrong with a record, if anything, given what its device had before it.
-pub spec fn anomalies_of(found: Record, line: LineNumber, before: [Event]) -> [Anomaly] {
+pub spec fn anomalies_of(
+  found: Record,
+  line: LineNumber,
+  before: [Event],
+  last_gap: Int,
+) -> [Anomaly] {
   subject = subject_on(line, found)
+  event = event_on(line, found, last_gap)
   match (found.kind, open_stamps(before, found.tag).last()) {
     (:submit, none) => []
     (:submit, some(earlier)) => [:reused_tag(subject, earlier)]
     (:complete, none) => [:orphan_completion(subject)]
-    (:complete, some(_)) => if clean_submit(before, found.tag) is some(submit)
+    (:complete, some(_)) => if matching_submit(before, event) is some(submit)
         and found.time < submit.time {
       [:early_completion(subject, submit)]
     } else {

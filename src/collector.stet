@@ -1,4 +1,5 @@
 // Takes a trace a piece at a time, and passes its lines on.
+import ./device { Mode }
 import ./findings { Findings }
 import ./lines { Lines, all_lines, ended_lines }
 
@@ -8,10 +9,10 @@ pub type Collector { pub readonly findings: Findings, lines: Lines }
 
 pub spec fn Collector.seen(self) -> [u8] { @lines.seen }
 
-pub fn Collector.new() -> Collector {
-  claim result.seen().size == 0
+pub fn Collector.new(mode: Mode) -> Collector {
+  claim result.seen().size == 0 and result.findings.mode == mode
 
-  Collector { findings: Findings.new(), lines: Lines.new() }
+  Collector { findings: Findings.new(mode), lines: Lines.new() }
 }
 
 // Takes the next bytes of the trace. They can begin and end anywhere, even inside a record.
@@ -37,9 +38,9 @@ pub fn Collector.finish(take self) -> Findings {
   final
 }
 
-// Two collectors that were given the same bytes agree, both so far and at the end.
+// Two collectors that were given the same mode and bytes agree, both so far and at the end.
 pub proof fn cuts_make_no_difference(one: Collector, other: Collector) {
-  require one.seen() == other.seen()
+  require one.seen() == other.seen(), one.findings.mode == other.findings.mode
   claim agree(one.findings, other.findings)
   claim if one.finish() returns first and other.finish() returns second { agree(first, second) }
 }

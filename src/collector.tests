@@ -1,9 +1,9 @@
 import ./device { Stamp }
 import ./findings { Anomaly, Subject }
-import ./model { Expected, Line, write_trace }
+import ./model { Disk, Expected, Line, Tag, write_trace }
 
-fn collect(pieces: [Str]) -> Findings {
-  var collector = Collector.new()
+fn collect(pieces: [Str], mode: Mode = :strict) -> Findings {
+  var collector = Collector.new(mode)
   for piece in pieces { collector.add(piece) }
   collector.finish()
 }
@@ -45,14 +45,56 @@ fn word_for(anomaly: Anomaly) -> Text {
 
 test "matches a plain model" (generated: List<Line>) {
   (text, written) = write_trace(generated)
-  expect summary_of(collect([text])) == model.expected(written)
+  for mode in Mode.all {
+    expect summary_of(collect([text], mode)) == model.expected(written, mode)
+  }
 }
 
 test "where the trace is cut makes no difference" (generated: List<Line>, sizes: List<u8>) {
   (text, _) = write_trace(generated)
-  var collector = Collector.new()
+  mode = each(Mode.all)
+  var collector = Collector.new(mode)
   for piece in model.cut(text, sizes) { collector.add(piece) }
   cut = collector.finish()
-  whole = collect([text])
+  whole = collect([text], mode)
   expect summary_of(cut) == summary_of(whole) and cut.anomalies == whole.anomalies
+}
+
+// A disk that keeps the promise of --lossy: each turn submits its tag if it's free, and otherwise
+// completes it. The tracer drops only completions, unless it overflows and writes a gap line.
+data Turn { disk: Disk, tag: Tag, fate: Fate, pause: u32 }
+type Fate = kept | dropped | overflow(names_disk: Bool)
+
+test "when it's lossy, every latency is real, and a dropped completion costs little" (
+  turns: List<Turn>,
+  can_overflow: Bool,
+) {
+  var collector = Collector.new(:lossy), in_flight = Map<(Disk, Tag), Int>()
+  var time = 0, finished_count = 0, drop_count = 0, measured = List<(Text, Int)>()
+  for turn in turns {
+    time += turn.pause
+    start = in_flight.swap_remove((turn.disk, turn.tag))
+    if start is none { in_flight[(turn.disk, turn.tag)] = time } else { finished_count += 1 }
+
+    if turn.fate is :overflow(names_disk) and can_overflow {
+      collector.add(if names_disk { "gap {turn.disk.name}\n" } else { "gap\n" })
+    } else if turn.fate is :dropped and start is not none {
+      drop_count += 1
+    } else {
+      kind = if start is none { "submit" } else { "complete" }
+      collector.add("{time} {turn.disk.name} {turn.tag.name} {kind}\n")
+    }
+
+    buckets = summary_of(collector.findings).buckets
+    if buckets.size > measured.size and start is some(since) {
+      measured.push((turn.disk.name, model.halvings((time - since) / 1000)))
+    }
+
+    expect buckets == measured.sorted()
+  }
+
+  if not can_overflow {
+    expect collector.findings.anomalies.size <= drop_count
+    expect finished_count - measured.size <= 2 * drop_count
+  }
 }

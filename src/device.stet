@@ -3,6 +3,10 @@ import ./histogram { Histogram, Nanoseconds }
 
 pub type Kind = submit | complete
 
+// What a second submit of an open tag means. When it's `lossy`, the first one's completion was
+// dropped. When it's `strict`, both may be in flight.
+pub type Mode = strict | lossy
+
 // Where a record is: its line in the whole trace, and its time.
 pub data Stamp { line: Int, time: Nanoseconds }
 
@@ -10,7 +14,8 @@ pub data Stamp { line: Int, time: Nanoseconds }
 pub data Event { kind: Kind, tag: Text, stamp: Stamp, last_gap: Int = 0 }
 
 // The submits of one tag that haven't completed. A tag stays `reused` until each of its submits has
-// had a completion, since any of those completions could belong to any of the submits.
+// had a completion, since any of those completions could belong to any of the submits. When
+// it's lossy, only the newest submit is kept.
 pub type Open = alone(Stamp) | reused(List<Stamp>)
 
 // What became of a record.
@@ -23,24 +28,32 @@ pub type Outcome =
   | backwards(submit: Stamp)  // a completion that's timed before its submit
 
 pub type Device {
+  pub readonly mode: Mode,
   pub readonly open: Map<Text, Open>,
   pub readonly histogram: Histogram,
   pub readonly history: ProofOnly<List<Event>>,
 }
-  claim @histogram.latencies == clean_latencies(@history)
-  claim every tag: Text { agrees(@open.get(tag), @history, tag) }
-  claim every tag: Text { stamps_in(@open.get(tag)) == open_stamps(@history, tag) }
+  claim @histogram.latencies == clean_latencies(@history, @mode)
+  claim every tag: Text { agrees(@open.get(tag), @history, tag, @mode) }
+  claim every tag: Text {
+    stamps_in(@open.get(tag)) == open_stamps(@history, tag, @mode)
+  }
 
-pub fn Device.new() -> Device {
-  claim result.history.size == 0
+pub fn Device.new(mode: Mode) -> Device {
+  claim result.history.size == 0 and result.mode == mode
 
-  Device { open: Map(), histogram: Histogram.new(), history: proof_only([]) }
+  Device { mode, open: Map(), histogram: Histogram.new(), history: proof_only([]) }
 }
 
 pub fn Device.submit(edit self, tag: Str, stamp: Stamp) -> Outcome {
   claim @history == old @history + [Event { kind: :submit, tag, stamp }]
-  claim if open_count(old @history, tag) > 0 { result is :reused(_) } else { result is :opened }
-  claim if result is :reused(earlier) { open_stamps(old @history, tag).last() == earlier }
+  claim if open_count(old @history, tag, @mode) > 0 {
+    result is :reused(_)
+  } else {
+    result is :opened
+  }
+
+  claim if result is :reused(earlier) { open_stamps(old @history, tag, @mode).last() == earlier }
 
   @history = proof_only(@history + [Event { kind: :submit, tag, stamp }])
   edit open = @open.get(tag) else {
@@ -51,11 +64,12 @@ pub fn Device.submit(edit self, tag: Str, stamp: Stamp) -> Outcome {
   match edit open {
     :alone(earlier) => {
       outcome = Outcome.reused(earlier)
-      open = :reused([earlier, stamp])
+      open = :reused(if @mode is :lossy { [stamp] } else { [earlier, stamp] })
       outcome
     }
     :reused(submits) => {
       earlier = submits[submits.size - 1]
+      if @mode is :lossy { submits.clear() }
       submits.push(stamp)
       :reused(earlier)
     }
@@ -65,10 +79,10 @@ pub fn Device.submit(edit self, tag: Str, stamp: Stamp) -> Outcome {
 pub fn Device.complete(edit self, tag: Str, stamp: Stamp, last_gap: Int) -> Outcome {
   spec event = Event { kind: :complete, tag, stamp, last_gap }
   claim @history == old @history + [event]
-  claim (result is :orphan) == (open_count(old @history, tag) == 0)
+  claim (result is :orphan) == (open_count(old @history, tag, @mode) == 0)
   claim (result is :backwards(_))
-    == (matching_submit(old @history, event) is some(submit) and stamp.time < submit.time)
-  claim if result is :backwards(submit) { matching_submit(old @history, event) == submit }
+    == (matching_submit(old @history, event, @mode) is some(submit) and stamp.time < submit.time)
+  claim if result is :backwards(submit) { matching_submit(old @history, event, @mode) == submit }
   claim result is not (:opened | :reused(_))
 
   @history = proof_only(@history + [event])
@@ -94,59 +108,60 @@ pub fn Device.complete(edit self, tag: Str, stamp: Stamp, last_gap: Int) -> Outc
 // The rules for pairing, in terms of all the events that a device has had.
 
 // How many submits of this tag are waiting for a completion.
-pub spec fn open_count(history: [Event], tag: Str) -> Int {
+pub spec fn open_count(history: [Event], tag: Str, mode: Mode) -> Int {
   claim result >= 0
+  claim if mode is :lossy { result <= 1 }
 
   last = history.last() else return 0
-  before = open_count(history[..history.size - 1], tag)
+  before = open_count(history[..history.size - 1], tag, mode)
   if last.tag != tag {
     before
   } else if last.kind is :submit {
-    before + 1
+    if mode is :lossy { 1 } else { before + 1 }
   } else {
     max(before - 1, 0)
   }
 }
 
 // The submits of this tag that are waiting, oldest first. A completion answers the newest.
-pub spec fn open_stamps(history: [Event], tag: Str) -> [Stamp] {
-  claim result.size == open_count(history, tag)
+pub spec fn open_stamps(history: [Event], tag: Str, mode: Mode) -> [Stamp] {
+  claim result.size == open_count(history, tag, mode)
 
   last = history.last() else return []
-  before = open_stamps(history[..history.size - 1], tag)
+  before = open_stamps(history[..history.size - 1], tag, mode)
   if last.tag != tag {
     before
   } else if last.kind is :submit {
-    before + [last.stamp]
+    if mode is :lossy { [last.stamp] } else { before + [last.stamp] }
   } else {
     before[..max(before.size - 1, 0)]
   }
 }
 
 // The tag's latest event, if that's a submit that found the tag free.
-pub spec fn clean_submit(history: [Event], tag: Str) -> Stamp? {
+pub spec fn clean_submit(history: [Event], tag: Str, mode: Mode) -> Stamp? {
   last = history.last() else return none
   earlier = history[..history.size - 1]
-  if last.tag != tag { return clean_submit(earlier, tag) }
-  if last.kind is :submit and open_count(earlier, tag) == 0 { last.stamp } else { none }
+  if last.tag != tag { return clean_submit(earlier, tag, mode) }
+  if last.kind is :submit and open_count(earlier, tag, mode) == 0 { last.stamp } else { none }
 }
 
 // The clean submit that a completion answers, unless there's a gap between them.
-pub spec fn matching_submit(earlier: [Event], completion: Event) -> Stamp? {
-  submit = try clean_submit(earlier, completion.tag)
+pub spec fn matching_submit(earlier: [Event], completion: Event, mode: Mode) -> Stamp? {
+  submit = try clean_submit(earlier, completion.tag, mode)
   if submit.line < completion.last_gap { none } else { submit }
 }
 
 // The latency of each clean pair, which is a completion and its matching submit.
-pub spec fn clean_latencies(history: [Event]) -> [Nanoseconds] {
+pub spec fn clean_latencies(history: [Event], mode: Mode) -> [Nanoseconds] {
   last = history.last() else return []
   earlier = history[..history.size - 1]
   if last.kind is :complete
-      and matching_submit(earlier, last) is some(submit)
+      and matching_submit(earlier, last, mode) is some(submit)
       and submit.time <= last.stamp.time {
-    clean_latencies(earlier) + [last.stamp.time - submit.time]
+    clean_latencies(earlier, mode) + [last.stamp.time - submit.time]
   } else {
-    clean_latencies(earlier)
+    clean_latencies(earlier, mode)
   }
 }
 
@@ -158,59 +173,76 @@ pub spec fn stamps_in(open: Open?) -> [Stamp] {
   }
 }
 
-spec fn agrees(open: Open?, history: [Event], tag: Str) -> Bool {
+spec fn agrees(open: Open?, history: [Event], tag: Str, mode: Mode) -> Bool {
   match open {
-    none => open_count(history, tag) == 0 and clean_submit(history, tag) is none
-    some(:alone(submit)) => open_count(history, tag) == 1 and clean_submit(history, tag) == submit
-    some(:reused(submits)) =>
-      open_count(history, tag) == submits.size > 0 and clean_submit(history, tag) is none
+    none => open_count(history, tag, mode) == 0 and clean_submit(history, tag, mode) is none
+    some(:alone(submit)) =>
+      open_count(history, tag, mode) == 1 and clean_submit(history, tag, mode) == submit
+    some(:reused(submits)) => open_count(history, tag, mode) == submits.size > 0
+      and clean_submit(history, tag, mode) is none
   }
 }
 
 // No latency is a guess: the submit that it's measured from is the tag's latest event, and every
-// earlier submit of the tag had been answered by then.
-pub proof fn only_one_submit_could_match(history: [Event], tag: Str) {
-  claim if clean_submit(history, tag) is some(submit) {
+// earlier submit of the tag had been answered by then. When it's lossy, a completion also stands
+// for those that were dropped before it.
+pub proof fn only_one_submit_could_match(history: [Event], tag: Str, mode: Mode) {
+  claim if clean_submit(history, tag, mode) is some(submit) {
     any at in 0..history.size {
       history[at] == Event { kind: :submit, tag, stamp: submit }
         and (every later in at + 1..history.size { history[later].tag != tag })
-        and count_of(history[..at], tag, :submit) <= count_of(history[..at], tag, :complete)
+        and not ends_with_submit(history[..at], tag)
+        and if mode is :strict {
+          count_of(history[..at], tag, :submit) <= count_of(history[..at], tag, :complete)
+        }
     }
   }
 
   if history.size > 0 {
-    only_one_submit_could_match(history[..history.size - 1], tag)
+    only_one_submit_could_match(history[..history.size - 1], tag, mode)
     unanswered_submits_are_open(history[..history.size - 1], tag)
   }
 }
 
 // No request that hung goes unnoticed: a submit is open if no completion of its tag follows it.
-pub proof fn hung_submit_is_open(history: [Event], at: Int) {
+// When it's lossy, no submit may follow it either.
+pub proof fn hung_submit_is_open(history: [Event], at: Int, mode: Mode) {
   require 0 <= at < history.size, history[at].kind is :submit
   require every later in at + 1..history.size {
-    history[later].tag != history[at].tag or history[later].kind is :submit
+    history[later].tag != history[at].tag or (history[later].kind is :submit and mode is :strict)
   }
 
-  claim open_stamps(history, history[at].tag).has(history[at].stamp)
+  claim open_stamps(history, history[at].tag, mode).has(history[at].stamp)
 
-  if at < history.size - 1 { hung_submit_is_open(history[..history.size - 1], at) }
+  if at < history.size - 1 { hung_submit_is_open(history[..history.size - 1], at, mode) }
 }
 
 // No open request is made up: each is one of that tag's submits.
-pub proof fn only_submits_are_open(history: [Event], tag: Str, stamp: Stamp) {
-  claim if open_stamps(history, tag).has(stamp) { history.has(Event { kind: :submit, tag, stamp }) }
+pub proof fn only_submits_are_open(history: [Event], tag: Str, stamp: Stamp, mode: Mode) {
+  claim if open_stamps(history, tag, mode).has(stamp) {
+    history.has(Event { kind: :submit, tag, stamp })
+  }
 
   if history.size > 0 {
-    only_submits_are_open(history[..history.size - 1], tag, stamp)
+    only_submits_are_open(history[..history.size - 1], tag, stamp, mode)
   }
 }
 
 proof fn unanswered_submits_are_open(history: [Event], tag: Str) {
-  claim open_count(history, tag)
+  claim open_count(history, tag, :strict)
     >= count_of(history, tag, :submit) - count_of(history, tag, :complete)
 
   if history.size > 0 {
     unanswered_submits_are_open(history[..history.size - 1], tag)
+  }
+}
+
+spec fn ends_with_submit(history: [Event], tag: Str) -> Bool {
+  last = history.last() else return false
+  if last.tag == tag {
+    last.kind is :submit
+  } else {
+    ends_with_submit(history[..history.size - 1], tag)
   }
 }
 

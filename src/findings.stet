@@ -1,5 +1,5 @@
 // Takes a trace a line at a time, and keeps each device's histogram and the anomalies.
-import ./device { Device, Event, Stamp, open_count }
+import ./device { Device, Event, Mode, Stamp, open_count }
 import ./gaps { Gaps }
 import ./record { Record }
 import ./rules {
@@ -29,17 +29,19 @@ pub fn Anomaly.line(self) -> Int {
 pub type LineNumber = Int where 0 <= it
 
 pub type Findings {
+  pub readonly mode: Mode,
   pub readonly devices: Map<Text, Device> = Map(),
   pub readonly anomalies: List<Anomaly> = [],  // in the order that they were found
   pub readonly line_count: LineNumber = 0,
   pub readonly lines: ProofOnly<List<List<u8>>> = proof_only([]),
   gaps: Gaps = Gaps.new(),
 }
+  claim every _, state in @devices { state.mode == @mode }
 
-pub fn Findings.new() -> Findings {
-  claim result.lines.size == 0 and result.is_up_to_date()
+pub fn Findings.new(mode: Mode) -> Findings {
+  claim result.mode == mode and result.lines.size == 0 and result.is_up_to_date()
 
-  Findings {}
+  Findings { mode }
 }
 
 // Makes an anomaly of each submit that's still open.
@@ -48,13 +50,13 @@ pub fn Findings.add_open_requests(edit self) {
   claim @is_final_for(old @lines)
 
   in_order = @open_submits().sorted_by(submit => submit.stamp.line)
-  proof rules.open_requests_have_one_order(@lines, in_order)
+  proof rules.open_requests_have_one_order(@lines, in_order, @mode)
   @anomalies.append(in_order.map(submit => Anomaly.open_request(submit)))
 }
 
 pub fn Findings.open_submits(self) -> List<Subject> {
   claim every submit: Subject {
-    result.count_of(submit) == times_open_in(history_of(@devices, submit.device), submit)
+    result.count_of(submit) == times_open_in(history_of(@devices, submit.device), submit, @mode)
   }
 
   var submits = List<Subject>()
@@ -64,7 +66,7 @@ pub fn Findings.open_submits(self) -> List<Subject> {
         == if _rest.has(submit.device) {
           0
         } else {
-          times_open_in(history_of(@devices, submit.device), submit)
+          times_open_in(history_of(@devices, submit.device), submit, @mode)
         }
     }
 
@@ -78,7 +80,7 @@ fn add_open_submits(edit submits: List<Subject>, name: Str, state: Device) {
   claim every submit: Subject {
     submits.count_of(submit)
       == (old submits).count_of(submit)
-        + if submit.device == name { times_open_in(state.history, submit) } else { 0 }
+        + if submit.device == name { times_open_in(state.history, submit, state.mode) } else { 0 }
   }
 
   for tag, open in state.open {
@@ -86,7 +88,7 @@ fn add_open_submits(edit submits: List<Subject>, name: Str, state: Device) {
       submits.count_of(submit)
         == (old submits).count_of(submit)
           + if submit.device == name and not _rest.has(submit.tag) {
-            times_open_in(state.history, submit)
+            times_open_in(state.history, submit, state.mode)
           } else {
             0
           }
@@ -150,11 +152,11 @@ fn Findings.add_record(edit self, found: Record) {
   claim @line_count == old @line_count and @lines == old @lines and identical(@gaps, old @gaps)
 
   // It adds just the anomaly that the rules give, and none if it's clean.
-  claim @anomalies == old @anomalies + anomalies_of(found, old @line_count, before, last_gap)
+  claim @anomalies == old @anomalies + anomalies_of(found, old @line_count, before, last_gap, @mode)
 
   // Every reuse and every orphan is listed, and no earlier anomaly is lost.
   spec subject = Subject { device: found.device, tag: found.tag, stamp: here }
-  spec was_open = open_count(before, found.tag) > 0
+  spec was_open = open_count(before, found.tag, old @mode) > 0
   spec known = (old @anomalies).size
   claim @anomalies.size >= known and @anomalies[..known] == old @anomalies
   claim (found.kind is :submit and was_open)
@@ -163,7 +165,7 @@ fn Findings.add_record(edit self, found: Record) {
     == (@anomalies[known..] is [:orphan_completion(listed)] and listed == subject)
 
   stamp = Stamp { line: @line_count, time: found.time }
-  edit state = @devices.get_or_insert_by(found.device, () => Device.new())
+  edit state = @devices.get_or_insert_by(found.device, () => Device.new(@mode))
   outcome = match found.kind {
     :submit => state.submit(found.tag, stamp)
     :complete => state.complete(found.tag, stamp, @gaps.latest(found.device))
@@ -183,14 +185,15 @@ fn subject_of(found: Record, stamp: Stamp) -> Subject {
 
 pub spec fn Findings.is_up_to_date(self) -> Bool {
   @has_measured(@lines)
-    and @anomalies == anomalies_in(@lines)
+    and @anomalies == anomalies_in(@lines, @mode)
     and every name: Text { @gaps.latest(name) == last_gap_in(@lines, name) }
 }
 
 pub spec fn Findings.is_final_for(self, lines: [[u8]]) -> Bool {
   @has_measured(lines)
     and @anomalies
-      == anomalies_in(lines) + open_requests_in(lines).map(submit => Anomaly.open_request(submit))
+      == anomalies_in(lines, @mode)
+        + open_requests_in(lines, @mode).map(submit => Anomaly.open_request(submit))
 }
 
 // A device's own claims say what its histogram and its open submits are, given its history.

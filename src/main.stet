@@ -1,9 +1,10 @@
-// iolat FOLDER [--once] [--first N]
+// iolat FOLDER [--once] [--first N] [--lossy]
 import cli
 import io
 import logging
 import sockets
 import ./chunks
+import ./device { Mode }
 import ./session
 
 // Pairs the submits and completions in a folder of trace chunks, and prints latency histograms.
@@ -12,14 +13,17 @@ data Options {
   folder: cli.File,
   once: Bool,                // end the trace with the chunks that are there now
   first: chunks.Number = 0,  // the number of the first chunk
+  lossy: Bool,               // take a reused tag to mean that a completion was dropped
 }
 
 Options is cli.Cli { folder as "FOLDER" }
 
 fn run(options: Options) -> u8 {
+  mode: Mode = if options.lossy { :lossy } else { :strict }
+
   // Under nohup, receive_signals leaves SIGHUP ignored.
   coverage = sockets.receive_signals([:usr1, :int, :term, :hup], signals => {
-    session.run(options.folder.path(), options.first, options.once, signals)
+    session.run(options.folder.path(), options.first, options.once, mode, signals)
   }) catch e {
     return match e {
       io.Error(cause) => log_failure(2, "can't watch the folder", cause)

@@ -59,17 +59,18 @@ test "a drawn trace in drawn chunks gives the model's report and log" (
   generated: List<model.Line>,
   sizes: Cuts,
   has_last_newline: Bool,
+  mode: Mode,
 ) with scenarios {
   (text, written) = model.write_trace(generated)
   trace_text = if has_last_newline { text[..] } else { text.trim_suffix("\n") }
   with_tool(() => {
     for number, piece in model.cut(trace_text, sizes) { write_file("t/{number}.trace", piece) }
-    result = run_command("t --once")
+    result = run_command(if mode is :lossy { "t --once --lossy" } else { "t --once" })
     expect result.exit_code == 0
-    model.expect_report(result.stdout, written)
+    model.expect_report(result.stdout, written, mode)
 
     logged = complaints(result.stderr)
-    anomalies = model.expected(written).anomalies
+    anomalies = model.expected(written, mode).anomalies
     expect logged.size == anomalies.size
     for (line, word) in anomalies {
       start = if word == "gap" { "\"gap\"," } else { "\"{word} " }

@@ -1,5 +1,5 @@
 // Drawn traces, and a plain model of what should be found in them.
-import ./device
+import ./device { Mode }
 
 // With so few devices and tags, generated records often meet.
 pub type Disk = sda | sdb
@@ -61,8 +61,8 @@ pub data Expected { buckets: List<(Text, Int)> = [], anomalies: List<(Int, Text)
 
 // A plain model of the spec. It takes one tag at a time, and cuts its records into the stretches
 // for which the tag is busy. Only a stretch of one submit and one completion is a clean pair,
-// and only if no gap on its disk falls inside it.
-pub fn expected(written: [Written]) -> Expected {
+// and only if no gap on its disk falls inside it. When it's lossy, any completion ends a stretch.
+pub fn expected(written: [Written], mode: Mode) -> Expected {
   var found = Expected {}
   for index, line in written {
     if line is :junk { found.anomalies.push((index + 1, "malformed")) }
@@ -70,13 +70,13 @@ pub fn expected(written: [Written]) -> Expected {
   }
 
   for disk in Disk.all {
-    for tag in Tag.all { model_tag(written, disk, tag, edit found) }
+    for tag in Tag.all { model_tag(written, disk, tag, mode, edit found) }
   }
 
   Expected { buckets: found.buckets.sorted(), anomalies: found.anomalies.sorted() }
 }
 
-fn model_tag(written: [Written], disk: Disk, tag: Tag, edit found: Expected) {
+fn model_tag(written: [Written], disk: Disk, tag: Tag, mode: Mode, edit found: Expected) {
   var open_lines = List<Int>(), stretch = List<Int>(), has_gap = false
   for index, line in written {
     if (line == :gap(none) or line == :gap(disk)) and not stretch.is_empty() { has_gap = true }
@@ -84,6 +84,7 @@ fn model_tag(written: [Written], disk: Disk, tag: Tag, edit found: Expected) {
     if (its_disk, its_tag) != (disk, tag) { continue }
     if kind is :submit {
       if not open_lines.is_empty() { found.anomalies.push((index + 1, "reused")) }
+      if mode is :lossy { open_lines.clear() }
       open_lines.push(index + 1)
     } else if open_lines.pop() is none {
       found.anomalies.push((index + 1, "orphan"))
@@ -106,20 +107,20 @@ fn model_tag(written: [Written], disk: Disk, tag: Tag, edit found: Expected) {
   for line in open_lines { found.anomalies.push((line, "open")) }
 }
 
-fn halvings(number: Int) -> Int {
+pub fn halvings(number: Int) -> Int {
   if number < 2 { 0 } else { 1 + halvings(number / 2) }
 }
 
 // Reads a final report as a person would, and expects it to agree with itself and with the trace.
-pub fn expect_report(report: Str, written: [Written]) {
+pub fn expect_report(report: Str, written: [Written], mode: Mode) {
   sections = report.split_text("\n\n").list()
   expect sections[0].words().get(2) == "{written.size}" and report.starts_with("Final report: ")
 
   var printed = Expected {}
   for section in sections[1..sections.size - 1] { read_histogram(section, edit printed) }
   read_anomalies(sections[sections.size - 1], written, edit printed)
-  expect printed.buckets == expected(written).buckets
-  expect printed.anomalies.sorted() == expected(written).anomalies
+  expect printed.buckets == expected(written, mode).buckets
+  expect printed.anomalies.sorted() == expected(written, mode).anomalies
   expect printed.anomalies.map(anomaly => anomaly.0).is_sorted()
 }
 

@@ -1,8 +1,9 @@
 import ./collector { Collector }
+import ./device { Mode }
 import ./model
 
-fn collect(trace: Str) -> Collector {
-  var collector = Collector.new()
+fn collect(trace: Str, mode: Mode = :strict) -> Collector {
+  var collector = Collector.new(mode)
   collector.add(trace)
   collector
 }
@@ -61,6 +62,7 @@ test "the printed counts add up to the printed clean pairs, and match a plain mo
   generated: List<model.Line>,
 ) {
   (text, written) = model.write_trace(generated)
-  collector = collect(text)
-  model.expect_report(render(collector.finish(), :whole), written)
+  for mode in Mode.all {
+    model.expect_report(render(collect(text, mode).finish(), :whole), written, mode)
+  }
 }

@@ -1,5 +1,5 @@
 // What should be found in a trace, in terms of its lines alone. Only proofs use this.
-import ./device { Event, Stamp, matching_submit, open_stamps }
+import ./device { Event, Mode, Stamp, matching_submit, open_stamps }
 import ./findings { Anomaly, Findings, LineNumber, Subject }
 import ./record { Record, gap_in, is_malformed, record_in }
 
@@ -40,21 +40,21 @@ spec fn is_gap_on(line: [u8], name: Str) -> Bool {
 }
 
 // All the anomalies but the open requests.
-pub spec fn anomalies_in(lines: [[u8]]) -> [Anomaly] {
+pub spec fn anomalies_in(lines: [[u8]], mode: Mode) -> [Anomaly] {
   last = lines.last() else return []
   earlier = lines[..lines.size - 1]
   if is_malformed(last) {
-    return anomalies_in(earlier) + [:malformed_line(last_number(lines))]
+    return anomalies_in(earlier, mode) + [:malformed_line(last_number(lines))]
   }
 
   if gap_in(last) is some(gap) {
-    return anomalies_in(earlier) + [:gap(last_number(lines), gap.device)]
+    return anomalies_in(earlier, mode) + [:gap(last_number(lines), gap.device)]
   }
 
-  found = record_in(last) else return anomalies_in(earlier)
+  found = record_in(last) else return anomalies_in(earlier, mode)
   before = events_in(earlier, found.device)
-  anomalies_in(earlier)
-    + anomalies_of(found, last_number(lines), before, last_gap_in(earlier, found.device))
+  anomalies_in(earlier, mode)
+    + anomalies_of(found, last_number(lines), before, last_gap_in(earlier, found.device), mode)
 }
 
 // What's wrong with a record, if anything, given what its device had before it.
@@ -63,14 +63,15 @@ pub spec fn anomalies_of(
   line: LineNumber,
   before: [Event],
   last_gap: Int,
+  mode: Mode,
 ) -> [Anomaly] {
   subject = subject_on(line, found)
   event = event_on(line, found, last_gap)
-  match (found.kind, open_stamps(before, found.tag).last()) {
+  match (found.kind, open_stamps(before, found.tag, mode).last()) {
     (:submit, none) => []
     (:submit, some(earlier)) => [:reused_tag(subject, earlier)]
     (:complete, none) => [:orphan_completion(subject)]
-    (:complete, some(_)) => if matching_submit(before, event) is some(submit)
+    (:complete, some(_)) => if matching_submit(before, event, mode) is some(submit)
         and found.time < submit.time {
       [:early_completion(subject, submit)]
     } else {
@@ -80,8 +81,8 @@ pub spec fn anomalies_of(
 }
 
 // The submits that are still open after these lines, in the trace's order.
-pub spec fn open_requests_in(lines: [[u8]]) -> [Subject] {
-  submits_in(lines).filter(submit => times_open(lines, submit) > 0)
+pub spec fn open_requests_in(lines: [[u8]], mode: Mode) -> [Subject] {
+  submits_in(lines).filter(submit => times_open(lines, submit, mode) > 0)
 }
 
 spec fn submits_in(lines: [[u8]]) -> [Subject] {
@@ -94,12 +95,12 @@ spec fn submits_in(lines: [[u8]]) -> [Subject] {
   }
 }
 
-pub spec fn times_open(lines: [[u8]], submit: Subject) -> Int {
-  times_open_in(events_in(lines, submit.device), submit)
+pub spec fn times_open(lines: [[u8]], submit: Subject, mode: Mode) -> Int {
+  times_open_in(events_in(lines, submit.device), submit, mode)
 }
 
-pub spec fn times_open_in(history: [Event], submit: Subject) -> Int {
-  open_stamps(history, submit.tag).count_of(submit.stamp)
+pub spec fn times_open_in(history: [Event], submit: Subject, mode: Mode) -> Int {
+  open_stamps(history, submit.tag, mode).count_of(submit.stamp)
 }
 
 spec fn subject_on(line: LineNumber, found: Record) -> Subject {
@@ -110,48 +111,51 @@ spec fn subject_on(line: LineNumber, found: Record) -> Subject {
 spec fn last_number(lines: [[u8]]) -> LineNumber { min(lines.size, Int.max_value()) }
 
 // No request that hung goes unreported: a submit that no completion follows is in the final list.
+// When it's lossy, that's unless a later submit replaces it.
 pub proof fn hung_request_is_listed(found: Findings, lines: [[u8]], at: Int, hung: Record) {
-  require found.is_final_for(lines), hangs(lines, at, hung)
+  require found.is_final_for(lines), hangs(lines, at, hung, found.mode)
   claim found.anomalies.has(:open_request(subject_on(at + 1, hung)))
 
-  hung_request_is_open(lines, at, hung)
-  open_at_most_once(lines, subject_on(at + 1, hung))
+  hung_request_is_open(lines, at, hung, found.mode)
+  open_at_most_once(lines, subject_on(at + 1, hung), found.mode)
 }
 
-spec fn hangs(lines: [[u8]], at: Int, hung: Record) -> Bool {
+spec fn hangs(lines: [[u8]], at: Int, hung: Record, mode: Mode) -> Bool {
   0 <= at < lines.size <= Int.max_value()
     and record_in(lines[at]) == hung
     and hung.kind is :submit
     and every later in at + 1..lines.size {
-      if record_in(lines[later]) is some(found) and found.kind is :complete {
+      if record_in(lines[later]) is some(found) and (found.kind is :complete or mode is :lossy) {
         found.device != hung.device or found.tag != hung.tag
       }
     }
 }
 
-proof fn hung_request_is_open(lines: [[u8]], at: Int, hung: Record) {
-  require hangs(lines, at, hung)
-  claim open_stamps(events_in(lines, hung.device), hung.tag)
+proof fn hung_request_is_open(lines: [[u8]], at: Int, hung: Record, mode: Mode) {
+  require hangs(lines, at, hung, mode)
+  claim open_stamps(events_in(lines, hung.device), hung.tag, mode)
     .has(Stamp { line: at + 1, time: hung.time })
 
-  if at < lines.size - 1 { hung_request_is_open(lines[..lines.size - 1], at, hung) }
+  if at < lines.size - 1 {
+    hung_request_is_open(lines[..lines.size - 1], at, hung, mode)
+  }
 }
 
 // No two submits share a line, so sorting by line leaves nothing to the order of the Maps.
-pub proof fn open_requests_have_one_order(lines: [[u8]], listed: [Subject]) {
+pub proof fn open_requests_have_one_order(lines: [[u8]], listed: [Subject], mode: Mode) {
   require lines.size <= Int.max_value()
-  require every submit: Subject { listed.count_of(submit) == times_open(lines, submit) }
+  require every submit: Subject { listed.count_of(submit) == times_open(lines, submit, mode) }
   require listed.sorted((a, b) => a.stamp.line < b.stamp.line)
-  claim listed == open_requests_in(lines)
+  claim listed == open_requests_in(lines, mode)
 
   submits_ascend(lines)
   prove every submit: Subject {
-    open_requests_in(lines).count_of(submit) == times_open(lines, submit)
+    open_requests_in(lines, mode).count_of(submit) == times_open(lines, submit, mode)
   } by {
-    open_at_most_once(lines, submit)
+    open_at_most_once(lines, submit, mode)
   }
 
-  permutation_sorted(listed, open_requests_in(lines), (a, b) => a.stamp.line < b.stamp.line)
+  permutation_sorted(listed, open_requests_in(lines, mode), (a, b) => a.stamp.line < b.stamp.line)
 }
 
 proof fn submits_ascend(lines: [[u8]]) {
@@ -162,12 +166,12 @@ proof fn submits_ascend(lines: [[u8]]) {
   if lines.size > 0 { submits_ascend(lines[..lines.size - 1]) }
 }
 
-proof fn open_at_most_once(lines: [[u8]], submit: Subject) {
+proof fn open_at_most_once(lines: [[u8]], submit: Subject, mode: Mode) {
   require lines.size <= Int.max_value()
-  claim times_open(lines, submit) <= submits_in(lines).count_of(submit) <= 1
+  claim times_open(lines, submit, mode) <= submits_in(lines).count_of(submit) <= 1
 
   if lines.size > 0 {
-    open_at_most_once(lines[..lines.size - 1], submit)
+    open_at_most_once(lines[..lines.size - 1], submit, mode)
     submits_ascend(lines[..lines.size - 1])
   }
 }

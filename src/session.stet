@@ -7,6 +7,7 @@ import tasks
 import unix
 import ./chunks { Chunks, Pause }
 import ./collector { Collector }
+import ./device { Mode }
 import ./events
 import ./findings { Findings }
 import ./report { Coverage }
@@ -57,7 +58,13 @@ type Session {
   claim @collector.seen() == @chunks.given
 
 // Returns how much of the trace the last report covers.
-pub fn run(folder: Path, first: chunks.Number, once: Bool, signals: SignalQueue) -> Coverage {
+pub fn run(
+  folder: Path,
+  first: chunks.Number,
+  once: Bool,
+  mode: Mode,
+  signals: SignalQueue,
+) -> Coverage {
   // A report is only called final once the whole trace has been read.
   claim before print_report(_, coverage) { coverage is not :whole or Session.follow returned _ }
   claim before Session.follow(started, _, _) { started.is_once == once }
@@ -67,7 +74,7 @@ pub fn run(folder: Path, first: chunks.Number, once: Bool, signals: SignalQueue)
 
   var session = Session {
     chunks: Chunks.new(folder, first),
-    collector: Collector.new(),
+    collector: Collector.new(mode),
     is_once: once,
     is_ending: once,
   }

@@ -31,12 +31,23 @@ pub type Device {
   pub readonly mode: Mode,
   pub readonly open: Map<Text, Open>,
   pub readonly histogram: Histogram,
+  pub readonly submit_count: Int = 0,
+  pub readonly lost_count: Int = 0,
+  pub readonly discarded_count: Int = 0,
   pub readonly history: ProofOnly<List<Event>>,
 }
   claim @histogram.latencies == clean_latencies(@history, @mode)
   claim every tag: Text { agrees(@open.get(tag), @history, tag, @mode) }
   claim every tag: Text {
     stamps_in(@open.get(tag)) == open_stamps(@history, tag, @mode)
+  }
+  claim @submit_count == @history.count(event => event.kind is :submit)
+  claim @lost_count == lost_in(@history, @mode)
+    and @discarded_count == discarded_in(@history, @mode)
+
+  // When it's lossy, each submit is counted exactly once.
+  claim if @mode is :lossy {
+    @submit_count == @histogram.latencies.size + @lost_count + @discarded_count + @open.size
   }
 
 pub fn Device.new(mode: Mode) -> Device {
@@ -56,11 +67,13 @@ pub fn Device.submit(edit self, tag: Str, stamp: Stamp) -> Outcome {
   claim if result is :reused(earlier) { open_stamps(old @history, tag, @mode).last() == earlier }
 
   @history = proof_only(@history + [Event { kind: :submit, tag, stamp }])
+  @submit_count += 1
   edit open = @open.get(tag) else {
     @open[tag] = :alone(stamp)
     return :opened
   }
 
+  if @mode is :lossy { @lost_count += 1 }
   match edit open {
     :alone(earlier) => {
       outcome = Outcome.reused(earlier)
@@ -87,10 +100,10 @@ pub fn Device.complete(edit self, tag: Str, stamp: Stamp, last_gap: Int) -> Outc
 
   @history = proof_only(@history + [event])
   open = @open.swap_remove(tag) else return :orphan
-  match take open {
+  outcome = match take open {
+    :alone(submit) if submit.line < last_gap => Outcome.discarded
+    :alone(submit) if stamp.time < submit.time => :backwards(submit)
     :alone(submit) => {
-      if submit.line < last_gap { return :discarded }
-      if stamp.time < submit.time { return :backwards(submit) }
       @histogram.add(stamp.time - submit.time)
       :paired
     }
@@ -103,6 +116,9 @@ pub fn Device.complete(edit self, tag: Str, stamp: Stamp, last_gap: Int) -> Outc
       :discarded
     }
   }
+
+  if outcome is not :paired { @discarded_count += 1 }
+  outcome
 }
 
 // The rules for pairing, in terms of all the events that a device has had.
@@ -163,6 +179,24 @@ pub spec fn clean_latencies(history: [Event], mode: Mode) -> [Nanoseconds] {
   } else {
     clean_latencies(earlier, mode)
   }
+}
+
+// How many requests were replaced by a later submit.
+spec fn lost_in(history: [Event], mode: Mode) -> Int {
+  last = history.last() else return 0
+  earlier = history[..history.size - 1]
+  is_lost = mode is :lossy and last.kind is :submit and open_count(earlier, last.tag, mode) > 0
+  lost_in(earlier, mode) + if is_lost { 1 } else { 0 }
+}
+
+// How many requests a completion ended without a latency.
+spec fn discarded_in(history: [Event], mode: Mode) -> Int {
+  last = history.last() else return 0
+  earlier = history[..history.size - 1]
+  is_ended = last.kind is :complete and open_count(earlier, last.tag, mode) > 0
+  is_measured =
+    matching_submit(earlier, last, mode) is some(submit) and submit.time <= last.stamp.time
+  discarded_in(earlier, mode) + if is_ended and not is_measured { 1 } else { 0 }
 }
 
 pub spec fn stamps_in(open: Open?) -> [Stamp] {

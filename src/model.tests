@@ -107,6 +107,28 @@ fn model_tag(written: [Written], disk: Disk, tag: Tag, mode: Mode, edit found: E
   for line in open_lines { found.anomalies.push((line, "open")) }
 }
 
+// The count of submits for --lossy. What became of a submit depends on its tag's next record.
+fn expected_submits(written: [Written], device_name: Str) -> Text {
+  var submits = 0, lost = 0, ended = 0, open = 0
+  for index, line in written {
+    :record(_, disk, tag, :submit) = line else continue
+    if disk.name != device_name { continue }
+    submits += 1
+    next = written[index + 1..].first_where(
+      later => later is :record(_, its_disk, its_tag, _) and (its_disk, its_tag) == (disk, tag)
+    )
+    match next {
+      some(:record(_, _, _, :submit)) => lost += 1
+      some(_) => ended += 1
+      none => open += 1
+    }
+  }
+
+  measured = expected(written, :lossy).buckets.count(bucket => bucket.0 == device_name)
+  "  {submits} {if submits == 1 { "submit" } else { "submits" }}: {measured} measured, "
+    + "{lost} lost, {ended - measured} discarded, {open} open"
+}
+
 pub fn halvings(number: Int) -> Int {
   if number < 2 { 0 } else { 1 + halvings(number / 2) }
 }
@@ -117,15 +139,23 @@ pub fn expect_report(report: Str, written: [Written], mode: Mode) {
   expect sections[0].words().get(2) == "{written.size}" and report.starts_with("Final report: ")
 
   var printed = Expected {}
-  for section in sections[1..sections.size - 1] { read_histogram(section, edit printed) }
+  for section in sections[1..sections.size - 1] {
+    var rows = section.lines()
+    if mode is :lossy {
+      counts = rows.remove(1)
+      expect counts == expected_submits(written, rows[0].cut(':').0)
+    }
+
+    read_histogram(rows, edit printed)
+  }
+
   read_anomalies(sections[sections.size - 1], written, edit printed)
   expect printed.buckets == expected(written, mode).buckets
   expect printed.anomalies.sorted() == expected(written, mode).anomalies
   expect printed.anomalies.map(anomaly => anomaly.0).is_sorted()
 }
 
-fn read_histogram(section: Str, edit printed: Expected) {
-  rows = section.lines()
+fn read_histogram(rows: [Str], edit printed: Expected) {
   device_name = rows[0].cut(':').0
   var total = 0
   for row in rows[min(2, rows.size)..] {

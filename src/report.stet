@@ -1,4 +1,5 @@
 // Writes the histograms and the anomalies for a person to read.
+import ./device { Device }
 import ./findings { Anomaly, Findings, Subject }
 import ./histogram { Histogram }
 
@@ -19,7 +20,10 @@ pub fn render(found: Findings, coverage: Coverage) -> Text {
 
   text.add("\n")
   for name in found.devices.keys().sorted() {
-    text.add("\n{render_histogram(name, found.devices[name].histogram)}")
+    state = found.devices[name]
+    text.add("\n{name}: {state.histogram.total().with_noun("clean pair")}\n")
+    if found.mode is :lossy { text.add(render_submits(state)) }
+    text.add(render_histogram(state.histogram))
   }
 
   text.add("\n{found.anomalies.size.with_noun("anomaly", "anomalies")}\n")
@@ -30,17 +34,23 @@ pub fn render(found: Findings, coverage: Coverage) -> Text {
   text
 }
 
+// When it's lossy, each open tag has just one open submit.
+fn render_submits(state: Device) -> Text {
+  "  {state.submit_count.with_noun("submit")}: {state.histogram.total().with_commas()} measured, "
+    + "{state.lost_count.with_commas()} lost, {state.discarded_count.with_commas()} discarded, "
+    + "{state.open.size.with_commas()} open\n"
+}
+
 // Shows the buckets from the lowest that's used to the highest.
-fn render_histogram(device: Str, latencies: Histogram) -> Text {
-  var text = "{device}: {latencies.total().with_noun("clean pair")}\n"
+fn render_histogram(latencies: Histogram) -> Text {
   counts = latencies.counts
-  first = counts.find_where(count => count > 0) else return text
+  first = counts.find_where(count => count > 0) else return ""
   last = counts.find_last_where(count => count > 0) else panic("a bucket is used")
   tallest = counts.max() else panic("a bucket is used")
 
   range_width = max("microseconds".size, range_of(last).size)
   count_width = max("count".size, "{tallest}".size)
-  text.add("  bucket  {"microseconds".pad_start(range_width)}  {"count".pad_start(count_width)}\n")
+  var text = "  bucket  {"microseconds".pad_start(range_width)}  {"count".pad_start(count_width)}\n"
   for bucket in first..=last {
     text.add("  {"{bucket}".pad_start("bucket".size)}")
     text.add("  {range_of(bucket).pad_start(range_width)}")

@@ -66,3 +66,12 @@ test "the printed counts add up to the printed clean pairs, and match a plain mo
     model.expect_report(render(collect(text, mode).finish(), :whole), written, mode)
   }
 }
+
+test "each count of submits has commas" {
+  var text = "0 sda a submit\n0 sda a complete\n".repeat(1001)
+  text.add("1 sda b submit\n0 sda b complete\n".repeat(1003))
+  for tag in 0..1004 { text.add("0 sda {tag} submit\n") }
+  text.add("0 sda 0 submit\n".repeat(1002))
+  expect render(collect(text, :lossy).findings, :interim).lines()[3]
+    == "  4,010 submits: 1,001 measured, 1,002 lost, 1,003 discarded, 1,004 open"
+}

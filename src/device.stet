@@ -12,6 +12,7 @@ pub data Stamp { line: Int, time: Nanoseconds }
 
 // For a completion, `last_gap` is the line of its device's latest gap, or 0 if there's been none.
 pub data Event { kind: Kind, tag: Text, stamp: Stamp, last_gap: Int = 0 }
+  where kind is :complete or last_gap == 0
 
 // The submits of one tag that haven't completed. A tag stays `reused` until each of its submits has
 // had a completion, since any of those completions could belong to any of the submits. When
@@ -235,6 +236,7 @@ pub proof fn only_one_submit_could_match(history: [Event], tag: Str, mode: Mode)
   if history.size > 0 {
     only_one_submit_could_match(history[..history.size - 1], tag, mode)
     unanswered_submits_are_open(history[..history.size - 1], tag)
+    last_submit_is_open(history[..history.size - 1], tag, mode)
   }
 }
 
@@ -269,6 +271,12 @@ proof fn unanswered_submits_are_open(history: [Event], tag: Str) {
   if history.size > 0 {
     unanswered_submits_are_open(history[..history.size - 1], tag)
   }
+}
+
+proof fn last_submit_is_open(history: [Event], tag: Str, mode: Mode) {
+  claim if ends_with_submit(history, tag) { open_count(history, tag, mode) > 0 }
+
+  if history.size > 0 { last_submit_is_open(history[..history.size - 1], tag, mode) }
 }
 
 spec fn ends_with_submit(history: [Event], tag: Str) -> Bool {

@@ -1,5 +1,5 @@
 // What should be found in a trace, in terms of its lines alone. Only proofs use this.
-import ./device { Event, Mode, Stamp, matching_submit, open_stamps }
+import ./device { Event, Mode, Stamp, clean_latencies, clean_submit, matching_submit, open_stamps }
 import ./findings { Anomaly, Findings, LineNumber, Subject }
 import ./record { Record, gap_in, is_malformed, record_in }
 
@@ -139,6 +139,80 @@ proof fn hung_request_is_open(lines: [[u8]], at: Int, hung: Record, mode: Mode) 
   if at < lines.size - 1 {
     hung_request_is_open(lines[..lines.size - 1], at, hung, mode)
   }
+}
+
+// Nor does one that's replaced: the tag's next submit is listed as a reuse, and names it.
+pub proof fn replaced_request_is_named(
+  lines: [[u8]],
+  at: Int,
+  hung: Record,
+  next: Record,
+  mode: Mode,
+) {
+  require 0 < lines.size <= Int.max_value(), hangs(lines[..lines.size - 1], at, hung, :lossy)
+  require record_in(lines[lines.size - 1]) == next, next == Record { ..hung, time: next.time }
+  claim anomalies_in(lines, mode).last()
+    == :reused_tag(subject_on(lines.size, next), Stamp { line: at + 1, time: hung.time })
+
+  hung_request_is_newest(lines[..lines.size - 1], at, hung, mode)
+}
+
+proof fn hung_request_is_newest(lines: [[u8]], at: Int, hung: Record, mode: Mode) {
+  require hangs(lines, at, hung, :lossy)
+  claim open_stamps(events_in(lines, hung.device), hung.tag, mode).last()
+    == Stamp { line: at + 1, time: hung.time }
+
+  if at < lines.size - 1 {
+    hung_request_is_newest(lines[..lines.size - 1], at, hung, mode)
+  }
+}
+
+// No latency spans a gap or a reuse. If a line adds one, it's a completion, and no gap on its
+// device or record of its tag has come since the submit that it's measured from.
+pub proof fn no_latency_spans_a_gap(earlier: [[u8]], line: [u8], name: Str, mode: Mode) {
+  require earlier.size < Int.max_value()
+
+  spec before = clean_latencies(events_in(earlier, name), mode)
+  spec after = clean_latencies(events_in(earlier + [line], name), mode)
+  claim after == before
+    or (record_in(line) is some(found)
+      and found.kind is :complete
+      and found.device == name
+      and clean_submit(events_in(earlier, name), found.tag, mode) is some(submit)
+      and after == before + [found.time - submit.time]
+      and is_latest_record(earlier, name, found.tag, submit)
+      and every later in submit.line..earlier.size { not is_gap_on(earlier[later], name) })
+
+  no_gap_follows_the_last(earlier, name)
+  if record_in(line) is some(found) { clean_submit_is_latest(earlier, name, found.tag, mode) }
+}
+
+spec fn is_latest_record(lines: [[u8]], name: Str, tag: Str, submit: Stamp) -> Bool {
+  submit.line > 0
+    and hangs(
+      lines,
+      submit.line - 1,
+      Record { time: submit.time, device: name, tag, kind: :submit },
+      :lossy,
+    )
+}
+
+proof fn clean_submit_is_latest(lines: [[u8]], name: Str, tag: Str, mode: Mode) {
+  require lines.size <= Int.max_value()
+  claim if clean_submit(events_in(lines, name), tag, mode) is some(submit) {
+    is_latest_record(lines, name, tag, submit)
+  }
+
+  if lines.size > 0 {
+    clean_submit_is_latest(lines[..lines.size - 1], name, tag, mode)
+  }
+}
+
+proof fn no_gap_follows_the_last(lines: [[u8]], name: Str) {
+  require lines.size <= Int.max_value()
+  claim every later in last_gap_in(lines, name)..lines.size { not is_gap_on(lines[later], name) }
+
+  if lines.size > 0 { no_gap_follows_the_last(lines[..lines.size - 1], name) }
 }
 
 // No two submits share a line, so sorting by line leaves nothing to the order of the Maps.

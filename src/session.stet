@@ -68,6 +68,7 @@ pub fn run(
   // A report is only called final once the whole trace has been read.
   claim before print_report(_, coverage) { coverage is not :whole or Session.follow returned _ }
   claim before Session.follow(started, _, _) { started.is_once == once }
+  claim before print_report(found, _) { found.mode == mode }
   claim if succeeds {
     last print_report(_, coverage) returned _ and coverage == result
   }
@@ -105,6 +106,8 @@ fn Session.follow(edit self, edit watch: file_watch.TreeWatch, signals: SignalQu
     @chunks.has_opened_all() and last Chunks.next returned :paused(:caught_up)
   }
 
+  claim before print_report(found, _) { found.mode == old @collector.findings.mode }
+  claim @collector.findings.mode == old @collector.findings.mode
   claim if succeeds { @chunks.skipped is none }
   claim if succeeds and old @is_once { @chunks.has_opened_all_known() }
   claim if succeeds { not has_read_failed() and last Chunks.verify returned _ }

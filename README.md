@@ -30,6 +30,7 @@ prints
 | End the trace, and see the final report | Press Ctrl-C, or send SIGTERM or SIGHUP. It first reads what's in the folder, unless you do so again |
 | Report on a finished trace | `tmp/main --once traces`. If it's still being written, the report is incomplete |
 | Start at a chunk other than 0 | `tmp/main --first 1 traces` |
+| Keep measuring though the tracer drops records | `tmp/main --lossy traces`, and see [Dropped records](#dropped-records) |
 
 Reports go to standard output. Standard error gets a line of JSON for each anomaly as it's found.
 Send the reports to a file, and a dropped connection still leaves you the final one. Under `nohup`,
@@ -39,9 +40,9 @@ The exit code is 0 if the whole trace was read, even with anomalies, 1 if it was
 command line or a folder that can't be watched, and 3 if a report couldn't be written.
 
 ## Traces
-Each line is `TIME DEVICE TAG submit` or `TIME DEVICE TAG complete`. TIME is a whole number of
-nanoseconds below 2^63, and DEVICE and TAG are words of printable ASCII. Blank lines and lines that
-begin with `#` are skipped.
+Each line is `TIME DEVICE TAG submit` or `TIME DEVICE TAG complete`, or else a gap line. TIME is a
+whole number of nanoseconds below 2^63, and DEVICE and TAG are words of printable ASCII. Blank lines
+and lines that begin with `#` are skipped.
 
 A chunk's name ends with its number and `.trace`, as in `0.trace` or `nvme-0001.trace`, and the
 numbers count up by one. Chunks can be cut at any byte and can arrive in any order. To pipe a tracer
@@ -57,22 +58,70 @@ so beware: the pairs in such a report may span what was skipped, and its anomali
 | orphan completion | A completion with no open submit |
 | open request | A submit that's still open when the trace ends |
 | early completion | A completion that's timed before its submit, which gives no latency |
-| malformed line | A line that isn't a record, and is skipped |
+| malformed line | A line that isn't a record or a gap, and is skipped |
+| gap | A line that says that records may be missing here |
 
 It reads about 10 million records a second. Memory grows with the anomalies, the open requests, the
 number of chunks and the longest line, and not with the clean pairs.
 
+## Dropped records
+### `--lossy`
+Normally a reused tag stays spoiled until each of its submits has had a completion, so one dropped
+completion spoils it for good. With `--lossy` you promise that a device never has one tag in flight
+twice, so a repeat means a dropped completion. It works live, and with `--once` and `--first`.
+- A submit whose tag is open is still a reused tag, and names the line of the submit that it replaces.
+- The replaced request is *lost*. It's no longer open or in flight, and isn't listed again.
+- The new request isn't measured either. The tag's next completion ends it, with no anomaly whatever
+  its time, and the tag is clean again. A further completion is an orphan.
+
+So if only completions are dropped, every latency is real, and each drop costs one anomaly and two
+requests at most.
+
+With `--lossy`, every report has a line under each device's heading that says how much of its work
+the histogram covers:
+
+    sda: 3 clean pairs
+      7 submits: 3 measured, 1 lost, 2 discarded, 1 open
+
+*Measured* is the clean pairs. *Discarded* is the requests that a completion ended without a latency:
+after a reuse or a gap, or by an early completion. *Open* is those still open or in flight.
+
+### Gap lines
+Where the tracer overflowed, write the line `gap` if records of any device may be missing, or
+`gap DEVICE` if just that device's may be. Blanks and DEVICE are as in a record, and near misses such
+as `Gap` or `gap sda sdb` are malformed. Gap lines work with or without `--lossy`.
+- Each is an anomaly, listed as `line 5: gap: all devices` or `line 5: gap: sda`. It's logged as
+  `gap`, with its line and any device.
+- A request that's open on such a device at the gap is never measured. It stays open, since it may
+  have hung, so its tag can still be flagged as reused or listed as open at the end. A completion
+  ends it with no anomaly, whatever its time.
+- A gap frees no tag, and a later submit on a free tag is measured as usual.
+- A gap adds no device to the report, and changes neither its title nor the exit code.
+
+100,000 gaps among 100,000 open requests take under a second.
+
+### Limits
+- A latency can be wrong if the promise of `--lossy` is false, or if submits are dropped with no gap
+  line. So put the gap line where the records are missing, before any that came after them.
+- A request that really was slow is discarded too if it spans a gap. Slow requests are the likeliest
+  to span one, so a histogram with gaps can look better than the disk was.
+- Without `--lossy`, a completion that's dropped in a gap still spoils its tag for good.
+
 ## What's proved
 From the bytes that were read to the histograms and the list of anomalies:
-- Each byte that's read is collected once, in order. A line counts as a record exactly if it has the
-  format above, and goes to its own device.
+- Each byte that's read is collected once, in order. A line counts as a record or a gap exactly if it
+  has the format above, and a record goes to its own device.
 - Each device's histogram counts exactly its clean pairs, each in bucket floor(log2) of its
   microseconds, or in bucket zero if that's below one. So the counts add up to the clean pairs.
 - A latency is only measured when just one submit could match the completion, so never for a tag
-  that was reused while it was open.
+  that was reused while it was open. With `--lossy`, that takes your promise as true.
+- No latency spans a gap on its device.
+- With `--lossy`, a tag has one open submit at most, and each submit is counted exactly once, as
+  measured, lost, discarded or open, by the rules above.
 - The anomalies are exactly those in the table above, each once and with its own line. A clean record
   adds none. The open requests are exactly the submits that are still open at the end, which
-  includes each one that no completion of its tag follows.
+  includes each one that no completion of its tag follows, unless `--lossy` had a later submit
+  replace it. That submit's reused tag then names it.
 - The same bytes give the same histograms and anomalies, wherever they were cut, both so far and at
   the end.
 
@@ -88,6 +137,11 @@ The proofs say nothing about a run that panics or runs out of memory.
 ## What's only tested
 - The text of the reports and the log, and the exit code. On drawn traces, the printed counts are
   read back, added up and compared with a plain model, as are the printed and logged anomalies.
+- That `--lossy` on the command line turns its rules on.
+- That with `--lossy` every latency is the real one if each drop is a completion or has a gap line,
+  and what a dropped completion costs. This is tested on drawn disks and tracers.
+- That a trace with no gap line gets the same report without `--lossy` as it did before there were
+  gap lines, and that many gaps are quick.
 - Reading a chunk's number from its name, and each chunk's bytes to its end.
 - That the collector hears of every chunk, and that a whole trace does get a final report. NOTES.md
   has the one known case in which it can't hear of a chunk.

@@ -1,7 +1,7 @@
 # Notes
 
 ## Open questions about the spec
-None.
+- Should `--from` also hide a warm-up request that hangs, or whose tag is reused? Its ticket says to leave warm-up requests out of the report, but rules 2 and 4 say that I'm told of every reused tag and of every submit that's open at the end, and the ticket doesn't name them. So they're kept: both are still listed and logged, and an incomplete report, which lists no open requests, still counts a warm-up request as in flight. To hide them, change those two rules.
 
 ## Rules that must always hold
 1. A latency lands in bucket floor(log2) of its microseconds, on its own device, and one below a microsecond lands in bucket zero.
@@ -13,18 +13,22 @@ None.
 7. If the collector can tell that it left out part of the trace that I asked for, the report isn't final and the exit code isn't 0.
 8. A report never mixes the chunks of two folders.
 9. No latency spans a gap on its device, or comes from either request of a reused tag, wherever the chunks are cut.
-10. With `--lossy`, each submit is counted exactly once, as measured, lost, discarded or open.
+10. With `--lossy`, each submit from the time of `--from` on is counted exactly once, as measured, lost, discarded or open, and no other is counted.
 11. Without `--lossy`, the rules for dropped records change nothing in the report on a trace with no gap line.
+12. No histogram holds a request that was submitted before the time of `--from`, wherever the chunks are cut.
+13. With `--from 0`, or without the option, the rules for the warm-up change nothing in any report.
 
 ## Other rules
-- README.md gives the format of the records, the order of the chunks, the ways to ask for a report, and the rules for `--lossy`, gap lines and the count of submits.
+- README.md gives the format of the records, the order of the chunks, the ways to ask for a report, and the rules for `--lossy`, gap lines, the count of submits and `--from`.
 - Records count in the order that they're written, and aren't sorted by time. Line numbers run through the whole trace, and the last line needs no newline.
 - Tags are compared as text, so `7` and `07` differ. Devices don't share them: tag 7 on sda has nothing to do with tag 7 on sdb.
 - Without `--lossy`, a reused tag is clean again once each of its submits has had a completion, since until then a completion could belong to any of them. So if the tracer drops a completion, every later request with that tag is flagged and none is measured, even after a gap line. With `--lossy`, the tag's next completion makes it clean.
-- A completion that's timed before its submit is an anomaly, and not a latency below one microsecond, so that a clock fault can't pass for a fast disk. If the tag was reused or the request spans a gap, its time isn't looked at.
+- A completion that's timed before its submit is an anomaly, and not a latency below one microsecond, so that a clock fault can't pass for a fast disk. If the tag was reused, or the request spans a gap or is warm-up, its time isn't looked at.
 - Without `--lossy`, if only some of a reused tag's submits complete, the oldest are the ones listed as open.
+- A warm-up request holds its tag like any other, so a request that overlaps it on that tag isn't measured. With `--lossy`, each of the two is counted or left out by its own submit's time.
+- A completion with no submit is an orphan even if it's timed before `--from`, since only a submit's time makes a request warm-up.
 - A request spans a gap if the gap's line is between its two records, whatever their times. A malformed line isn't a gap, and a gap isn't something that the collector left out, so rules 6 and 7 don't apply to it.
-- An interim or incomplete report counts open submits as "in flight", and not as anomalies. An interim report covers what's been read so far, which during a backlog isn't yet all that's in the folder.
+- An interim or incomplete report counts open submits as "in flight", and not as anomalies. An interim report leaves the warm-up out of that count. It covers what's been read so far, which during a backlog isn't yet all that's in the folder.
 - A chunk is read as it grows, so it may only be appended to. It's left behind once the next one exists and its writer has closed it. The end of the trace waits for that close too, but not for the last chunk's, which is read as far as it has got when its turn comes.
 - The trace ends with the highest chunk that's known at the signal to stop, or at the start of `--once`. Later chunks aren't read. The log warns if there are any, if a `.trace` file with no number has come since, or if the last chunk has grown or is still open. With `--once` the report is then incomplete. After a signal it's still final, and may show the cut as open requests and a malformed line.
 - Linux only tells root and a file's owner whether it's open. For anyone else, and for a symbolic link, a chunk counts as closed unless the collector has seen it written to since its last close.

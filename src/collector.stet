@@ -1,6 +1,7 @@
 // Takes a trace a piece at a time, and passes its lines on.
 import ./device { Mode }
 import ./findings { Findings }
+import ./histogram { Nanoseconds }
 import ./lines { Lines, all_lines, ended_lines }
 
 pub type Collector { pub readonly findings: Findings, lines: Lines }
@@ -9,10 +10,10 @@ pub type Collector { pub readonly findings: Findings, lines: Lines }
 
 pub spec fn Collector.seen(self) -> [u8] { @lines.seen }
 
-pub fn Collector.new(mode: Mode) -> Collector {
-  claim result.seen().size == 0 and result.findings.mode == mode
+pub fn Collector.new(mode: Mode, from: Nanoseconds = 0) -> Collector {
+  claim result.seen().size == 0 and result.findings.mode == mode and result.findings.from == from
 
-  Collector { findings: Findings.new(mode), lines: Lines.new() }
+  Collector { findings: Findings.new(mode, from), lines: Lines.new() }
 }
 
 // Takes the next bytes of the trace. They can begin and end anywhere, even inside a record.
@@ -38,9 +39,10 @@ pub fn Collector.finish(take self) -> Findings {
   final
 }
 
-// Two collectors that were given the same mode and bytes agree, both so far and at the end.
+// Two collectors that were given the same options and bytes agree, both so far and at the end.
 pub proof fn cuts_make_no_difference(one: Collector, other: Collector) {
   require one.seen() == other.seen(), one.findings.mode == other.findings.mode
+  require one.findings.from == other.findings.from
   claim agree(one.findings, other.findings)
   claim if one.finish() returns first and other.finish() returns second { agree(first, second) }
 }

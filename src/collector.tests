@@ -2,8 +2,8 @@ import ./device { Stamp }
 import ./findings { Anomaly, Subject }
 import ./model { Disk, Expected, Line, Tag, write_trace }
 
-fn collect(pieces: [Str], mode: Mode = :strict) -> Findings {
-  var collector = Collector.new(mode)
+fn collect(pieces: [Str], mode: Mode = :strict, from: Nanoseconds = 0) -> Findings {
+  var collector = Collector.new(mode, from)
   for piece in pieces { collector.add(piece) }
   collector.finish()
 }
@@ -43,21 +43,37 @@ fn word_for(anomaly: Anomaly) -> Text {
   }
 }
 
-test "matches a plain model" (generated: List<Line>) {
+test "a warm-up request that hangs or is reused is still an anomaly, and so is an orphan" {
+  found = collect(
+    ["1 sda a submit\n2 sda b submit\n3 sda b submit\n4 sda b complete\n5 sda c complete\n"],
+    from: 100,
+  )
+  expect summary_of(found).anomalies == [(1, "open"), (2, "open"), (3, "reused"), (5, "orphan")]
+}
+
+test "matches a plain model" (generated: List<Line>, drawn: u16) {
   (text, written) = write_trace(generated)
   for mode in Mode.all {
-    expect summary_of(collect([text], mode)) == model.expected(written, mode)
+    for from in model.warm_up_ends(written, drawn) {
+      expect summary_of(collect([text], mode, from)) == model.expected(written, mode, from)
+    }
   }
 }
 
-test "where the trace is cut makes no difference" (generated: List<Line>, sizes: List<u8>) {
-  (text, _) = write_trace(generated)
+test "where the trace is cut makes no difference" (
+  generated: List<Line>,
+  sizes: List<u8>,
+  drawn: u16,
+) {
+  (text, written) = write_trace(generated)
   mode = each(Mode.all)
-  var collector = Collector.new(mode)
-  for piece in model.cut(text, sizes) { collector.add(piece) }
-  cut = collector.finish()
-  whole = collect([text], mode)
-  expect summary_of(cut) == summary_of(whole) and cut.anomalies == whole.anomalies
+  for from in model.warm_up_ends(written, drawn) {
+    var collector = Collector.new(mode, from)
+    for piece in model.cut(text, sizes) { collector.add(piece) }
+    cut = collector.finish()
+    whole = collect([text], mode, from)
+    expect summary_of(cut) == summary_of(whole) and cut.anomalies == whole.anomalies
+  }
 }
 
 // A disk that keeps the promise of --lossy: each turn submits its tag if it's free, and otherwise

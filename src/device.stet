@@ -24,12 +24,13 @@ pub type Outcome =
   | opened
   | paired
   | reused(earlier: Stamp)    // a submit whose tag was already open
-  | discarded                 // a completion whose tag was reused, or that spans a gap
+  | discarded                 // a completion after a reuse or a gap, or of a warm-up request
   | orphan                    // a completion whose tag wasn't open
   | backwards(submit: Stamp)  // a completion that's timed before its submit
 
 pub type Device {
   pub readonly mode: Mode,
+  pub readonly from: Nanoseconds,  // A request that's submitted before this is warm-up.
   pub readonly open: Map<Text, Open>,
   pub readonly histogram: Histogram,
   pub readonly submit_count: Int = 0,
@@ -37,24 +38,24 @@ pub type Device {
   pub readonly discarded_count: Int = 0,
   pub readonly history: ProofOnly<List<Event>>,
 }
-  claim @histogram.latencies == clean_latencies(@history, @mode)
+  claim @histogram.latencies == clean_latencies(@history, @mode, @from)
   claim every tag: Text { agrees(@open.get(tag), @history, tag, @mode) }
   claim every tag: Text {
     stamps_in(@open.get(tag)) == open_stamps(@history, tag, @mode)
   }
   claim @submit_count == @history.count(event => event.kind is :submit)
   claim @lost_count == lost_in(@history, @mode)
-    and @discarded_count == discarded_in(@history, @mode)
+    and @discarded_count == discarded_in(@history, @mode, @from)
 
   // When it's lossy, each submit is counted exactly once.
   claim if @mode is :lossy {
     @submit_count == @histogram.latencies.size + @lost_count + @discarded_count + @open.size
   }
 
-pub fn Device.new(mode: Mode) -> Device {
-  claim result.history.size == 0 and result.mode == mode
+pub fn Device.new(mode: Mode, from: Nanoseconds = 0) -> Device {
+  claim result.history.size == 0 and result.mode == mode and result.from == from
 
-  Device { mode, open: Map(), histogram: Histogram.new(), history: proof_only([]) }
+  Device { mode, from, open: Map(), histogram: Histogram.new(), history: proof_only([]) }
 }
 
 pub fn Device.submit(edit self, tag: Str, stamp: Stamp) -> Outcome {
@@ -95,14 +96,18 @@ pub fn Device.complete(edit self, tag: Str, stamp: Stamp, last_gap: Int) -> Outc
   claim @history == old @history + [event]
   claim (result is :orphan) == (open_count(old @history, tag, @mode) == 0)
   claim (result is :backwards(_))
-    == (matching_submit(old @history, event, @mode) is some(submit) and stamp.time < submit.time)
-  claim if result is :backwards(submit) { matching_submit(old @history, event, @mode) == submit }
+    == (matching_submit(old @history, event, @mode, @from) is some(submit)
+      and stamp.time < submit.time)
+  claim if result is :backwards(submit) {
+    matching_submit(old @history, event, @mode, @from) == submit
+  }
+
   claim result is not (:opened | :reused(_))
 
   @history = proof_only(@history + [event])
   open = @open.swap_remove(tag) else return :orphan
   outcome = match take open {
-    :alone(submit) if submit.line < last_gap => Outcome.discarded
+    :alone(submit) if submit.time < @from or submit.line < last_gap => Outcome.discarded
     :alone(submit) if stamp.time < submit.time => :backwards(submit)
     :alone(submit) => {
       @histogram.add(stamp.time - submit.time)
@@ -163,22 +168,22 @@ pub spec fn clean_submit(history: [Event], tag: Str, mode: Mode) -> Stamp? {
   if last.kind is :submit and open_count(earlier, tag, mode) == 0 { last.stamp } else { none }
 }
 
-// The clean submit that a completion answers, unless there's a gap between them.
-pub spec fn matching_submit(earlier: [Event], completion: Event, mode: Mode) -> Stamp? {
+// The clean submit that a completion answers, unless it's warm-up or there's a gap between them.
+pub spec fn matching_submit(earlier: [Event], completion: Event, mode: Mode, from: Int) -> Stamp? {
   submit = try clean_submit(earlier, completion.tag, mode)
-  if submit.line < completion.last_gap { none } else { submit }
+  if submit.time < from or submit.line < completion.last_gap { none } else { submit }
 }
 
 // The latency of each clean pair, which is a completion and its matching submit.
-pub spec fn clean_latencies(history: [Event], mode: Mode) -> [Nanoseconds] {
+pub spec fn clean_latencies(history: [Event], mode: Mode, from: Int) -> [Nanoseconds] {
   last = history.last() else return []
   earlier = history[..history.size - 1]
   if last.kind is :complete
-      and matching_submit(earlier, last, mode) is some(submit)
+      and matching_submit(earlier, last, mode, from) is some(submit)
       and submit.time <= last.stamp.time {
-    clean_latencies(earlier, mode) + [last.stamp.time - submit.time]
+    clean_latencies(earlier, mode, from) + [last.stamp.time - submit.time]
   } else {
-    clean_latencies(earlier, mode)
+    clean_latencies(earlier, mode, from)
   }
 }
 
@@ -191,13 +196,13 @@ spec fn lost_in(history: [Event], mode: Mode) -> Int {
 }
 
 // How many requests a completion ended without a latency.
-spec fn discarded_in(history: [Event], mode: Mode) -> Int {
+spec fn discarded_in(history: [Event], mode: Mode, from: Int) -> Int {
   last = history.last() else return 0
   earlier = history[..history.size - 1]
   is_ended = last.kind is :complete and open_count(earlier, last.tag, mode) > 0
   is_measured =
-    matching_submit(earlier, last, mode) is some(submit) and submit.time <= last.stamp.time
-  discarded_in(earlier, mode) + if is_ended and not is_measured { 1 } else { 0 }
+    matching_submit(earlier, last, mode, from) is some(submit) and submit.time <= last.stamp.time
+  discarded_in(earlier, mode, from) + if is_ended and not is_measured { 1 } else { 0 }
 }
 
 pub spec fn stamps_in(open: Open?) -> [Stamp] {

@@ -65,3 +65,19 @@ test "when it's lossy, a submit replaces the open one, and one completion makes 
   expect device.complete("a", at(5), no_gap) == :orphan and device.histogram.total() == 0
   expect device.submit("a", at(6)) == :opened and device.complete("a", at(7), no_gap) == :paired
 }
+
+test "a warm-up request isn't measured, whatever its completion's time, and frees its tag" {
+  var device = Device.new(each(Mode.all), from: 5000)
+  _ = device.submit("a", Stamp { line: 1, time: 4999 })
+  expect device.complete("a", Stamp { line: 2, time: each(0, 4999, 9000) }, no_gap) == :discarded
+  expect device.histogram.total() == 0 and device.open.is_empty()
+  expect device.submit("a", at(5)) == :opened and device.complete("a", at(6), no_gap) == :paired
+}
+
+test "a request that overlaps a warm-up one on its tag isn't measured" {
+  var device = Device.new(each(Mode.all), from: 5000)
+  _ = device.submit("a", at(1))
+  expect device.submit("a", at(6)) == :reused(at(1))
+  for time in [7, 8] { _ = device.complete("a", at(time), no_gap) }
+  expect device.histogram.total() == 0 and device.open.is_empty()
+}

@@ -1,6 +1,7 @@
 // Takes a trace a line at a time, and keeps each device's histogram and the anomalies.
 import ./device { Device, Event, Mode, Stamp, open_count }
 import ./gaps { Gaps }
+import ./histogram { Nanoseconds }
 import ./record { Record }
 import ./rules {
   anomalies_in, anomalies_of, event_on, events_in, last_gap_in, open_requests_in, times_open,
@@ -30,18 +31,20 @@ pub type LineNumber = Int where 0 <= it
 
 pub type Findings {
   pub readonly mode: Mode,
+  pub readonly from: Nanoseconds,  // when the warm-up ends
   pub readonly devices: Map<Text, Device> = Map(),
   pub readonly anomalies: List<Anomaly> = [],  // in the order that they were found
   pub readonly line_count: LineNumber = 0,
   pub readonly lines: ProofOnly<List<List<u8>>> = proof_only([]),
   gaps: Gaps = Gaps.new(),
 }
-  claim every _, state in @devices { state.mode == @mode }
+  claim every _, state in @devices { state.mode == @mode and state.from == @from }
 
-pub fn Findings.new(mode: Mode) -> Findings {
-  claim result.mode == mode and result.lines.size == 0 and result.is_up_to_date()
+pub fn Findings.new(mode: Mode, from: Nanoseconds) -> Findings {
+  claim result.mode == mode and result.from == from
+  claim result.lines.size == 0 and result.is_up_to_date()
 
-  Findings { mode }
+  Findings { mode, from }
 }
 
 // Makes an anomaly of each submit that's still open.
@@ -152,7 +155,8 @@ fn Findings.add_record(edit self, found: Record) {
   claim @line_count == old @line_count and @lines == old @lines and identical(@gaps, old @gaps)
 
   // It adds just the anomaly that the rules give, and none if it's clean.
-  claim @anomalies == old @anomalies + anomalies_of(found, old @line_count, before, last_gap, @mode)
+  claim @anomalies
+    == old @anomalies + anomalies_of(found, old @line_count, before, last_gap, @mode, @from)
 
   // Every reuse and every orphan is listed, and no earlier anomaly is lost.
   spec subject = Subject { device: found.device, tag: found.tag, stamp: here }
@@ -165,7 +169,7 @@ fn Findings.add_record(edit self, found: Record) {
     == (@anomalies[known..] is [:orphan_completion(listed)] and listed == subject)
 
   stamp = Stamp { line: @line_count, time: found.time }
-  edit state = @devices.get_or_insert_by(found.device, () => Device.new(@mode))
+  edit state = @devices.get_or_insert_by(found.device, () => Device.new(@mode, @from))
   outcome = match found.kind {
     :submit => state.submit(found.tag, stamp)
     :complete => state.complete(found.tag, stamp, @gaps.latest(found.device))
@@ -185,14 +189,14 @@ fn subject_of(found: Record, stamp: Stamp) -> Subject {
 
 pub spec fn Findings.is_up_to_date(self) -> Bool {
   @has_measured(@lines)
-    and @anomalies == anomalies_in(@lines, @mode)
+    and @anomalies == anomalies_in(@lines, @mode, @from)
     and every name: Text { @gaps.latest(name) == last_gap_in(@lines, name) }
 }
 
 pub spec fn Findings.is_final_for(self, lines: [[u8]]) -> Bool {
   @has_measured(lines)
     and @anomalies
-      == anomalies_in(lines, @mode)
+      == anomalies_in(lines, @mode, @from)
         + open_requests_in(lines, @mode).map(submit => Anomaly.open_request(submit))
 }
 

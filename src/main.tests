@@ -70,7 +70,7 @@ test "a drawn trace in drawn chunks gives the model's report and log" (
     model.expect_report(result.stdout, written, mode)
 
     logged = complaints(result.stderr)
-    anomalies = model.expected(written, mode).anomalies
+    anomalies = model.expected(written, mode, 0).anomalies
     expect logged.size == anomalies.size
     for (line, word) in anomalies {
       start = if word == "gap" { "\"gap\"," } else { "\"{word} " }

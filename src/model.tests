@@ -57,12 +57,24 @@ pub fn cut(bytes: [u8], sizes: [u8]) -> List<List<u8>> {
 
 pub type Written = record(Int, Disk, Tag, device.Kind) | gap(Disk?) | comment | junk
 
+// The ends of a warm-up that are worth trying: none, a drawn one, and on or just after a submit.
+pub fn warm_up_ends(written: [Written], drawn: u16) -> List<Size> {
+  var ends: List<Size> = [0, drawn]
+  submits = written.filter(line => line is :record(_, _, _, :submit))
+  if not submits.is_empty() and submits[drawn % submits.size] is :record(time, _, _, _) {
+    ends.extend([time, time + 1])
+  }
+
+  ends
+}
+
 pub data Expected { buckets: List<(Text, Int)> = [], anomalies: List<(Int, Text)> = [] }
 
 // A plain model of the spec. It takes one tag at a time, and cuts its records into the stretches
 // for which the tag is busy. Only a stretch of one submit and one completion is a clean pair,
 // and only if no gap on its disk falls inside it. When it's lossy, any completion ends a stretch.
-pub fn expected(written: [Written], mode: Mode) -> Expected {
+// A pair that starts before `from` is warm-up, and gives neither a latency nor an anomaly.
+pub fn expected(written: [Written], mode: Mode, from: Int) -> Expected {
   var found = Expected {}
   for index, line in written {
     if line is :junk { found.anomalies.push((index + 1, "malformed")) }
@@ -70,13 +82,20 @@ pub fn expected(written: [Written], mode: Mode) -> Expected {
   }
 
   for disk in Disk.all {
-    for tag in Tag.all { model_tag(written, disk, tag, mode, edit found) }
+    for tag in Tag.all { model_tag(written, disk, tag, mode, from, edit found) }
   }
 
   Expected { buckets: found.buckets.sorted(), anomalies: found.anomalies.sorted() }
 }
 
-fn model_tag(written: [Written], disk: Disk, tag: Tag, mode: Mode, edit found: Expected) {
+fn model_tag(
+  written: [Written],
+  disk: Disk,
+  tag: Tag,
+  mode: Mode,
+  from: Int,
+  edit found: Expected,
+) {
   var open_lines = List<Int>(), stretch = List<Int>(), has_gap = false
   for index, line in written {
     if (line == :gap(none) or line == :gap(disk)) and not stretch.is_empty() { has_gap = true }
@@ -92,7 +111,7 @@ fn model_tag(written: [Written], disk: Disk, tag: Tag, mode: Mode, edit found: E
 
     stretch.push(time)
     if not open_lines.is_empty() { continue }
-    if stretch is [start, end] and not has_gap {
+    if stretch is [start, end] and not has_gap and start >= from {
       if end < start {
         found.anomalies.push((index + 1, "early"))
       } else {
@@ -124,7 +143,7 @@ fn expected_submits(written: [Written], device_name: Str) -> Text {
     }
   }
 
-  measured = expected(written, :lossy).buckets.count(bucket => bucket.0 == device_name)
+  measured = expected(written, :lossy, 0).buckets.count(bucket => bucket.0 == device_name)
   "  {submits} {if submits == 1 { "submit" } else { "submits" }}: {measured} measured, "
     + "{lost} lost, {ended - measured} discarded, {open} open"
 }
@@ -150,8 +169,8 @@ pub fn expect_report(report: Str, written: [Written], mode: Mode) {
   }
 
   read_anomalies(sections[sections.size - 1], written, edit printed)
-  expect printed.buckets == expected(written, mode).buckets
-  expect printed.anomalies.sorted() == expected(written, mode).anomalies
+  expect printed.buckets == expected(written, mode, 0).buckets
+  expect printed.anomalies.sorted() == expected(written, mode, 0).anomalies
   expect printed.anomalies.map(anomaly => anomaly.0).is_sorted()
 }
 

@@ -40,21 +40,27 @@ spec fn is_gap_on(line: [u8], name: Str) -> Bool {
 }
 
 // All the anomalies but the open requests.
-pub spec fn anomalies_in(lines: [[u8]], mode: Mode) -> [Anomaly] {
+pub spec fn anomalies_in(lines: [[u8]], mode: Mode, from: Int) -> [Anomaly] {
   last = lines.last() else return []
   earlier = lines[..lines.size - 1]
   if is_malformed(last) {
-    return anomalies_in(earlier, mode) + [:malformed_line(last_number(lines))]
+    return anomalies_in(earlier, mode, from) + [:malformed_line(last_number(lines))]
   }
 
   if gap_in(last) is some(gap) {
-    return anomalies_in(earlier, mode) + [:gap(last_number(lines), gap.device)]
+    return anomalies_in(earlier, mode, from) + [:gap(last_number(lines), gap.device)]
   }
 
-  found = record_in(last) else return anomalies_in(earlier, mode)
+  found = record_in(last) else return anomalies_in(earlier, mode, from)
   before = events_in(earlier, found.device)
-  anomalies_in(earlier, mode)
-    + anomalies_of(found, last_number(lines), before, last_gap_in(earlier, found.device), mode)
+  anomalies_in(earlier, mode, from) + anomalies_of(
+    found,
+    last_number(lines),
+    before,
+    last_gap_in(earlier, found.device),
+    mode,
+    from,
+  )
 }
 
 // What's wrong with a record, if anything, given what its device had before it.
@@ -64,6 +70,7 @@ pub spec fn anomalies_of(
   before: [Event],
   last_gap: Int,
   mode: Mode,
+  from: Int,
 ) -> [Anomaly] {
   subject = subject_on(line, found)
   event = event_on(line, found, last_gap)
@@ -71,7 +78,7 @@ pub spec fn anomalies_of(
     (:submit, none) => []
     (:submit, some(earlier)) => [:reused_tag(subject, earlier)]
     (:complete, none) => [:orphan_completion(subject)]
-    (:complete, some(_)) => if matching_submit(before, event, mode) is some(submit)
+    (:complete, some(_)) => if matching_submit(before, event, mode, from) is some(submit)
         and found.time < submit.time {
       [:early_completion(subject, submit)]
     } else {
@@ -148,10 +155,11 @@ pub proof fn replaced_request_is_named(
   hung: Record,
   next: Record,
   mode: Mode,
+  from: Int,
 ) {
   require 0 < lines.size <= Int.max_value(), hangs(lines[..lines.size - 1], at, hung, :lossy)
   require record_in(lines[lines.size - 1]) == next, next == Record { ..hung, time: next.time }
-  claim anomalies_in(lines, mode).last()
+  claim anomalies_in(lines, mode, from).last()
     == :reused_tag(subject_on(lines.size, next), Stamp { line: at + 1, time: hung.time })
 
   hung_request_is_newest(lines[..lines.size - 1], at, hung, mode)
@@ -169,11 +177,11 @@ proof fn hung_request_is_newest(lines: [[u8]], at: Int, hung: Record, mode: Mode
 
 // No latency spans a gap or a reuse. If a line adds one, it's a completion, and no gap on its
 // device or record of its tag has come since the submit that it's measured from.
-pub proof fn no_latency_spans_a_gap(earlier: [[u8]], line: [u8], name: Str, mode: Mode) {
+pub proof fn no_latency_spans_a_gap(earlier: [[u8]], line: [u8], name: Str, mode: Mode, from: Int) {
   require earlier.size < Int.max_value()
 
-  spec before = clean_latencies(events_in(earlier, name), mode)
-  spec after = clean_latencies(events_in(earlier + [line], name), mode)
+  spec before = clean_latencies(events_in(earlier, name), mode, from)
+  spec after = clean_latencies(events_in(earlier + [line], name), mode, from)
   claim after == before
     or (record_in(line) is some(found)
       and found.kind is :complete

@@ -19,6 +19,13 @@ pub data Event { kind: Kind, tag: Text, stamp: Stamp, last_gap: Int = 0 }
 // it's lossy, only the newest submit is kept.
 pub type Open = alone(Stamp) | reused(List<Stamp>)
 
+fn Open.newest(self) -> Stamp {
+  match self {
+    :alone(submit) => submit
+    :reused(submits) => submits[submits.size - 1]
+  }
+}
+
 // What became of a record.
 pub type Outcome =
   | opened
@@ -43,19 +50,26 @@ pub type Device {
   claim every tag: Text {
     stamps_in(@open.get(tag)) == open_stamps(@history, tag, @mode)
   }
-  claim @submit_count == @history.count(event => event.kind is :submit)
-  claim @lost_count == lost_in(@history, @mode)
+  claim @submit_count
+    == @history.count(event => event.kind is :submit and event.stamp.time >= @from)
+  claim @lost_count == lost_in(@history, @mode, @from)
     and @discarded_count == discarded_in(@history, @mode, @from)
 
-  // When it's lossy, each submit is counted exactly once.
+  // When it's lossy, each submit after the warm-up is counted exactly once.
   claim if @mode is :lossy {
-    @submit_count == @histogram.latencies.size + @lost_count + @discarded_count + @open.size
+    @submit_count
+      == @histogram.latencies.size + @lost_count + @discarded_count + open_since(@open, @from)
   }
 
 pub fn Device.new(mode: Mode, from: Nanoseconds = 0) -> Device {
   claim result.history.size == 0 and result.mode == mode and result.from == from
 
   Device { mode, from, open: Map(), histogram: Histogram.new(), history: proof_only([]) }
+}
+
+// How many tags were last submitted at `from` or later, and are still open.
+pub fn open_since(open: Map<Text, Open>, from: Nanoseconds) -> Int {
+  open.count((_, submits) => submits.newest().time >= from)
 }
 
 pub fn Device.submit(edit self, tag: Str, stamp: Stamp) -> Outcome {
@@ -69,26 +83,23 @@ pub fn Device.submit(edit self, tag: Str, stamp: Stamp) -> Outcome {
   claim if result is :reused(earlier) { open_stamps(old @history, tag, @mode).last() == earlier }
 
   @history = proof_only(@history + [Event { kind: :submit, tag, stamp }])
-  @submit_count += 1
+  if stamp.time >= @from { @submit_count += 1 }
   edit open = @open.get(tag) else {
     @open[tag] = :alone(stamp)
     return :opened
   }
 
-  if @mode is :lossy { @lost_count += 1 }
+  earlier = open.newest()
+  if @mode is :lossy and earlier.time >= @from { @lost_count += 1 }
   match edit open {
-    :alone(earlier) => {
-      outcome = Outcome.reused(earlier)
-      open = :reused(if @mode is :lossy { [stamp] } else { [earlier, stamp] })
-      outcome
-    }
+    :alone(_) => open = :reused(if @mode is :lossy { [stamp] } else { [earlier, stamp] })
     :reused(submits) => {
-      earlier = submits[submits.size - 1]
       if @mode is :lossy { submits.clear() }
       submits.push(stamp)
-      :reused(earlier)
     }
   }
+
+  :reused(earlier)
 }
 
 pub fn Device.complete(edit self, tag: Str, stamp: Stamp, last_gap: Int) -> Outcome {
@@ -106,8 +117,9 @@ pub fn Device.complete(edit self, tag: Str, stamp: Stamp, last_gap: Int) -> Outc
 
   @history = proof_only(@history + [event])
   open = @open.swap_remove(tag) else return :orphan
+  is_warm_up = open.newest().time < @from
   outcome = match take open {
-    :alone(submit) if submit.time < @from or submit.line < last_gap => Outcome.discarded
+    :alone(submit) if is_warm_up or submit.line < last_gap => Outcome.discarded
     :alone(submit) if stamp.time < submit.time => :backwards(submit)
     :alone(submit) => {
       @histogram.add(stamp.time - submit.time)
@@ -123,7 +135,7 @@ pub fn Device.complete(edit self, tag: Str, stamp: Stamp, last_gap: Int) -> Outc
     }
   }
 
-  if outcome is not :paired { @discarded_count += 1 }
+  if outcome is not :paired and not is_warm_up { @discarded_count += 1 }
   outcome
 }
 
@@ -187,19 +199,24 @@ pub spec fn clean_latencies(history: [Event], mode: Mode, from: Int) -> [Nanosec
   }
 }
 
-// How many requests were replaced by a later submit.
-spec fn lost_in(history: [Event], mode: Mode) -> Int {
-  last = history.last() else return 0
-  earlier = history[..history.size - 1]
-  is_lost = mode is :lossy and last.kind is :submit and open_count(earlier, last.tag, mode) > 0
-  lost_in(earlier, mode) + if is_lost { 1 } else { 0 }
+// Whether the tag has an open submit, and the newest isn't warm-up.
+spec fn is_open_since(history: [Event], tag: Str, mode: Mode, from: Int) -> Bool {
+  open_stamps(history, tag, mode).last() is some(submit) and submit.time >= from
 }
 
-// How many requests a completion ended without a latency.
+// How many requests after the warm-up were replaced by a later submit.
+spec fn lost_in(history: [Event], mode: Mode, from: Int) -> Int {
+  last = history.last() else return 0
+  earlier = history[..history.size - 1]
+  is_lost = mode is :lossy and last.kind is :submit and is_open_since(earlier, last.tag, mode, from)
+  lost_in(earlier, mode, from) + if is_lost { 1 } else { 0 }
+}
+
+// How many requests after the warm-up a completion ended without a latency.
 spec fn discarded_in(history: [Event], mode: Mode, from: Int) -> Int {
   last = history.last() else return 0
   earlier = history[..history.size - 1]
-  is_ended = last.kind is :complete and open_count(earlier, last.tag, mode) > 0
+  is_ended = last.kind is :complete and is_open_since(earlier, last.tag, mode, from)
   is_measured =
     matching_submit(earlier, last, mode, from) is some(submit) and submit.time <= last.stamp.time
   discarded_in(earlier, mode, from) + if is_ended and not is_measured { 1 } else { 0 }

@@ -67,7 +67,7 @@ test "a drawn trace in drawn chunks gives the model's report and log" (
     for number, piece in model.cut(trace_text, sizes) { write_file("t/{number}.trace", piece) }
     result = run_command(if mode is :lossy { "t --once --lossy" } else { "t --once" })
     expect result.exit_code == 0
-    model.expect_report(result.stdout, written, mode)
+    model.expect_report(result.stdout, written, mode, 0)
 
     logged = complaints(result.stderr)
     anomalies = model.expected(written, mode, 0).anomalies

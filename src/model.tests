@@ -127,11 +127,11 @@ fn model_tag(
 }
 
 // The count of submits for --lossy. What became of a submit depends on its tag's next record.
-fn expected_submits(written: [Written], device_name: Str) -> Text {
+fn expected_submits(written: [Written], device_name: Str, from: Int) -> Text {
   var submits = 0, lost = 0, ended = 0, open = 0
   for index, line in written {
-    :record(_, disk, tag, :submit) = line else continue
-    if disk.name != device_name { continue }
+    :record(time, disk, tag, :submit) = line else continue
+    if disk.name != device_name or time < from { continue }
     submits += 1
     next = written[index + 1..].first_where(
       later => later is :record(_, its_disk, its_tag, _) and (its_disk, its_tag) == (disk, tag)
@@ -143,7 +143,7 @@ fn expected_submits(written: [Written], device_name: Str) -> Text {
     }
   }
 
-  measured = expected(written, :lossy, 0).buckets.count(bucket => bucket.0 == device_name)
+  measured = expected(written, :lossy, from).buckets.count(bucket => bucket.0 == device_name)
   "  {submits} {if submits == 1 { "submit" } else { "submits" }}: {measured} measured, "
     + "{lost} lost, {ended - measured} discarded, {open} open"
 }
@@ -153,7 +153,7 @@ pub fn halvings(number: Int) -> Int {
 }
 
 // Reads a final report as a person would, and expects it to agree with itself and with the trace.
-pub fn expect_report(report: Str, written: [Written], mode: Mode) {
+pub fn expect_report(report: Str, written: [Written], mode: Mode, from: Int) {
   sections = report.split_text("\n\n").list()
   expect sections[0].words().get(2) == "{written.size}" and report.starts_with("Final report: ")
 
@@ -162,15 +162,15 @@ pub fn expect_report(report: Str, written: [Written], mode: Mode) {
     var rows = section.lines()
     if mode is :lossy {
       counts = rows.remove(1)
-      expect counts == expected_submits(written, rows[0].cut(':').0)
+      expect counts == expected_submits(written, rows[0].cut(':').0, from)
     }
 
     read_histogram(rows, edit printed)
   }
 
   read_anomalies(sections[sections.size - 1], written, edit printed)
-  expect printed.buckets == expected(written, mode, 0).buckets
-  expect printed.anomalies.sorted() == expected(written, mode, 0).anomalies
+  expect printed.buckets == expected(written, mode, from).buckets
+  expect printed.anomalies.sorted() == expected(written, mode, from).anomalies
   expect printed.anomalies.map(anomaly => anomaly.0).is_sorted()
 }
 

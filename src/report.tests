@@ -2,8 +2,8 @@ import ./collector { Collector }
 import ./device { Mode }
 import ./model
 
-fn collect(trace: Str, mode: Mode = :strict) -> Collector {
-  var collector = Collector.new(mode)
+fn collect(trace: Str, mode: Mode = :strict, from: histogram.Nanoseconds = 0) -> Collector {
+  var collector = Collector.new(mode, from)
   collector.add(trace)
   collector
 }
@@ -60,10 +60,13 @@ test "one slow request among many still has a bar, and the columns widen for it"
 
 test "the printed counts add up to the printed clean pairs, and match a plain model" (
   generated: List<model.Line>,
+  drawn: u16,
 ) {
   (text, written) = model.write_trace(generated)
   for mode in Mode.all {
-    model.expect_report(render(collect(text, mode).finish(), :whole), written, mode)
+    for from in model.warm_up_ends(written, drawn) {
+      model.expect_report(render(collect(text, mode, from).finish(), :whole), written, mode, from)
+    }
   }
 }
 
@@ -74,4 +77,17 @@ test "each count of submits has commas" {
   text.add("0 sda 0 submit\n".repeat(1002))
   expect render(collect(text, :lossy).findings, :interim).lines()[3]
     == "  4,010 submits: 1,001 measured, 1,002 lost, 1,003 discarded, 1,004 open"
+}
+
+test "each submit of a reused tag is counted or left out by its own time" {
+  (first, second, ending, counts) = each(
+    (1, 2, "9 sda a complete\n", "0 submits: 0 measured, 0 lost, 0 discarded, 0 open"),
+    (1, 2, "", "0 submits: 0 measured, 0 lost, 0 discarded, 0 open"),
+    (1, 5, "9 sda a complete\n", "1 submit: 0 measured, 0 lost, 1 discarded, 0 open"),
+    (1, 5, "", "1 submit: 0 measured, 0 lost, 0 discarded, 1 open"),
+    (5, 1, "9 sda a complete\n", "1 submit: 0 measured, 1 lost, 0 discarded, 0 open"),
+    (5, 1, "", "1 submit: 0 measured, 1 lost, 0 discarded, 0 open"),
+  )
+  collector = collect("{first} sda a submit\n{second} sda a submit\n{ending}", :lossy, from: 5)
+  expect render(collector.finish(), :whole).lines()[3] == "  {counts}"
 }

@@ -1,10 +1,11 @@
-// iolat FOLDER [--once] [--first N] [--lossy]
+// iolat FOLDER [--once] [--first N] [--lossy] [--from NS]
 import cli
 import io
 import logging
 import sockets
 import ./chunks
 import ./device { Mode }
+import ./histogram { Nanoseconds }
 import ./session
 
 // Pairs the submits and completions in a folder of trace chunks, and prints latency histograms.
@@ -14,16 +15,17 @@ data Options {
   once: Bool,                // end the trace with the chunks that are there now
   first: chunks.Number = 0,  // the number of the first chunk
   lossy: Bool,               // take a reused tag to mean that a completion was dropped
+  from: Nanoseconds = 0,     // leave out the warm-up: the requests submitted before this time
 }
 
-Options is cli.Cli { folder as "FOLDER" }
+Options is cli.Cli { folder as "FOLDER", from as "--from NS" }
 
 fn run(options: Options) -> u8 {
   mode: Mode = if options.lossy { :lossy } else { :strict }
 
   // Under nohup, receive_signals leaves SIGHUP ignored.
   coverage = sockets.receive_signals([:usr1, :int, :term, :hup], signals => {
-    session.run(options.folder.path(), options.first, options.once, mode, signals)
+    session.run(options.folder.path(), options.first, options.once, mode, options.from, signals)
   }) catch e {
     return match e {
       io.Error(cause) => log_failure(2, "can't watch the folder", cause)

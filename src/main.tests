@@ -60,17 +60,20 @@ test "a drawn trace in drawn chunks gives the model's report and log" (
   sizes: Cuts,
   has_last_newline: Bool,
   mode: Mode,
+  from: u16?,
 ) with scenarios {
   (text, written) = model.write_trace(generated)
   trace_text = if has_last_newline { text[..] } else { text.trim_suffix("\n") }
   with_tool(() => {
     for number, piece in model.cut(trace_text, sizes) { write_file("t/{number}.trace", piece) }
-    result = run_command(if mode is :lossy { "t --once --lossy" } else { "t --once" })
+    var arguments: Text = if mode is :lossy { "t --once --lossy" } else { "t --once" }
+    if from is some(time) { arguments.add(" --from {time}") }
+    result = run_command(arguments)
     expect result.exit_code == 0
-    model.expect_report(result.stdout, written, mode, 0)
+    model.expect_report(result.stdout, written, mode, from else 0)
 
     logged = complaints(result.stderr)
-    anomalies = model.expected(written, mode, 0).anomalies
+    anomalies = model.expected(written, mode, from else 0).anomalies
     expect logged.size == anomalies.size
     for (line, word) in anomalies {
       start = if word == "gap" { "\"gap\"," } else { "\"{word} " }
@@ -1226,5 +1229,186 @@ test "--lossy works live, and an interim report has the count of submits" with s
     expect process.stdout()
       == "{interim}Final report: 3 lines\n\nsda: 0 clean pairs\n"
         + "  2 submits: 0 measured, 1 lost, 1 discarded, 0 open\n\n{reuse}"
+  })
+}
+
+test "--from leaves out the warm-up, however late it completes and wherever the chunks are cut"
+    with scenarios {
+  with_tool(() => {
+    write_file("t/0.trace", "0 sda 1 submit\n4000 sda 1 complete\n4999 sda 2 submit\n50")
+    write_file("t/1.trace", "00 sda 1 submit\n6000 sda 3 submit\n7000 sda 1 complete\n")
+    write_file("t/2.trace", "11000 sda 3 complete\n9000000 sda 2 complete\n")
+    result = run_command("t --once --from 5000")
+    expect result.exit_code == 0
+    expect result.stdout == """
+      Final report: 8 lines, warm-up until 5000 ns
+
+      sda: 2 clean pairs
+        bucket  microseconds  count
+             1           2-3      1  ########################################
+             2           4-7      1  ########################################
+
+      0 anomalies
+
+      """
+  })
+}
+
+test "only a submit's own time makes it warm-up, and a device with nothing else keeps its heading"
+    with scenarios {
+  with_tool(() => {
+    write_file(
+      "t/0.trace",
+      "6000 sda 1 submit\n4000 sda 2 submit\n100 sdb 1 submit\n50 sdb 1 complete\n"
+        + "8000 sda 3 submit\n4500 sda 3 complete\n14000 sda 1 complete\n20000 sda 2 complete\n",
+    )
+    result = run_command("t --once --from 5000")
+    expect result.exit_code == 0
+    expect result.stdout == """
+      Final report: 8 lines, warm-up until 5000 ns
+
+      sda: 1 clean pair
+        bucket  microseconds  count
+             3          8-15      1  ########################################
+
+      sdb: 0 clean pairs
+
+      1 anomaly
+        line 6: early completion: sda tag 3 at 4500 ns, before its submit on line 5
+
+      """
+  })
+}
+
+test "with --lossy, the count of submits leaves out the warm-up" with scenarios {
+  with_tool(() => {
+    write_file(
+      "t/0.trace",
+      "0 sda 1 submit\n1000 sdb 1 submit\n2000 sda 2 submit\n8000 sda 1 complete\n"
+        + "9000 sdb 1 complete\n10000 sda 1 submit\n",
+    )
+    write_file(
+      "t/1.trace",
+      "12000 sda 2 complete\n13000 sda 1 complete\n14000 sda 2 submit\n15000 sda 2 submit\n"
+        + "16000 sda 2 complete\n17000 sda 3 submit\n",
+    )
+    result = run_command("t --once --lossy --from 10000")
+    expect result.exit_code == 0
+    expect result.stdout == """
+      Final report: 12 lines, warm-up until 10000 ns
+
+      sda: 1 clean pair
+        4 submits: 1 measured, 1 lost, 1 discarded, 1 open
+        bucket  microseconds  count
+             1           2-3      1  ########################################
+
+      sdb: 0 clean pairs
+        0 submits: 0 measured, 0 lost, 0 discarded, 0 open
+
+      2 anomalies
+        line 10: reused tag: sda tag 2 at 15000 ns, still open from line 9
+        line 12: open request: sda tag 3 at 17000 ns
+
+      """
+  })
+}
+
+test "with --from and --first, lines, gaps and malformed lines count as usual" with scenarios {
+  with_tool(() => {
+    write_file("t/0.trace", "# not asked for\n")
+    write_file(
+      "t/1.trace",
+      "0 sda 1 submit\noops\ngap sdb\n2000 sda 1 complete\n5000 sda 1 submit\ngap\n"
+        + "6000 sda 2 submit\n7000 sda 1 complete\n7500 sda 2 complete\n8000 sda 9 complete\n",
+    )
+    result = run_command("t --once --first 1 --from 5000")
+    expect result.exit_code == 0
+    expect result.stdout == """
+      Final report: 10 lines, warm-up until 5000 ns
+
+      sda: 1 clean pair
+        bucket  microseconds  count
+             0           0-1      1  ########################################
+
+      4 anomalies
+        line 2: malformed line
+        line 3: gap: sdb
+        line 6: gap: all devices
+        line 10: orphan completion: sda tag 9 at 8000 ns
+
+      """
+  })
+}
+
+test "--from 0 changes nothing" with scenarios {
+  with_tool(() => {
+    write_file("t/0.trace", "0 sda 1 submit\n4000 sda 1 complete\n")
+    result = run_command("t --once --from 0")
+    expect result.exit_code == 0
+    expect result.stdout == """
+      Final report: 2 lines
+
+      sda: 1 clean pair
+        bucket  microseconds  count
+             2           4-7      1  ########################################
+
+      0 anomalies
+
+      """
+  })
+}
+
+test "--from can be the last time on the clock" with scenarios {
+  with_tool(() => {
+    write_file(
+      "t/0.trace",
+      "0 sda 1 submit\n9223372036854775806 sda 2 submit\n4000 sda 1 complete\n"
+        + "9223372036854775807 sda 2 complete\n",
+    )
+    result = run_command("t --once --from 9223372036854775807")
+    expect result.exit_code == 0
+    expect result.stdout == """
+      Final report: 4 lines, warm-up until 9223372036854775807 ns
+
+      sda: 0 clean pairs
+
+      0 anomalies
+
+      """
+  })
+}
+
+test "an incomplete report says when the warm-up ended" with scenarios {
+  with_tool(() => {
+    write_file(
+      "t/0.trace",
+      "0 sda 1 submit\n4000 sda 1 complete\n5000 sda 1 submit\n6000 sda 2 submit\n"
+        + "21000 sda 1 complete\n",
+    )
+    write_file("t/2.trace", "30000 sda 2 complete\n")
+    result = run_command("t --once --from 5000")
+    expect result.exit_code == 1
+    expect result.stdout == """
+      Incomplete report: 5 lines, 1 request in flight, warm-up until 5000 ns
+
+      sda: 1 clean pair
+        bucket  microseconds  count
+             4         16-31      1  ########################################
+
+      0 anomalies
+
+      """
+  })
+}
+
+test "a missing, negative or unreadable --from is a wrong command line" with scenarios {
+  with_tool(() => {
+    write_file("t/0.trace", "0 sda 1 submit\n4000 sda 1 complete\n")
+    for ending in ["", "=", " -1", "=-1", " 5s", " 1.5", " 9223372036854775808", " --lossy"] {
+      result = run_command("t --once --from{ending}")
+      expect result.exit_code == 2 and result.stdout == "" and result.stderr.contains("--from")
+    }
+
+    expect run_command("--help").stdout.contains("--from NS")
   })
 }

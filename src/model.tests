@@ -156,6 +156,7 @@ pub fn halvings(number: Int) -> Int {
 pub fn expect_report(report: Str, written: [Written], mode: Mode, from: Int) {
   sections = report.split_text("\n\n").list()
   expect sections[0].words().get(2) == "{written.size}" and report.starts_with("Final report: ")
+  expect sections[0].cut_text(", ").1 == if from == 0 { none } else { "warm-up until {from} ns" }
 
   var printed = Expected {}
   for section in sections[1..sections.size - 1] {

@@ -18,6 +18,7 @@ pub fn render(found: Findings, coverage: Coverage) -> Text {
     text.add(", {found.open_submits().size.with_noun("request")} in flight")
   }
 
+  if found.from > 0 { text.add(", warm-up until {found.from} ns") }
   text.add("\n")
   for name in found.devices.keys().sorted() {
     state = found.devices[name]

@@ -10,6 +10,7 @@ import ./collector { Collector }
 import ./device { Mode }
 import ./events
 import ./findings { Findings }
+import ./histogram { Nanoseconds }
 import ./report { Coverage }
 
 // How long to read for before looking for signals and changes again.
@@ -63,19 +64,20 @@ pub fn run(
   first: chunks.Number,
   once: Bool,
   mode: Mode,
+  from: Nanoseconds,
   signals: SignalQueue,
 ) -> Coverage {
   // A report is only called final once the whole trace has been read.
   claim before print_report(_, coverage) { coverage is not :whole or Session.follow returned _ }
   claim before Session.follow(started, _, _) { started.is_once == once }
-  claim before print_report(found, _) { found.mode == mode }
+  claim before print_report(found, _) { found.mode == mode and found.from == from }
   claim if succeeds {
     last print_report(_, coverage) returned _ and coverage == result
   }
 
   var session = Session {
     chunks: Chunks.new(folder, first),
-    collector: Collector.new(mode),
+    collector: Collector.new(mode, from),
     is_once: once,
     is_ending: once,
   }
@@ -107,7 +109,9 @@ fn Session.follow(edit self, edit watch: file_watch.TreeWatch, signals: SignalQu
   }
 
   claim before print_report(found, _) { found.mode == old @collector.findings.mode }
+  claim before print_report(found, _) { found.from == old @collector.findings.from }
   claim @collector.findings.mode == old @collector.findings.mode
+  claim @collector.findings.from == old @collector.findings.from
   claim if succeeds { @chunks.skipped is none }
   claim if succeeds and old @is_once { @chunks.has_opened_all_known() }
   claim if succeeds { not has_read_failed() and last Chunks.verify returned _ }

@@ -1412,3 +1412,33 @@ test "a missing, negative or unreadable --from is a wrong command line" with sce
     expect run_command("--help").stdout.contains("--from NS")
   })
 }
+
+test "--from works live, and a warm-up request that hangs is logged at the end" with scenarios {
+  with_tool(() => {
+    process = start_command("t --lossy --from 5000")
+    expect_logged(process, "watching")
+    write_file("t/0.trace", "0 sda 1 submit\n1 sda 2 submit\n5000 sda 3 submit\n")
+    process.signal(:usr1)
+    interim = "Interim report: 3 lines, 1 request in flight, warm-up until 5000 ns\n\n"
+      + "sda: 0 clean pairs\n  1 submit: 0 measured, 0 lost, 0 discarded, 1 open\n\n0 anomalies\n"
+    expect becomes_true(1s, () => process.stdout() == interim)
+
+    write_file("t/1.trace", "9000 sda 1 complete\n9000 sda 3 complete\n")
+    process.signal(:term)
+    expect process.wait_for_exit(1s) == 0
+    expect process.stdout() == interim + """
+      Final report: 5 lines, warm-up until 5000 ns
+
+      sda: 1 clean pair
+        1 submit: 1 measured, 0 lost, 0 discarded, 0 open
+        bucket  microseconds  count
+             2           4-7      1  ########################################
+
+      1 anomaly
+        line 2: open request: sda tag 2 at 1 ns
+
+      """
+    expect complaints(process.stderr())
+      == [`"open request","device":"sda","tag":"2","line":2,"time_ns":1}`]
+  })
+}

@@ -15,7 +15,10 @@ const bar_width = 40
 pub fn render(found: Findings, coverage: Coverage) -> Text {
   var text = "{coverage.title}: {found.line_count.with_noun("line")}"
   if coverage is not :whole {
-    text.add(", {found.open_submits().size.with_noun("request")} in flight")
+    // An incomplete report is the run's last, so it can't keep quiet about a hung warm-up request.
+    in_flight = found.open_submits()
+      .count(submit => coverage is :incomplete or submit.stamp.time >= found.from)
+    text.add(", {in_flight.with_noun("request")} in flight")
   }
 
   if found.from > 0 { text.add(", warm-up until {found.from} ns") }

@@ -91,3 +91,12 @@ test "each submit of a reused tag is counted or left out by its own time" {
   collector = collect("{first} sda a submit\n{second} sda a submit\n{ending}", :lossy, from: 5)
   expect render(collector.finish(), :whole).lines()[3] == "  {counts}"
 }
+
+test "an open warm-up request is left out of an interim report, but not of the run's last" {
+  collector = collect("4 sda a submit\n5 sda b submit\n", each(Mode.all), from: 5)
+  expect render(collector.findings, :interim).lines()[0]
+    == "Interim report: 2 lines, 1 request in flight, warm-up until 5 ns"
+  expect render(collector.findings, :incomplete).lines()[0]
+    == "Incomplete report: 2 lines, 2 requests in flight, warm-up until 5 ns"
+  expect render(collector.finish(), :whole).contains("line 1: open request: sda tag a at 4 ns\n")
+}

@@ -58,7 +58,7 @@ pub type Device {
   // When it's lossy, each submit after the warm-up is counted exactly once.
   claim if @mode is :lossy {
     @submit_count
-      == @histogram.latencies.size + @lost_count + @discarded_count + open_since(@open, @from)
+      == @histogram.latencies.size + @lost_count + @discarded_count + open_in(@open, @from)
   }
 
 pub fn Device.new(mode: Mode, from: Nanoseconds = 0) -> Device {
@@ -67,9 +67,11 @@ pub fn Device.new(mode: Mode, from: Nanoseconds = 0) -> Device {
   Device { mode, from, open: Map(), histogram: Histogram.new(), history: proof_only([]) }
 }
 
-// How many tags were last submitted at `from` or later, and are still open.
-pub fn open_since(open: Map<Text, Open>, from: Nanoseconds) -> Int {
-  open.count((_, submits) => submits.newest().time >= from)
+// How many open tags were last submitted after the warm-up.
+pub fn Device.open_tag_count(self) -> Int {
+  claim result == open_in(@open, @from)
+
+  @open.count((_, open) => open.newest().time >= @from)
 }
 
 pub fn Device.submit(edit self, tag: Str, stamp: Stamp) -> Outcome {
@@ -199,16 +201,23 @@ pub spec fn clean_latencies(history: [Event], mode: Mode, from: Int) -> [Nanosec
   }
 }
 
-// Whether the tag has an open submit, and the newest isn't warm-up.
-spec fn is_open_since(history: [Event], tag: Str, mode: Mode, from: Int) -> Bool {
-  open_stamps(history, tag, mode).last() is some(submit) and submit.time >= from
+// Whether there's a submit here, and the newest isn't warm-up.
+spec fn ends_after_warm_up(submits: [Stamp], from: Int) -> Bool {
+  submits.last() is some(submit) and submit.time >= from
+}
+
+// How many requests after the warm-up are the newest on an open tag.
+spec fn open_in(tags: Map<Text, Open>, from: Int) -> Int {
+  tags.count((_, open) => ends_after_warm_up(stamps_in(open), from))
 }
 
 // How many requests after the warm-up were replaced by a later submit.
 spec fn lost_in(history: [Event], mode: Mode, from: Int) -> Int {
   last = history.last() else return 0
   earlier = history[..history.size - 1]
-  is_lost = mode is :lossy and last.kind is :submit and is_open_since(earlier, last.tag, mode, from)
+  is_lost = mode is :lossy
+    and last.kind is :submit
+    and ends_after_warm_up(open_stamps(earlier, last.tag, mode), from)
   lost_in(earlier, mode, from) + if is_lost { 1 } else { 0 }
 }
 
@@ -216,7 +225,8 @@ spec fn lost_in(history: [Event], mode: Mode, from: Int) -> Int {
 spec fn discarded_in(history: [Event], mode: Mode, from: Int) -> Int {
   last = history.last() else return 0
   earlier = history[..history.size - 1]
-  is_ended = last.kind is :complete and is_open_since(earlier, last.tag, mode, from)
+  is_ended =
+    last.kind is :complete and ends_after_warm_up(open_stamps(earlier, last.tag, mode), from)
   is_measured =
     matching_submit(earlier, last, mode, from) is some(submit) and submit.time <= last.stamp.time
   discarded_in(earlier, mode, from) + if is_ended and not is_measured { 1 } else { 0 }

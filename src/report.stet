@@ -1,5 +1,5 @@
 // Writes the histograms and the anomalies for a person to read.
-import ./device { Device, open_since }
+import ./device { Device }
 import ./findings { Anomaly, Findings, Subject }
 import ./histogram { Histogram }
 
@@ -42,7 +42,7 @@ pub fn render(found: Findings, coverage: Coverage) -> Text {
 fn render_submits(state: Device) -> Text {
   "  {state.submit_count.with_noun("submit")}: {state.histogram.total().with_commas()} measured, "
     + "{state.lost_count.with_commas()} lost, {state.discarded_count.with_commas()} discarded, "
-    + "{open_since(state.open, state.from).with_commas()} open\n"
+    + "{state.open_tag_count().with_commas()} open\n"
 }
 
 // Shows the buckets from the lowest that's used to the highest.

@@ -223,6 +223,42 @@ proof fn no_gap_follows_the_last(lines: [[u8]], name: Str) {
   if lines.size > 0 { no_gap_follows_the_last(lines[..lines.size - 1], name) }
 }
 
+// No histogram holds a warm-up request, and the warm-up costs no other its latency. A line adds
+// the latency that it would with no warm-up if its submit's line has a time from `from` on, and
+// otherwise adds none.
+pub proof fn only_the_warm_up_is_left_out(
+  earlier: [[u8]],
+  line: [u8],
+  name: Str,
+  mode: Mode,
+  from: Int,
+) {
+  require earlier.size < Int.max_value()
+
+  spec (history, longer) = (events_in(earlier, name), events_in(earlier + [line], name))
+  spec (before, after) = (clean_latencies(history, mode, from), clean_latencies(longer, mode, from))
+  claim if clean_latencies(longer, mode, 0) == clean_latencies(history, mode, 0) {
+    after == before
+  } else {
+    record_in(line) is some(found)
+      and clean_submit(history, found.tag, mode) is some(submit)
+      and is_latest_record(earlier, name, found.tag, submit)
+      and after == if submit.time < from { before } else { before + [found.time - submit.time] }
+  }
+
+  if record_in(line) is some(found) { clean_submit_is_latest(earlier, name, found.tag, mode) }
+}
+
+// A warm-up adds no anomaly, and hides none but the early completions of its own requests.
+pub proof fn warm_up_hides_no_other_anomaly(lines: [[u8]], mode: Mode, from: Int) {
+  claim anomalies_in(lines, mode, from) == anomalies_in(lines, mode, 0)
+    .filter(anomaly => not (anomaly is :early_completion(_, submit) and submit.time < from))
+
+  if lines.size > 0 {
+    warm_up_hides_no_other_anomaly(lines[..lines.size - 1], mode, from)
+  }
+}
+
 // No two submits share a line, so sorting by line leaves nothing to the order of the Maps.
 pub proof fn open_requests_have_one_order(lines: [[u8]], listed: [Subject], mode: Mode) {
   require lines.size <= Int.max_value()

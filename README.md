@@ -30,6 +30,7 @@ prints
 | End the trace, and see the final report | Press Ctrl-C, or send SIGTERM or SIGHUP. It first reads what's in the folder, unless you do so again |
 | Report on a finished trace | `tmp/main --once traces`. If it's still being written, the report is incomplete |
 | Start at a chunk other than 0 | `tmp/main --first 1 traces` |
+| Leave out the first 30 s of a clock that starts at 0 | `tmp/main --from 30000000000 traces`, and see [The warm-up](#the-warm-up) |
 | Keep measuring though the tracer drops records | `tmp/main --lossy traces`, and see [Dropped records](#dropped-records) |
 
 Reports go to standard output. Standard error gets a line of JSON for each anomaly as it's found.
@@ -57,12 +58,29 @@ so beware: the pairs in such a report may span what was skipped, and its anomali
 | reused tag | A submit whose tag was still open. None of the overlapping requests becomes a latency |
 | orphan completion | A completion with no open submit |
 | open request | A submit that's still open when the trace ends |
-| early completion | A completion that's timed before its submit, which gives no latency |
+| early completion | A completion that's timed before its submit, which gives no latency. Not for a warm-up request |
 | malformed line | A line that isn't a record or a gap, and is skipped |
 | gap | A line that says that records may be missing here |
 
 It reads about 10 million records a second. Memory grows with the anomalies, the open requests, the
 number of chunks and the longest line, and not with the clean pairs.
+
+## The warm-up
+`--from NS` leaves out the requests that were submitted before NS, which is a time on the trace's
+own clock, in whole nanoseconds below 2^63. It's 0 by default, which leaves out nothing. It works
+live, and with `--once`, `--first` and `--lossy`.
+- A warm-up request isn't a clean pair, and is in no bucket, in no figure of the count of submits,
+  and not among an interim report's requests in flight. Its completion causes no anomaly, whatever
+  its time.
+- Only the submit's own time decides, wherever its line is. One at exactly NS isn't warm-up.
+- A device that has only warm-up requests keeps its heading, with 0 clean pairs.
+- Line numbers, the count of lines, malformed lines, gaps and the exit code are as without it.
+- Unless NS is 0, each report's first line ends as in `Final report: 8 lines, warm-up until 5000 ns`.
+
+Trouble during the warm-up is still reported: a reused tag, an orphan completion, and a request
+that's still open at the end, which an incomplete report counts as in flight. So with `--lossy`, a
+report can list more open requests than its counts of submits have. And a later request that
+overlaps a warm-up one on its tag isn't measured.
 
 ## Dropped records
 ### `--lossy`
@@ -85,6 +103,7 @@ the histogram covers:
 
 *Measured* is the clean pairs. *Discarded* is the requests that a completion ended without a latency:
 after a reuse or a gap, or by an early completion. *Open* is those still open or in flight.
+With `--from`, no figure includes the warm-up.
 
 ### Gap lines
 Where the tracer overflowed, write the line `gap` if records of any device may be missing, or
@@ -116,8 +135,11 @@ From the bytes that were read to the histograms and the list of anomalies:
 - A latency is only measured when just one submit could match the completion, so never for a tag
   that was reused while it was open. With `--lossy`, that takes your promise as true.
 - No latency spans a gap on its device.
-- With `--lossy`, a tag has one open submit at most, and each submit is counted exactly once, as
-  measured, lost, discarded or open, by the rules above.
+- No histogram holds a request that was submitted before `--from`, and each later request gets the
+  latency that it would without the option. The option adds no anomaly, and hides none but the early
+  completions of warm-up requests.
+- With `--lossy`, a tag has one open submit at most, and each submit from `--from` on is counted
+  exactly once, as measured, lost, discarded or open, by the rules above. No other is counted.
 - The anomalies are exactly those in the table above, each once and with its own line. A clean record
   adds none. The open requests are exactly the submits that are still open at the end, which
   includes each one that no completion of its tag follows, unless `--lossy` had a later submit
@@ -137,7 +159,9 @@ The proofs say nothing about a run that panics or runs out of memory.
 ## What's only tested
 - The text of the reports and the log, and the exit code. On drawn traces, the printed counts are
   read back, added up and compared with a plain model, as are the printed and logged anomalies.
-- That `--lossy` on the command line turns its rules on.
+- That `--lossy` and `--from` on the command line turn their rules on.
+- The count of requests in flight, and that with `--from 0` or without the option, a report is as it
+  was before there was one.
 - That with `--lossy` every latency is the real one if each drop is a completion or has a gap line,
   and what a dropped completion costs. This is tested on drawn disks and tracers.
 - That a trace with no gap line gets the same report without `--lossy` as it did before there were

@@ -58,7 +58,7 @@ so beware: the pairs in such a report may span what was skipped, and its anomali
 | reused tag | A submit whose tag was still open. None of the overlapping requests becomes a latency |
 | orphan completion | A completion with no open submit |
 | open request | A submit that's still open when the trace ends |
-| early completion | A completion that's timed before its submit, which gives no latency. Not for a warm-up request |
+| early completion | A completion that's timed before its submit, which gives no latency. Not if the tag was reused, or the request spans a gap or is warm-up |
 | malformed line | A line that isn't a record or a gap, and is skipped |
 | gap | A line that says that records may be missing here |
 
@@ -127,46 +127,55 @@ as `Gap` or `gap sda sdb` are malformed. Gap lines work with or without `--lossy
 - Without `--lossy`, a completion that's dropped in a gap still spoils its tag for good.
 
 ## What's proved
-From the bytes that were read to the histograms and the list of anomalies:
-- Each byte that's read is collected once, in order. A line counts as a record or a gap exactly if it
-  has the format above, and a record goes to its own device.
+A *clean pair* is a submit and its completion, unless the tag was reused, the request spans a gap
+or is warm-up, or the completion is timed before the submit.
+
+About the histograms and the anomalies:
+- A line counts as a record or a gap exactly if it has the format above, and a record goes to its
+  own device.
 - Each device's histogram counts exactly its clean pairs, each in bucket floor(log2) of its
   microseconds, or in bucket zero if that's below one. So the counts add up to the clean pairs.
 - A latency is only measured when just one submit could match the completion, so never for a tag
   that was reused while it was open. With `--lossy`, that takes your promise as true.
-- No latency spans a gap on its device.
+- No latency spans a gap line for its device.
 - No histogram holds a request that was submitted before `--from`, and each later request gets the
   latency that it would without the option. The option adds no anomaly, and hides none but the early
   completions of warm-up requests.
-- With `--lossy`, a tag has one open submit at most, and each submit from `--from` on is counted
-  exactly once, as measured, lost, discarded or open, by the rules above. No other is counted.
-- The anomalies are exactly those in the table above, each once and with its own line. A clean record
-  adds none. The open requests are exactly the submits that are still open at the end, which
-  includes each one that no completion of its tag follows, unless `--lossy` had a later submit
-  replace it. That submit's reused tag then names it.
+- With `--lossy`, a tag has one open submit at most. Each submit from `--from` on is counted exactly
+  once, as measured, lost, discarded or open, and no other is counted.
+- The anomalies are exactly those in the table above, each listed once with its line number.
+- A submit that never completes is listed as an open request. With `--lossy`, if a later submit
+  replaced it, that submit's reused tag names it instead.
 - The same bytes give the same histograms and anomalies, wherever they were cut, both so far and at
   the end.
 
+Those rules are about the bytes that were read, taken as they stand:
+- They go by the order of the lines. A reuse that shows only in the times isn't noticed.
+- They take the first byte for the start of a line. If `--first` starts inside a record's time, the
+  digits that are left pass for the time, which can give a false slow request (REVIEWS.md, bug 1).
+
 About the chunks:
-- They're opened in the order of their numbers, with none skipped and none twice.
-- Once the collector has heard of a chunk, it never forgets it, even if the file is gone.
-- A report is only called final if each chunk that had been heard of when the trace was ended has
-  been opened, and no read of the folder or of a chunk's next bytes failed.
-- With `--once`, that goes for each chunk that was heard of at any time in the run.
+- They're opened in the order of their numbers, with no number skipped or opened twice. But a file
+  that's read and then renamed to a later number is read again (REVIEWS.md, bug 3).
+- A report is only called final if every chunk that the collector had heard of when the trace was
+  ended has been opened, even one whose file has gone since. With `--once`, that goes for every
+  chunk that it heard of during the run.
+- A report isn't called final if listing the folder, or reading on in a chunk, has failed.
 
 The proofs say nothing about a run that panics or runs out of memory.
 
 ## What's only tested
-- The text of the reports and the log, and the exit code. On drawn traces, the printed counts are
-  read back, added up and compared with a plain model, as are the printed and logged anomalies.
-- That `--lossy` and `--from` on the command line turn their rules on.
+- That the reports and the log show what was found, and that the exit code is right. On drawn
+  traces, the printed counts are read back, added up and compared with a plain model, as are the
+  printed and logged anomalies.
+- That each option on the command line turns its rules on.
 - The count of requests in flight, and that with `--from 0` or without the option, a report is as it
   was before there was one.
 - That with `--lossy` every latency is the real one if each drop is a completion or has a gap line,
   and what a dropped completion costs. This is tested on drawn disks and tracers.
 - That a trace with no gap line gets the same report without `--lossy` as it did before there were
   gap lines, and that many gaps are quick.
-- Reading a chunk's number from its name, and each chunk's bytes to its end.
+- Reading a chunk's number from its name, and reading each of its bytes once, in order, to its end.
 - That the collector hears of every chunk, and that a whole trace does get a final report. NOTES.md
   has the one known case in which it can't hear of a chunk.
 - That the trace ends with the chunks that were there, however fast more arrive.
@@ -176,4 +185,5 @@ The proofs say nothing about a run that panics or runs out of memory.
 - The rest of what touches the system: racing writers, links, signals, hangups and failing reads.
 
 That a chunk hasn't changed since it was read is checked as the collector runs, within the limits in
-NOTES.md. That check is tested on drawn rewrites, renames and removals.
+NOTES.md. That check is tested on drawn rewrites, renames and removals. It can miss a change that's
+made through `mmap` (REVIEWS.md, bug 2).

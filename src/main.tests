@@ -1442,3 +1442,35 @@ test "--from works live, and a warm-up request that hangs is logged at the end" 
       == [`"open request","device":"sda","tag":"2","line":2,"time_ns":1}`]
   })
 }
+
+const cut_in_a_time: [(Str, Str)] = [
+  ("0.trace", "3600000000000 sda 1 submit\n3600000005000 sda 1 complete\n36000"),
+  ("1.trace", "00010000 sda 1 submit\n3600000015000 sda 1 complete\n"),
+]
+
+test "--first makes up no slow request from a time that it cut short" with scenarios {
+  with_tool(() => {
+    result = run_on(cut_in_a_time, "--once --first 1 t")
+    expect result.exit_code == 0
+    expect result.stdout == "Final report: 2 lines\n\nsda: 0 clean pairs\n\n0 anomalies\n"
+    expect complaints(result.stderr)
+      == [`"time may be cut","device":"sda","tag":"1","line":1,"time_ns":10000}`]
+  })
+}
+
+test "--first 0 cuts nothing" with scenarios {
+  with_tool(() => {
+    result = run_on(cut_in_a_time, "--once --first 0 t")
+    expect result.exit_code == 0 and complaints(result.stderr).is_empty()
+    expect result.stdout == """
+      Final report: 4 lines
+
+      sda: 2 clean pairs
+        bucket  microseconds  count
+             2           4-7      2  ########################################
+
+      0 anomalies
+
+      """
+  })
+}

@@ -1474,3 +1474,30 @@ test "--first 0 cuts nothing" with scenarios {
       """
   })
 }
+
+type Latencies = List<u32> where 1 <= it.size <= 4
+
+// All the requests are in flight at once, an hour into the clock. The cut is among the submits.
+test "wherever --first cuts a healthy trace, each later line's request has its real latency" (
+  latencies: Latencies,
+  drawn: u8,
+) with scenarios {
+  start = 3_600_000_010_000
+  var submits = "", completions = ""
+  for tag, latency in latencies {
+    submits.add("{start} sda {tag} submit\n")
+    completions.add("{start + latency} sda {tag} complete\n")
+  }
+
+  cut = drawn % submits.size
+  first_line = submits[..cut].count("\n")
+  with_tool(() => {
+    result = run_on(
+      [("0.trace", submits[..cut]), ("1.trace", submits[cut..]), ("2.trace", completions)],
+      "--once --first 1 t",
+    )
+    expect result.exit_code == 0
+    expect model.buckets_in(result.stdout)
+      == latencies[first_line + 1..].map(latency => model.halvings(latency / 1000)).sorted()
+  })
+}

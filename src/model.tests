@@ -175,6 +175,13 @@ pub fn expect_report(report: Str, written: [Written], mode: Mode, from: Int) {
   expect printed.anomalies.map(anomaly => anomaly.0).is_sorted()
 }
 
+// Returns the bucket of each latency in a report on one device, without --lossy.
+pub fn buckets_in(report: Str) -> List<Int> {
+  var printed = Expected {}
+  read_histogram(report.split_text("\n\n").list()[1].lines(), edit printed)
+  printed.buckets.map(bucket => bucket.1)
+}
+
 fn read_histogram(rows: [Str], edit printed: Expected) {
   device_name = rows[0].cut(':').0
   var total = 0

@@ -17,13 +17,14 @@
 11. Without `--lossy`, the rules for dropped records change nothing in the report on a trace with no gap line.
 12. No histogram holds a request that was submitted before the time of `--from`, wherever the chunks are cut.
 13. With `--from 0`, or without the option, the rules for the warm-up change nothing in any report.
+14. No latency comes from a time that `--first` cut short.
 
 ## Other rules
-- README.md gives the format of the records, the order of the chunks, the ways to ask for a report, and the rules for `--lossy`, gap lines, the count of submits and `--from`.
+- README.md gives the format of the records, the order of the chunks, the ways to ask for a report, and the rules for `--lossy`, gap lines, the count of submits, `--from` and `--first`.
 - Records count in the order that they're written, and aren't sorted by time. Line numbers run through the whole trace, and the last line needs no newline.
 - Tags are compared as text, so `7` and `07` differ. Devices don't share them: tag 7 on sda has nothing to do with tag 7 on sdb.
 - Without `--lossy`, a reused tag is clean again once each of its submits has had a completion, since until then a completion could belong to any of them. So if the tracer drops a completion, every later request with that tag is flagged and none is measured, even after a gap line. With `--lossy`, the tag's next completion makes it clean.
-- A completion that's timed before its submit is an anomaly, and not a latency below one microsecond, so that a clock fault can't pass for a fast disk. If the tag was reused, or the request spans a gap or is warm-up, its time isn't looked at.
+- A completion that's timed before its submit is an anomaly, and not a latency below one microsecond, so that a clock fault can't pass for a fast disk. If the tag was reused, or the request spans a gap, is warm-up or may have been cut by `--first`, its time isn't looked at.
 - Without `--lossy`, if only some of a reused tag's submits complete, the oldest are the ones listed as open.
 - A warm-up request holds its tag like any other, so a request that overlaps it on that tag isn't measured. With `--lossy`, each of the two is counted or left out by its own submit's time.
 - A completion with no submit is an orphan even if it's timed before `--from`, since only a submit's time makes a request warm-up.

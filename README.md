@@ -29,7 +29,7 @@ prints
 | See a report so far | Send SIGUSR1. The log's first line has the pid |
 | End the trace, and see the final report | Press Ctrl-C, or send SIGTERM or SIGHUP. It first reads what's in the folder, unless you do so again |
 | Report on a finished trace | `tmp/main --once traces`. If it's still being written, the report is incomplete |
-| Start at a chunk other than 0 | `tmp/main --first 1 traces` |
+| Start at a chunk other than 0 | `tmp/main --first 1 traces`, and see [Starting later](#starting-later) |
 | Leave out the first 30 s of a clock that starts at 0 | `tmp/main --from 30000000000 traces`, and see [The warm-up](#the-warm-up) |
 | Keep measuring though the tracer drops records | `tmp/main --lossy traces`, and see [Dropped records](#dropped-records) |
 
@@ -58,12 +58,23 @@ so beware: the pairs in such a report may span what was skipped, and its anomali
 | reused tag | A submit whose tag was still open. None of the overlapping requests becomes a latency |
 | orphan completion | A completion with no open submit |
 | open request | A submit that's still open when the trace ends |
-| early completion | A completion that's timed before its submit, which gives no latency. Not if the tag was reused, or the request spans a gap or is warm-up |
+| early completion | A completion that's timed before its submit, which gives no latency. Not if the tag was reused, or the request spans a gap, is warm-up or may have been cut by `--first` |
 | malformed line | A line that isn't a record or a gap, and is skipped |
 | gap | A line that says that records may be missing here |
 
 It reads about 10 million records a second. Memory grows with the anomalies, the open requests, the
 number of chunks and the longest line, and not with the clean pairs.
+
+## Starting later
+A chunk can begin inside a record, and the digits that are left of a time look like a whole one. So
+with `--first` above 0, a submit on line 1 is never measured, whatever the earlier chunks hold. That
+can cost one real request.
+- It's treated like a request that spans a gap. It stays open, and can be flagged as reused or open.
+  Its completion ends it with no anomaly, and `--lossy` counts it as discarded.
+- Line 1's time may be shown cut short, in the report and in the log. As written, it still decides
+  whether the request is warm-up.
+- The log warns once, with `time may be cut` and the line. That isn't an anomaly, and changes neither
+  the title nor the exit code.
 
 ## The warm-up
 `--from NS` leaves out the requests that were submitted before NS, which is a time on the trace's
@@ -102,8 +113,8 @@ the histogram covers:
       7 submits: 3 measured, 1 lost, 2 discarded, 1 open
 
 *Measured* is the clean pairs. *Discarded* is the requests that a completion ended without a latency:
-after a reuse or a gap, or by an early completion. *Open* is those still open or in flight.
-With `--from`, no figure includes the warm-up.
+after a reuse, a gap or a cut by `--first`, or by an early completion. *Open* is those still open or
+in flight. With `--from`, no figure includes the warm-up.
 
 ### Gap lines
 Where the tracer overflowed, write the line `gap` if records of any device may be missing, or
@@ -128,7 +139,7 @@ as `Gap` or `gap sda sdb` are malformed. Gap lines work with or without `--lossy
 
 ## What's proved
 A *clean pair* is a submit and its completion, unless the tag was reused, the request spans a gap
-or is warm-up, or the completion is timed before the submit.
+or is warm-up, `--first` may have cut the submit, or the completion is timed before the submit.
 
 About the histograms and the anomalies:
 - A line counts as a record or a gap exactly if it has the format above, and a record goes to its
@@ -149,10 +160,8 @@ About the histograms and the anomalies:
 - The same bytes give the same histograms and anomalies, wherever they were cut, both so far and at
   the end.
 
-Those rules are about the bytes that were read, taken as they stand:
-- They go by the order of the lines. A reuse that shows only in the times isn't noticed.
-- They take the first byte for the start of a line. If `--first` starts inside a record's time, the
-  digits that are left pass for the time, which can give a false slow request (REVIEWS.md, bug 1).
+Those rules are about the bytes that were read, and go by the order of the lines. A reuse that shows
+only in the times isn't noticed.
 
 About the chunks:
 - They're opened in the order of their numbers, with no number skipped or opened twice. But a file

@@ -2,8 +2,13 @@ import ./device { Stamp }
 import ./findings { Anomaly, Subject }
 import ./model { Disk, Expected, Line, Tag, write_trace }
 
-fn collect(pieces: [Str], mode: Mode = :strict, from: Nanoseconds = 0) -> Findings {
-  var collector = Collector.new(mode, from)
+fn collect(
+  pieces: [Str],
+  mode: Mode = :strict,
+  from: Nanoseconds = 0,
+  is_cut: Bool = false,
+) -> Findings {
+  var collector = Collector.new(mode, from, is_cut)
   for piece in pieces { collector.add(piece) }
   collector.finish()
 }
@@ -51,11 +56,12 @@ test "a warm-up request that hangs or is reused is still an anomaly, and so is a
   expect summary_of(found).anomalies == [(1, "open"), (2, "open"), (3, "reused"), (5, "orphan")]
 }
 
-test "matches a plain model" (generated: List<Line>, drawn: u16) {
+test "matches a plain model" (generated: List<Line>, drawn: u16, is_cut: Bool) {
   (text, written) = write_trace(generated)
   for mode in Mode.all {
     for from in model.warm_up_ends(written, drawn) {
-      expect summary_of(collect([text], mode, from)) == model.expected(written, mode, from)
+      expect summary_of(collect([text], mode, from, is_cut))
+        == model.expected(written, mode, from, is_cut)
     }
   }
 }
@@ -64,14 +70,15 @@ test "where the trace is cut makes no difference" (
   generated: List<Line>,
   sizes: List<u8>,
   drawn: u16,
+  is_cut: Bool,
 ) {
   (text, written) = write_trace(generated)
   mode = each(Mode.all)
   for from in model.warm_up_ends(written, drawn) {
-    var collector = Collector.new(mode, from)
+    var collector = Collector.new(mode, from, is_cut)
     for piece in model.cut(text, sizes) { collector.add(piece) }
     cut = collector.finish()
-    whole = collect([text], mode, from)
+    whole = collect([text], mode, from, is_cut)
     expect summary_of(cut) == summary_of(whole) and cut.anomalies == whole.anomalies
   }
 }

@@ -31,13 +31,14 @@ pub type Outcome =
   | opened
   | paired
   | reused(earlier: Stamp)    // a submit whose tag was already open
-  | discarded                 // a completion after a reuse or a gap, or of a warm-up request
+  | discarded                 // a completion after a reuse, a gap or a cut, or of the warm-up
   | orphan                    // a completion whose tag wasn't open
   | backwards(submit: Stamp)  // a completion that's timed before its submit
 
 pub type Device {
   pub readonly mode: Mode,
   pub readonly from: Nanoseconds,  // A request that's submitted before this is warm-up.
+  pub readonly is_cut: Bool,  // The trace may begin inside a record, so line 1's time may be short.
   pub readonly open: Map<Text, Open>,
   pub readonly histogram: Histogram,
   pub readonly submit_count: Int = 0,
@@ -45,7 +46,7 @@ pub type Device {
   pub readonly discarded_count: Int = 0,
   pub readonly history: ProofOnly<List<Event>>,
 }
-  claim @histogram.latencies == clean_latencies(@history, @mode, @from)
+  claim @histogram.latencies == clean_latencies(@history, @mode, @from, @is_cut)
   claim every tag: Text { agrees(@open.get(tag), @history, tag, @mode) }
   claim every tag: Text {
     stamps_in(@open.get(tag)) == open_stamps(@history, tag, @mode)
@@ -53,7 +54,7 @@ pub type Device {
   claim @submit_count
     == @history.count(event => event.kind is :submit and event.stamp.time >= @from)
   claim @lost_count == lost_in(@history, @mode, @from)
-    and @discarded_count == discarded_in(@history, @mode, @from)
+    and @discarded_count == discarded_in(@history, @mode, @from, @is_cut)
 
   // When it's lossy, each submit after the warm-up is counted exactly once.
   claim if @mode is :lossy {
@@ -61,10 +62,11 @@ pub type Device {
       == @histogram.latencies.size + @lost_count + @discarded_count + open_in(@open, @from)
   }
 
-pub fn Device.new(mode: Mode, from: Nanoseconds = 0) -> Device {
+pub fn Device.new(mode: Mode, from: Nanoseconds = 0, is_cut: Bool = false) -> Device {
   claim result.history.size == 0 and result.mode == mode and result.from == from
+  claim result.is_cut == is_cut
 
-  Device { mode, from, open: Map(), histogram: Histogram.new(), history: proof_only([]) }
+  Device { mode, from, is_cut, open: Map(), histogram: Histogram.new(), history: proof_only([]) }
 }
 
 // How many open tags were last submitted after the warm-up.
@@ -109,10 +111,10 @@ pub fn Device.complete(edit self, tag: Str, stamp: Stamp, last_gap: Int) -> Outc
   claim @history == old @history + [event]
   claim (result is :orphan) == (open_count(old @history, tag, @mode) == 0)
   claim (result is :backwards(_))
-    == (matching_submit(old @history, event, @mode, @from) is some(submit)
+    == (matching_submit(old @history, event, @mode, @from, @is_cut) is some(submit)
       and stamp.time < submit.time)
   claim if result is :backwards(submit) {
-    matching_submit(old @history, event, @mode, @from) == submit
+    matching_submit(old @history, event, @mode, @from, @is_cut) == submit
   }
 
   claim result is not (:opened | :reused(_))
@@ -122,6 +124,7 @@ pub fn Device.complete(edit self, tag: Str, stamp: Stamp, last_gap: Int) -> Outc
   is_warm_up = open.newest().time < @from
   outcome = match take open {
     :alone(submit) if is_warm_up or submit.line < last_gap => Outcome.discarded
+    :alone(submit) if @is_cut and submit.line == 1 => :discarded
     :alone(submit) if stamp.time < submit.time => :backwards(submit)
     :alone(submit) => {
       @histogram.add(stamp.time - submit.time)
@@ -182,22 +185,35 @@ pub spec fn clean_submit(history: [Event], tag: Str, mode: Mode) -> Stamp? {
   if last.kind is :submit and open_count(earlier, tag, mode) == 0 { last.stamp } else { none }
 }
 
-// The clean submit that a completion answers, unless it's warm-up or there's a gap between them.
-pub spec fn matching_submit(earlier: [Event], completion: Event, mode: Mode, from: Int) -> Stamp? {
+// The clean submit that a completion answers, unless it's warm-up, its time may be cut, or there's
+// a gap between them.
+pub spec fn matching_submit(
+  earlier: [Event],
+  completion: Event,
+  mode: Mode,
+  from: Int,
+  is_cut: Bool,
+) -> Stamp? {
   submit = try clean_submit(earlier, completion.tag, mode)
+  if is_cut and submit.line == 1 { return none }
   if submit.time < from or submit.line < completion.last_gap { none } else { submit }
 }
 
 // The latency of each clean pair, which is a completion and its matching submit.
-pub spec fn clean_latencies(history: [Event], mode: Mode, from: Int) -> [Nanoseconds] {
+pub spec fn clean_latencies(
+  history: [Event],
+  mode: Mode,
+  from: Int,
+  is_cut: Bool,
+) -> [Nanoseconds] {
   last = history.last() else return []
   earlier = history[..history.size - 1]
   if last.kind is :complete
-      and matching_submit(earlier, last, mode, from) is some(submit)
+      and matching_submit(earlier, last, mode, from, is_cut) is some(submit)
       and submit.time <= last.stamp.time {
-    clean_latencies(earlier, mode, from) + [last.stamp.time - submit.time]
+    clean_latencies(earlier, mode, from, is_cut) + [last.stamp.time - submit.time]
   } else {
-    clean_latencies(earlier, mode, from)
+    clean_latencies(earlier, mode, from, is_cut)
   }
 }
 
@@ -222,14 +238,14 @@ spec fn lost_in(history: [Event], mode: Mode, from: Int) -> Int {
 }
 
 // How many requests after the warm-up a completion ended without a latency.
-spec fn discarded_in(history: [Event], mode: Mode, from: Int) -> Int {
+spec fn discarded_in(history: [Event], mode: Mode, from: Int, is_cut: Bool) -> Int {
   last = history.last() else return 0
   earlier = history[..history.size - 1]
   is_ended =
     last.kind is :complete and ends_after_warm_up(open_stamps(earlier, last.tag, mode), from)
-  is_measured =
-    matching_submit(earlier, last, mode, from) is some(submit) and submit.time <= last.stamp.time
-  discarded_in(earlier, mode, from) + if is_ended and not is_measured { 1 } else { 0 }
+  is_measured = matching_submit(earlier, last, mode, from, is_cut) is some(submit)
+    and submit.time <= last.stamp.time
+  discarded_in(earlier, mode, from, is_cut) + if is_ended and not is_measured { 1 } else { 0 }
 }
 
 pub spec fn stamps_in(open: Open?) -> [Stamp] {

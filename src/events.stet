@@ -1,8 +1,23 @@
-// Logs anomalies as structured events.
+// Logs what's found as structured events.
 import logging
-import ./findings { Anomaly, Subject }
+import ./findings { Anomaly, Findings, Subject }
 
-pub fn log_anomaly(anomaly: Anomaly) {
+// How much of the findings has been logged.
+pub type Events { anomaly_count: Size = 0, has_logged_cut: Bool = false }
+
+pub fn Events.new() -> Events { Events {} }
+
+pub fn Events.log_new(edit self, found: Findings) {
+  if not @has_logged_cut and found.cut_submit is some(submit) {
+    warn("time may be cut", submit)
+    @has_logged_cut = true
+  }
+
+  for anomaly in found.anomalies[@anomaly_count..] { log_anomaly(anomaly) }
+  @anomaly_count = found.anomalies.size
+}
+
+fn log_anomaly(anomaly: Anomaly) {
   match anomaly {
     :reused_tag(subject, earlier) => warn("reused tag", subject, [("earlier_line", earlier.line)])
     :orphan_completion(subject) => warn("orphan completion", subject)

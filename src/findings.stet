@@ -31,20 +31,24 @@ pub type LineNumber = Int where 0 <= it
 
 pub type Findings {
   pub readonly mode: Mode,
-  pub readonly from: Nanoseconds,  // when the warm-up ends
+  pub readonly from: Nanoseconds,            // when the warm-up ends
+  pub readonly is_cut: Bool,                 // The trace may begin inside a record.
+  pub readonly cut_submit: Subject? = none,  // the submit on line 1 of such a trace
   pub readonly devices: Map<Text, Device> = Map(),
   pub readonly anomalies: List<Anomaly> = [],  // in the order that they were found
   pub readonly line_count: LineNumber = 0,
   pub readonly lines: ProofOnly<List<List<u8>>> = proof_only([]),
   gaps: Gaps = Gaps.new(),
 }
-  claim every _, state in @devices { state.mode == @mode and state.from == @from }
+  claim every _, state in @devices {
+    state.mode == @mode and state.from == @from and state.is_cut == @is_cut
+  }
 
-pub fn Findings.new(mode: Mode, from: Nanoseconds) -> Findings {
-  claim result.mode == mode and result.from == from
+pub fn Findings.new(mode: Mode, from: Nanoseconds, is_cut: Bool) -> Findings {
+  claim result.mode == mode and result.from == from and result.is_cut == is_cut
   claim result.lines.size == 0 and result.is_up_to_date()
 
-  Findings { mode, from }
+  Findings { mode, from, is_cut }
 }
 
 // Makes an anomaly of each submit that's still open.
@@ -156,7 +160,8 @@ fn Findings.add_record(edit self, found: Record) {
 
   // It adds just the anomaly that the rules give, and none if it's clean.
   claim @anomalies
-    == old @anomalies + anomalies_of(found, old @line_count, before, last_gap, @mode, @from)
+    == old @anomalies
+      + anomalies_of(found, old @line_count, before, last_gap, @mode, @from, @is_cut)
 
   // Every reuse and every orphan is listed, and no earlier anomaly is lost.
   spec subject = Subject { device: found.device, tag: found.tag, stamp: here }
@@ -169,7 +174,11 @@ fn Findings.add_record(edit self, found: Record) {
     == (@anomalies[known..] is [:orphan_completion(listed)] and listed == subject)
 
   stamp = Stamp { line: @line_count, time: found.time }
-  edit state = @devices.get_or_insert_by(found.device, () => Device.new(@mode, @from))
+  if @is_cut and stamp.line == 1 and found.kind is :submit {
+    @cut_submit = subject_of(found, stamp)
+  }
+
+  edit state = @devices.get_or_insert_by(found.device, () => Device.new(@mode, @from, @is_cut))
   outcome = match found.kind {
     :submit => state.submit(found.tag, stamp)
     :complete => state.complete(found.tag, stamp, @gaps.latest(found.device))
@@ -189,14 +198,14 @@ fn subject_of(found: Record, stamp: Stamp) -> Subject {
 
 pub spec fn Findings.is_up_to_date(self) -> Bool {
   @has_measured(@lines)
-    and @anomalies == anomalies_in(@lines, @mode, @from)
+    and @anomalies == anomalies_in(@lines, @mode, @from, @is_cut)
     and every name: Text { @gaps.latest(name) == last_gap_in(@lines, name) }
 }
 
 pub spec fn Findings.is_final_for(self, lines: [[u8]]) -> Bool {
   @has_measured(lines)
     and @anomalies
-      == anomalies_in(lines, @mode, @from)
+      == anomalies_in(lines, @mode, @from, @is_cut)
         + open_requests_in(lines, @mode).map(submit => Anomaly.open_request(submit))
 }
 

@@ -61,19 +61,29 @@ test "a drawn trace in drawn chunks gives the model's report and log" (
   has_last_newline: Bool,
   mode: Mode,
   from: u16?,
+  first: Position,
 ) with scenarios {
   (text, written) = model.write_trace(generated)
   trace_text = if has_last_newline { text[..] } else { text.trim_suffix("\n") }
   with_tool(() => {
-    for number, piece in model.cut(trace_text, sizes) { write_file("t/{number}.trace", piece) }
+    for number, piece in model.cut(trace_text, sizes) {
+      write_file("t/{first + number}.trace", piece)
+    }
+
     var arguments: Text = if mode is :lossy { "t --once --lossy" } else { "t --once" }
     if from is some(time) { arguments.add(" --from {time}") }
+    if first > 0 { arguments.add(" --first {first}") }
     result = run_command(arguments)
     expect result.exit_code == 0
-    model.expect_report(result.stdout, written, mode, from else 0)
+    model.expect_report(result.stdout, written, mode, from else 0, is_cut: first > 0)
 
-    logged = complaints(result.stderr)
-    anomalies = model.expected(written, mode, from else 0).anomalies
+    var logged = complaints(result.stderr)
+    if first > 0 and written.first() is some(:record(_, _, _, :submit)) {
+      warning = logged.remove(0)
+      expect warning.starts_with(`"time may be cut"`) and warning.contains(`"line":1,`)
+    }
+
+    anomalies = model.expected(written, mode, from else 0, is_cut: first > 0).anomalies
     expect logged.size == anomalies.size
     for (line, word) in anomalies {
       start = if word == "gap" { "\"gap\"," } else { "\"{word} " }
@@ -93,6 +103,7 @@ test "nothing is paired across a missing chunk" with scenarios {
     expect result.stdout
       == "Incomplete report: 1 line, 1 request in flight\n\nsda: 0 clean pairs\n\n0 anomalies\n"
     expect complaints(result.stderr) == [
+      `"time may be cut","device":"sda","tag":"7","line":1,"time_ns":1000}`,
       `"the trace is incomplete","reason":"chunk 2 is missing, so the later ones weren't read"}`,
     ]
   })
@@ -597,7 +608,7 @@ test "the numbered chunks from split -x are read, but aren't the whole trace" wi
     )
     expect result.exit_code == 1 and result.stderr.contains("0a.trace")
     expect result.stdout
-      == "Incomplete report: 4 lines, 1 request in flight\n\n{one_bucket}\n"
+      == "Incomplete report: 4 lines, 1 request in flight\n\nsda: 0 clean pairs\n\n"
         + "1 anomaly\n  line 4: orphan completion: sda tag 3 at 8000 ns\n"
   })
 }
@@ -635,7 +646,7 @@ test "hidden files, other suffixes, subfolders and chunks below --first are igno
     )
     expect result.exit_code == 0
     expect result.stdout
-      == "Final report: 3 lines\n\n{one_bucket}\n"
+      == "Final report: 3 lines\n\nsda: 0 clean pairs\n\n"
         + "1 anomaly\n  line 3: open request: sda tag 2 at 6000 ns\n"
   })
 }
@@ -1468,6 +1479,98 @@ test "--first 0 cuts nothing" with scenarios {
       sda: 2 clean pairs
         bucket  microseconds  count
              2           4-7      2  ########################################
+
+      0 anomalies
+
+      """
+  })
+}
+
+test "line 1's submit is discarded and warned of once, even if it comes in a later chunk"
+    with scenarios {
+  with_tool(() => {
+    result = run_on(
+      [
+        ("7.trace", ""),
+        ("8.trace", "10000 sda 1 sub"),
+        (
+          "9.trace",
+          "mit\n3600000011000 sda 2 submit\n3600000015000 sda 1 complete\n"
+            + "3600000016000 sda 2 complete\n3600000020000 sda 1 submit\n"
+            + "3600000029000 sda 1 complete\n",
+        ),
+      ],
+      "--once --lossy --first 7 t",
+    )
+    expect result.exit_code == 0 and result.stderr.count("time may be cut") == 1
+    expect result.stdout == """
+      Final report: 6 lines
+
+      sda: 2 clean pairs
+        3 submits: 2 measured, 0 lost, 1 discarded, 0 open
+        bucket  microseconds  count
+             2           4-7      1  ########################################
+             3          8-15      1  ########################################
+
+      0 anomalies
+
+      """
+  })
+}
+
+test "a submit whose time may be cut can still be reused and open" with scenarios {
+  with_tool(() => {
+    result = run_on(
+      [("2.trace", "7000 sda 1 submit\n8000 sda 1 submit\n9000 sda 1 complete\n")],
+      "--once --first 2 t",
+    )
+    expect result.exit_code == 0
+    expect result.stdout == """
+      Final report: 3 lines
+
+      sda: 0 clean pairs
+
+      2 anomalies
+        line 1: open request: sda tag 1 at 7000 ns
+        line 2: reused tag: sda tag 1 at 8000 ns, still open from line 1
+
+      """
+  })
+}
+
+test "after a blank line 1, the first submit is whole" with scenarios {
+  with_tool(() => {
+    result = run_on(
+      [
+        ("0.trace", "0 sda 9 submit"),
+        ("1.trace", "\n1000 sda 1 submit\n6000 sda 1 complete\n7000 sda 9 complete\n"),
+      ],
+      "--once --first 1 t",
+    )
+    expect result.exit_code == 0 and not result.stderr.contains("time may be cut")
+    expect result.stdout
+      == "Final report: 4 lines\n\n{one_bucket}\n"
+        + "1 anomaly\n  line 4: orphan completion: sda tag 9 at 7000 ns\n"
+  })
+}
+
+test "a time that may be cut still decides what's warm-up, but not what's early" with scenarios {
+  with_tool(() => {
+    result = run_on(
+      [
+        (
+          "1.trace",
+          "9000 sda 1 submit\n4000 sda 2 submit\n8000 sda 1 complete\n9500 sda 2 complete\n",
+        ),
+      ],
+      "--once --lossy --first 1 --from 5000 t",
+    )
+    expect result.exit_code == 0
+    expect result.stdout == """
+      Final report: 4 lines, warm-up until 5000 ns
+
+      sda: 0 clean pairs
+        1 submit: 0 measured, 0 lost, 1 discarded, 0 open
 
       0 anomalies
 

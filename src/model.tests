@@ -74,7 +74,8 @@ pub data Expected { buckets: List<(Text, Int)> = [], anomalies: List<(Int, Text)
 // for which the tag is busy. Only a stretch of one submit and one completion is a clean pair,
 // and only if no gap on its disk falls inside it. When it's lossy, any completion ends a stretch.
 // A pair that starts before `from` is warm-up, and gives neither a latency nor an anomaly.
-pub fn expected(written: [Written], mode: Mode, from: Int) -> Expected {
+// Nor does one that starts on line 1, if --first may have cut that line.
+pub fn expected(written: [Written], mode: Mode, from: Int, is_cut: Bool) -> Expected {
   var found = Expected {}
   for index, line in written {
     if line is :junk { found.anomalies.push((index + 1, "malformed")) }
@@ -82,7 +83,9 @@ pub fn expected(written: [Written], mode: Mode, from: Int) -> Expected {
   }
 
   for disk in Disk.all {
-    for tag in Tag.all { model_tag(written, disk, tag, mode, from, edit found) }
+    for tag in Tag.all {
+      model_tag(written, disk, tag, mode, from, is_cut, edit found)
+    }
   }
 
   Expected { buckets: found.buckets.sorted(), anomalies: found.anomalies.sorted() }
@@ -94,14 +97,16 @@ fn model_tag(
   tag: Tag,
   mode: Mode,
   from: Int,
+  is_cut: Bool,
   edit found: Expected,
 ) {
-  var open_lines = List<Int>(), stretch = List<Int>(), has_gap = false
+  var open_lines = List<Int>(), stretch = List<Int>(), is_spoiled = false
   for index, line in written {
-    if (line == :gap(none) or line == :gap(disk)) and not stretch.is_empty() { has_gap = true }
+    if (line == :gap(none) or line == :gap(disk)) and not stretch.is_empty() { is_spoiled = true }
     :record(time, its_disk, its_tag, kind) = line else continue
     if (its_disk, its_tag) != (disk, tag) { continue }
     if kind is :submit {
+      if is_cut and index == 0 { is_spoiled = true }
       if not open_lines.is_empty() { found.anomalies.push((index + 1, "reused")) }
       if mode is :lossy { open_lines.clear() }
       open_lines.push(index + 1)
@@ -111,7 +116,7 @@ fn model_tag(
 
     stretch.push(time)
     if not open_lines.is_empty() { continue }
-    if stretch is [start, end] and not has_gap and start >= from {
+    if stretch is [start, end] and not is_spoiled and start >= from {
       if end < start {
         found.anomalies.push((index + 1, "early"))
       } else {
@@ -120,14 +125,14 @@ fn model_tag(
     }
 
     stretch.clear()
-    has_gap = false
+    is_spoiled = false
   }
 
   for line in open_lines { found.anomalies.push((line, "open")) }
 }
 
 // The count of submits for --lossy. What became of a submit depends on its tag's next record.
-fn expected_submits(written: [Written], device_name: Str, from: Int) -> Text {
+fn expected_submits(written: [Written], device_name: Str, from: Int, is_cut: Bool) -> Text {
   var submits = 0, lost = 0, ended = 0, open = 0
   for index, line in written {
     :record(time, disk, tag, :submit) = line else continue
@@ -143,7 +148,8 @@ fn expected_submits(written: [Written], device_name: Str, from: Int) -> Text {
     }
   }
 
-  measured = expected(written, :lossy, from).buckets.count(bucket => bucket.0 == device_name)
+  measured =
+    expected(written, :lossy, from, is_cut).buckets.count(bucket => bucket.0 == device_name)
   "  {submits} {if submits == 1 { "submit" } else { "submits" }}: {measured} measured, "
     + "{lost} lost, {ended - measured} discarded, {open} open"
 }
@@ -153,7 +159,7 @@ pub fn halvings(number: Int) -> Int {
 }
 
 // Reads a final report as a person would, and expects it to agree with itself and with the trace.
-pub fn expect_report(report: Str, written: [Written], mode: Mode, from: Int) {
+pub fn expect_report(report: Str, written: [Written], mode: Mode, from: Int, is_cut: Bool) {
   sections = report.split_text("\n\n").list()
   expect sections[0].words().get(2) == "{written.size}" and report.starts_with("Final report: ")
   expect sections[0].cut_text(", ").1 == if from == 0 { none } else { "warm-up until {from} ns" }
@@ -163,15 +169,15 @@ pub fn expect_report(report: Str, written: [Written], mode: Mode, from: Int) {
     var rows = section.lines()
     if mode is :lossy {
       counts = rows.remove(1)
-      expect counts == expected_submits(written, rows[0].cut(':').0, from)
+      expect counts == expected_submits(written, rows[0].cut(':').0, from, is_cut)
     }
 
     read_histogram(rows, edit printed)
   }
 
   read_anomalies(sections[sections.size - 1], written, edit printed)
-  expect printed.buckets == expected(written, mode, from).buckets
-  expect printed.anomalies.sorted() == expected(written, mode, from).anomalies
+  expect printed.buckets == expected(written, mode, from, is_cut).buckets
+  expect printed.anomalies.sorted() == expected(written, mode, from, is_cut).anomalies
   expect printed.anomalies.map(anomaly => anomaly.0).is_sorted()
 }
 

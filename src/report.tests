@@ -2,8 +2,13 @@ import ./collector { Collector }
 import ./device { Mode }
 import ./model
 
-fn collect(trace: Str, mode: Mode = :strict, from: histogram.Nanoseconds = 0) -> Collector {
-  var collector = Collector.new(mode, from)
+fn collect(
+  trace: Str,
+  mode: Mode = :strict,
+  from: histogram.Nanoseconds = 0,
+  is_cut: Bool = false,
+) -> Collector {
+  var collector = Collector.new(mode, from, is_cut)
   collector.add(trace)
   collector
 }
@@ -61,11 +66,18 @@ test "one slow request among many still has a bar, and the columns widen for it"
 test "the printed counts add up to the printed clean pairs, and match a plain model" (
   generated: List<model.Line>,
   drawn: u16,
+  is_cut: Bool,
 ) {
   (text, written) = model.write_trace(generated)
   for mode in Mode.all {
     for from in model.warm_up_ends(written, drawn) {
-      model.expect_report(render(collect(text, mode, from).finish(), :whole), written, mode, from)
+      model.expect_report(
+        render(collect(text, mode, from, is_cut).finish(), :whole),
+        written,
+        mode,
+        from,
+        is_cut,
+      )
     }
   }
 }

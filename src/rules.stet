@@ -40,26 +40,27 @@ spec fn is_gap_on(line: [u8], name: Str) -> Bool {
 }
 
 // All the anomalies but the open requests.
-pub spec fn anomalies_in(lines: [[u8]], mode: Mode, from: Int) -> [Anomaly] {
+pub spec fn anomalies_in(lines: [[u8]], mode: Mode, from: Int, is_cut: Bool) -> [Anomaly] {
   last = lines.last() else return []
   earlier = lines[..lines.size - 1]
   if is_malformed(last) {
-    return anomalies_in(earlier, mode, from) + [:malformed_line(last_number(lines))]
+    return anomalies_in(earlier, mode, from, is_cut) + [:malformed_line(last_number(lines))]
   }
 
   if gap_in(last) is some(gap) {
-    return anomalies_in(earlier, mode, from) + [:gap(last_number(lines), gap.device)]
+    return anomalies_in(earlier, mode, from, is_cut) + [:gap(last_number(lines), gap.device)]
   }
 
-  found = record_in(last) else return anomalies_in(earlier, mode, from)
+  found = record_in(last) else return anomalies_in(earlier, mode, from, is_cut)
   before = events_in(earlier, found.device)
-  anomalies_in(earlier, mode, from) + anomalies_of(
+  anomalies_in(earlier, mode, from, is_cut) + anomalies_of(
     found,
     last_number(lines),
     before,
     last_gap_in(earlier, found.device),
     mode,
     from,
+    is_cut,
   )
 }
 
@@ -71,6 +72,7 @@ pub spec fn anomalies_of(
   last_gap: Int,
   mode: Mode,
   from: Int,
+  is_cut: Bool,
 ) -> [Anomaly] {
   subject = subject_on(line, found)
   event = event_on(line, found, last_gap)
@@ -78,7 +80,7 @@ pub spec fn anomalies_of(
     (:submit, none) => []
     (:submit, some(earlier)) => [:reused_tag(subject, earlier)]
     (:complete, none) => [:orphan_completion(subject)]
-    (:complete, some(_)) => if matching_submit(before, event, mode, from) is some(submit)
+    (:complete, some(_)) => if matching_submit(before, event, mode, from, is_cut) is some(submit)
         and found.time < submit.time {
       [:early_completion(subject, submit)]
     } else {
@@ -156,10 +158,11 @@ pub proof fn replaced_request_is_named(
   next: Record,
   mode: Mode,
   from: Int,
+  is_cut: Bool,
 ) {
   require 0 < lines.size <= Int.max_value(), hangs(lines[..lines.size - 1], at, hung, :lossy)
   require record_in(lines[lines.size - 1]) == next, next == Record { ..hung, time: next.time }
-  claim anomalies_in(lines, mode, from).last()
+  claim anomalies_in(lines, mode, from, is_cut).last()
     == :reused_tag(subject_on(lines.size, next), Stamp { line: at + 1, time: hung.time })
 
   hung_request_is_newest(lines[..lines.size - 1], at, hung, mode)
@@ -177,11 +180,18 @@ proof fn hung_request_is_newest(lines: [[u8]], at: Int, hung: Record, mode: Mode
 
 // No latency spans a gap or a reuse. If a line adds one, it's a completion, and no gap on its
 // device or record of its tag has come since the submit that it's measured from.
-pub proof fn no_latency_spans_a_gap(earlier: [[u8]], line: [u8], name: Str, mode: Mode, from: Int) {
+pub proof fn no_latency_spans_a_gap(
+  earlier: [[u8]],
+  line: [u8],
+  name: Str,
+  mode: Mode,
+  from: Int,
+  is_cut: Bool,
+) {
   require earlier.size < Int.max_value()
 
-  spec before = clean_latencies(events_in(earlier, name), mode, from)
-  spec after = clean_latencies(events_in(earlier + [line], name), mode, from)
+  spec before = clean_latencies(events_in(earlier, name), mode, from, is_cut)
+  spec after = clean_latencies(events_in(earlier + [line], name), mode, from, is_cut)
   claim after == before
     or (record_in(line) is some(found)
       and found.kind is :complete
@@ -232,12 +242,14 @@ pub proof fn only_the_warm_up_is_left_out(
   name: Str,
   mode: Mode,
   from: Int,
+  is_cut: Bool,
 ) {
   require earlier.size < Int.max_value()
 
   spec (history, longer) = (events_in(earlier, name), events_in(earlier + [line], name))
-  spec (before, after) = (clean_latencies(history, mode, from), clean_latencies(longer, mode, from))
-  claim if clean_latencies(longer, mode, 0) == clean_latencies(history, mode, 0) {
+  spec (before, after) =
+    (clean_latencies(history, mode, from, is_cut), clean_latencies(longer, mode, from, is_cut))
+  claim if clean_latencies(longer, mode, 0, is_cut) == clean_latencies(history, mode, 0, is_cut) {
     after == before
   } else {
     record_in(line) is some(found)
@@ -250,12 +262,12 @@ pub proof fn only_the_warm_up_is_left_out(
 }
 
 // A warm-up adds no anomaly, and hides none but the early completions of its own requests.
-pub proof fn warm_up_hides_no_other_anomaly(lines: [[u8]], mode: Mode, from: Int) {
-  claim anomalies_in(lines, mode, from) == anomalies_in(lines, mode, 0)
+pub proof fn warm_up_hides_no_other_anomaly(lines: [[u8]], mode: Mode, from: Int, is_cut: Bool) {
+  claim anomalies_in(lines, mode, from, is_cut) == anomalies_in(lines, mode, 0, is_cut)
     .filter(anomaly => not (anomaly is :early_completion(_, submit) and submit.time < from))
 
   if lines.size > 0 {
-    warm_up_hides_no_other_anomaly(lines[..lines.size - 1], mode, from)
+    warm_up_hides_no_other_anomaly(lines[..lines.size - 1], mode, from, is_cut)
   }
 }
 

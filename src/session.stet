@@ -8,7 +8,7 @@ import unix
 import ./chunks { Chunks, Pause }
 import ./collector { Collector }
 import ./device { Mode }
-import ./events
+import ./events { Events }
 import ./findings { Findings }
 import ./histogram { Nanoseconds }
 import ./report { Coverage }
@@ -52,7 +52,7 @@ type Session {
   is_once: Bool,
   is_ending: Bool,  // The trace ends with what's in the folder.
   last_stop: MonotonicTime? = none,
-  logged_count: Size = 0,
+  events: Events = Events.new(),
   logged_gap: Int? = none,
 }
   // Each byte that's read is collected, once and in order.
@@ -71,13 +71,14 @@ pub fn run(
   claim before print_report(_, coverage) { coverage is not :whole or Session.follow returned _ }
   claim before Session.follow(started, _, _) { started.is_once == once }
   claim before print_report(found, _) { found.mode == mode and found.from == from }
+  claim before print_report(found, _) { found.is_cut == (first > 0) }
   claim if succeeds {
     last print_report(_, coverage) returned _ and coverage == result
   }
 
   var session = Session {
     chunks: Chunks.new(folder, first),
-    collector: Collector.new(mode, from),
+    collector: Collector.new(mode, from, is_cut: first > 0),
     is_once: once,
     is_ending: once,
   }
@@ -93,9 +94,8 @@ pub fn run(
     return :incomplete
   }
 
-  Session { collector, logged_count, .. } = take session
-  found = collector.finish()
-  for anomaly in found.anomalies[logged_count..] { events.log_anomaly(anomaly) }
+  found = (take session.collector).finish()
+  session.events.log_new(found)
   print_report(found, :whole)
   :whole
 }
@@ -110,8 +110,10 @@ fn Session.follow(edit self, edit watch: file_watch.TreeWatch, signals: SignalQu
 
   claim before print_report(found, _) { found.mode == old @collector.findings.mode }
   claim before print_report(found, _) { found.from == old @collector.findings.from }
+  claim before print_report(found, _) { found.is_cut == old @collector.findings.is_cut }
   claim @collector.findings.mode == old @collector.findings.mode
   claim @collector.findings.from == old @collector.findings.from
+  claim @collector.findings.is_cut == old @collector.findings.is_cut
   claim if succeeds { @chunks.skipped is none }
   claim if succeeds and old @is_once { @chunks.has_opened_all_known() }
   claim if succeeds { not has_read_failed() and last Chunks.verify returned _ }
@@ -194,7 +196,7 @@ fn Session.read_batch(edit self) -> Pause? {
       :paused(pause) => return pause
       :piece(piece) => {
         @collector.add(piece)
-        @log_new_anomalies()
+        @events.log_new(@collector.findings)
       }
     }
   }
@@ -257,11 +259,6 @@ fn Session.log_new_gap(edit self) {
   }
 
   @logged_gap = gap
-}
-
-fn Session.log_new_anomalies(edit self) {
-  for anomaly in @collector.findings.anomalies[@logged_count..] { events.log_anomaly(anomaly) }
-  @logged_count = @collector.findings.anomalies.size
 }
 
 fn print_report(found: Findings, coverage: Coverage) {

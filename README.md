@@ -152,6 +152,8 @@ About the histograms and the anomalies:
 - No histogram holds a request that was submitted before `--from`, and each later request gets the
   latency that it would without the option. The option adds no anomaly, and hides none but the early
   completions of warm-up requests.
+- With `--first` above 0, no latency is measured from line 1, and each request on a later line gets
+  the latency that it would from the same bytes without the option.
 - With `--lossy`, a tag has one open submit at most. Each submit from `--from` on is counted exactly
   once, as measured, lost, discarded or open, and no other is counted.
 - The anomalies are exactly those in the table above, each listed once with its line number.

@@ -261,6 +261,33 @@ pub proof fn only_the_warm_up_is_left_out(
   if record_in(line) is some(found) { clean_submit_is_latest(earlier, name, found.tag, mode) }
 }
 
+// No latency comes from a time that --first cut short, and the cut costs no other request its
+// latency. A line adds the one that it would with no cut, unless its submit is the first line.
+pub proof fn only_a_cut_time_is_left_out(
+  earlier: [[u8]],
+  line: [u8],
+  name: Str,
+  mode: Mode,
+  from: Int,
+) {
+  require earlier.size < Int.max_value()
+
+  spec (history, longer) = (events_in(earlier, name), events_in(earlier + [line], name))
+  spec before = clean_latencies(history, mode, from, is_cut: true)
+  spec after = clean_latencies(longer, mode, from, is_cut: true)
+  claim if clean_latencies(longer, mode, from, false)
+      == clean_latencies(history, mode, from, false) {
+    after == before
+  } else {
+    record_in(line) is some(found)
+      and clean_submit(history, found.tag, mode) is some(submit)
+      and is_latest_record(earlier, name, found.tag, submit)
+      and after == if submit.line > 1 { before + [found.time - submit.time] } else { before }
+  }
+
+  if record_in(line) is some(found) { clean_submit_is_latest(earlier, name, found.tag, mode) }
+}
+
 // A warm-up adds no anomaly, and hides none but the early completions of its own requests.
 pub proof fn warm_up_hides_no_other_anomaly(lines: [[u8]], mode: Mode, from: Int, is_cut: Bool) {
   claim anomalies_in(lines, mode, from, is_cut) == anomalies_in(lines, mode, 0, is_cut)

@@ -1604,3 +1604,20 @@ test "wherever --first cuts a healthy trace, each later line's request has its r
       == latencies[first_line + 1..].map(latency => model.halvings(latency / 1000)).sorted()
   })
 }
+
+test "a chunk that's replaced and then removed makes the report incomplete" with scenarios {
+  with_tool(() => main_host().run_function(() => {
+    io.save("t/0.trace", pair_text)
+    process = start_watching()
+    expect_logged(process, "0.trace")
+    process.signal(:stop)
+    io.save("t/0.trace", pair_text.repeat(3))
+    io.save("t/1.trace", pair_text)
+    io.remove("t/0.trace")
+    for signal in [unix.SignalKind.term, :cont] { process.signal(signal) }
+    expect process.wait_for_exit(1s) == 1
+    expect process.stdout() == "Incomplete report: 2 lines, 0 requests in flight\n\n{one_pair}"
+    expect complaints(process.stderr())
+      == [`"the trace is incomplete","reason":"\"0.trace\" changed after it was read"}`]
+  }))
+}

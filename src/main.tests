@@ -1621,3 +1621,73 @@ test "a chunk that's replaced and then removed makes the report incomplete" with
       == [`"the trace is incomplete","reason":"\"0.trace\" changed after it was read"}`]
   }))
 }
+
+// The names that a chunk's file can have without changing its number.
+table Spot | prefix: Str {
+  usual    | ""
+  marked   | "done-"
+  hidden   | "."
+}
+
+type Handling = move(Spot) | deliver(Spot, is_renamed_in: Bool) | remove
+data Handled { is_current: Bool, handling: Handling, is_unseen: Bool }
+type Handlings = List<Handled> where it.size <= 6
+
+// Chunks 0 and 1 have been read. Each number has one file at most, which may be a newcomer.
+test "the report is final exactly if no other file ever had the number of a chunk that was read" (
+  handlings: Handlings,
+) with scenarios {
+  with_tool(() => main_host().run_function(() => {
+    for number in 0..2 { io.save("t/{number}.trace", orphans([number])) }
+    process = start_watching()
+    expect_logged(process, "1.trace")
+    var names: List<Text?> = ["0.trace", "1.trace"], newcomers = Set<Int>(), is_whole = true
+    for it in handlings {
+      if process.exit_code() is none {
+        process.signal(if it.is_unseen { :stop } else { :cont })
+      }
+
+      wait(100ms)
+      number = if it.is_current { 1 } else { 0 }
+      before = names[number].take()
+      match it.handling {
+        :move(spot) => if before is some(from) {
+          name = "{spot.prefix}{number}.trace"
+          io.rename("t/{from}", "t/{name}")
+          names[number] = name
+        }
+        :deliver(spot, is_renamed_in) => {
+          name = "{spot.prefix}{number}.trace"
+          if before is some(other) and (other != name or not is_renamed_in) {
+            io.remove("t/{other}")
+          }
+
+          text = orphans([100])
+          if is_renamed_in {
+            io.save("t/{name}", text)
+          } else {
+            io.open_to_write("t/{name}").add(text)
+          }
+
+          names[number] = name
+          _ = newcomers.add(number)
+        }
+        :remove => if before is some(name) { io.remove("t/{name}") }
+      }
+
+      if newcomers.has(number) and names[number] is some(name) and not name.starts_with(".") {
+        is_whole = false
+      }
+
+      wait(100ms)
+    }
+
+    io.save("t/2.trace", orphans([2]))
+    if process.exit_code() is none {
+      for signal in [unix.SignalKind.term, :cont] { process.signal(signal) }
+    }
+
+    expect process.wait_for_exit(1s) == if is_whole { 0 } else { 1 }
+    if is_whole { expect_report_on(process, "Final", [0, 1, 2]) }
+  }))
+}

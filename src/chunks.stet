@@ -10,6 +10,7 @@ import system
 import unix
 import ./fingerprint { Fingerprint }
 import ./folder { Folder }
+import ./renames { Renames }
 import ./writers { Writers }
 
 const suffix = ".trace"
@@ -65,6 +66,7 @@ pub type Chunks {
   pub readonly folder: Folder,
   first: Number,
   writers: Writers,
+  renames: Renames = Renames.new(),
   opened: List<Opened> = [],
   current: Current? = none,
   nameless: List<Nameless> = [],  // oldest first
@@ -139,13 +141,32 @@ pub fn Chunks.handle_change(edit self, change: unix.Change) {
     :watch_ended => fail @folder.error("", :missing)
     :metadata_changed | :unreadable => {}
   }
+
+  by_number = @opened_position(name)
+  subject = @renames.follow(name, change, by_number)
+  if change.kind is :created | :moved_here and by_number is some(position) and subject != position {
+    @refuse_newcomer(position, name)
+  }
+}
+
+// Returns the position of the chunk that has this name's number, if that has been opened.
+fn Chunks.opened_position(self, name: Str) -> Int? {
+  if not is_trace_name(name) { return none }
+  position = (try number_in(name.trim_suffix(suffix))) - @first
+  if 0 <= position < @opened.size { position } else { none }
+}
+
+// A file has come with the number of a chunk that's been opened. It may be the chunk itself, if
+// it's back from outside the folder, but once it has gone again nothing can show that.
+fn Chunks.refuse_newcomer(self, position: Int, name: Str) {
+  if @folder.target(name) is none { fail @opened[position].displaced_by(name) }
 }
 
 // Looks at a name in the folder that may have appeared, changed or gone.
 fn Chunks.notice(edit self, name: Str) {
   claim if succeeds { @has_noticed(name) }
 
-  if name.starts_with(".") or not name.ends_with(suffix) { return }
+  if not is_trace_name(name) { return }
   number = number_in(name.trim_suffix(suffix)) else {
     if not @unnumbered.has(name) and @has_file(name) {
       _ = @unnumbered.add(name)
@@ -348,15 +369,16 @@ fn Chunks.read_piece(edit self) -> List<u8>? {
 fn Chunks.check_unchanged(edit self, position: Int, name: Str, now: unix.Metadata) {
   is_current = position == @opened.size - 1
   edit chunk = @opened[position]
-  if not chunk.contents.is_same_file(now) {
-    fail if name == chunk.name { Broken.changed(name) } else { Broken.duplicate(chunk.name, name) }
-  }
-
+  if not chunk.contents.is_same_file(now) { fail chunk.displaced_by(name) }
   if is_current or not chunk.needs_verifying(now) { return }
 
   // It may be removed.
   file = @folder.open(name) catch io.Error { reason: :missing, .. } { return }
   chunk.verify(file)
+}
+
+fn Opened.displaced_by(self, name: Str) -> Broken {
+  if name == @name { :changed(name) } else { :duplicate(@name, name) }
 }
 
 // This is for a chunk that has been left behind, so it fails if the size is wrong.
@@ -368,6 +390,8 @@ fn Opened.needs_verifying(self, now: unix.Metadata) -> Bool {
 fn Opened.verify(edit self, file: io.File) {
   if not @contents.verify(file) { fail Broken.changed(@name) }
 }
+
+fn is_trace_name(name: Str) -> Bool { not name.starts_with(".") and name.ends_with(suffix) }
 
 // Returns the number that a name ends with, such as 7 for nvme0-007.
 fn number_in(stem: Str) -> Number? {

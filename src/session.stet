@@ -118,16 +118,12 @@ fn Session.follow(edit self, edit watch: file_watch.TreeWatch, signals: SignalQu
   claim if succeeds and old @is_once { @chunks.has_opened_all_known() }
   claim if succeeds { not has_read_failed() and last Chunks.verify returned _ }
 
-  @chunks.scan()
+  @look(edit watch)
   var is_report_due = false, last_look = Clock.monotonic()
   loop {
     invariant not has_read_failed()
 
-    if @is_ending and not @chunks.has_ended() {
-      @catch_up(edit watch)
-      @chunks.end()
-    }
-
+    if @is_ending and not @chunks.has_ended() { @chunks.end() }
     pause = @read_batch()
     if is_report_due { print_report(@collector.findings, :interim) }
     is_report_due = false
@@ -137,6 +133,7 @@ fn Session.follow(edit self, edit watch: file_watch.TreeWatch, signals: SignalQu
       @chunks.scan()
       if @chunks.has_opened_all() { break }
       @chunks.refuse_gap()
+      @catch_up(edit watch)
       continue
     }
 
@@ -149,7 +146,7 @@ fn Session.follow(edit self, edit watch: file_watch.TreeWatch, signals: SignalQu
     if signal is some(:int | :term | :hup) { @handle_stop(previous_look, last_look) }
 
     // What was written before a signal belongs in its report, even if the watch hasn't said so yet.
-    if signal is not none { @chunks.scan() }
+    if signal is not none { @look(edit watch) }
   }
 
   @check_end(edit watch)
@@ -172,6 +169,15 @@ fn Session.check_end(edit self, edit watch: file_watch.TreeWatch) {
     // A signal asks for the trace so far, but --once asks for all of it.
     if @is_once { fail Unfinished.still_growing }
   }
+}
+
+// The watch is heard out before a chunk that the scan found is opened. Otherwise late news of the
+// chunk's own arrival could pass for its replacement's.
+fn Session.look(edit self, edit watch: file_watch.TreeWatch) {
+  claim if succeeds { not has_read_failed() }
+
+  @chunks.scan()
+  @catch_up(edit watch)
 }
 
 // Only the watch knows of a chunk that came and went, or of another user's writes.

@@ -1691,3 +1691,17 @@ test "the report is final exactly if no other file ever had the number of a chun
     if is_whole { expect_report_on(process, "Final", [0, 1, 2]) }
   }))
 }
+
+test "a chunk that's renamed to the next number doesn't count twice" with scenarios {
+  with_tool(() => main_host().run_function(() => {
+    io.save("t/0.trace", pair_text)
+    process = start_watching()
+    expect_logged(process, "0.trace")
+    io.rename("t/0.trace", "t/1.trace")
+    expect process.wait_for_exit(1s) == 1
+    expect process.stdout() == "Incomplete report: 2 lines, 0 requests in flight\n\n{one_pair}"
+    expect complaints(process.stderr()) == [
+      `"the trace is incomplete","reason":"\"0.trace\" was renamed to \"1.trace\" after it was read"}`,
+    ]
+  }))
+}

@@ -1705,3 +1705,57 @@ test "a chunk that's renamed to the next number doesn't count twice" with scenar
     ]
   }))
 }
+
+// How a chunk that has been read may leave its name, and what may then come as the next chunk.
+type Route = direct | by_hidden_name | by_way_of_outside
+type Successor = itself(is_touched: Bool) | copy_of_it(is_removed: Bool) | link_to_it
+
+test "each file that was delivered counts once, whatever numbers it goes by" (
+  read_count: Position,
+  drawn: u8,
+  route: Route,
+  successor: Successor,
+  is_unseen: Bool,
+) with scenarios {
+  with_tool(() => main_host().run_function(() => {
+    for number in 0..=read_count { io.save("t/{number}.trace", orphans([7])) }
+    process = start_watching()
+    expect_logged(process, "{read_count}.trace")
+    if is_unseen { process.signal(:stop) }
+
+    earlier: Path = "t/{drawn % (read_count + 1)}.trace"
+    next: Path = "t/{read_count + 1}.trace"
+    stopover: Path = match route {
+      :by_hidden_name if successor is not :link_to_it => "t/.moving"
+      :by_way_of_outside if successor is not :link_to_it => "moving"
+      else => earlier
+    }
+
+    io.rename(earlier, stopover)
+    wait(100ms)
+    match successor {
+      :itself(is_touched) => {
+        // This disk has no birth times, so one that was touched outside is just like a new file.
+        if is_touched and route is not :by_way_of_outside {
+          io.open_to_write(stopover).write_at(0, "7")
+        }
+
+        io.rename(stopover, next)
+      }
+      :copy_of_it(is_removed) => {
+        if is_removed { io.remove(stopover) }
+        io.save(next, orphans([7]))
+      }
+      :link_to_it => file_details.make_hard_link(earlier, next)
+    }
+
+    for signal in [unix.SignalKind.term, :cont] { process.signal(signal) }
+    if successor is :itself(_) {
+      expect process.wait_for_exit(1s) == 1
+      expect_report_on(process, "Incomplete", List.filled(read_count + 1, 7))
+    } else {
+      expect process.wait_for_exit(1s) == 0
+      expect_report_on(process, "Final", List.filled(read_count + 2, 7))
+    }
+  }))
+}

@@ -34,8 +34,9 @@
 - The trace ends with the highest chunk that's known at the signal to stop, or at the start of `--once`. Later chunks aren't read. The log warns if there are any, if a `.trace` file with no number has come since, or if the last chunk has grown or is still open. With `--once` the report is then incomplete. After a signal it's still final, and may show the cut as open requests and a malformed line.
 - Linux only tells root and a file's owner whether it's open. For anyone else, and for a symbolic link, a chunk counts as closed unless the collector has seen it written to since its last close.
 - Reading waits at a missing number, which includes a chunk that was removed or renamed before it was read, even the last one. So a temporary name mustn't look like a chunk's. If it's still missing at the end, the report is incomplete.
-- The run ends at once, with an incomplete report, if two chunks have one number, a chunk isn't a readable file (as with a link to nothing or to a file outside the folder), the folder is removed, or a chunk that's been read is replaced or changes. A subfolder that's named like a chunk ends it too, but one that's made during the run may only be found at the next signal.
+- The run ends at once, with an incomplete report, if two chunks have one number, a chunk isn't a readable file (as with a link to nothing or to a file outside the folder), the folder is removed, or a chunk that's been read is replaced or changes. So it does when the turn comes of a later number that such a chunk was renamed to. A subfolder that's named like a chunk ends it too, but one that's made during the run may only be found at the next signal.
 - A file that comes with the number of a chunk that's been read ends the run even if it's gone again before the collector looks. A chunk's own renames within the folder don't count, but one that's moved out, moved back and removed between two looks does. The watch doesn't report on a link's target, so one that's replaced and then removed can be missed.
+- A copy of a chunk that's been read, or a link to it, is a chunk of its own. A chunk that gets a later number by way of another folder, or while the watch drops events, is known by its inode and birth time. On a disk with no birth times its modification time stands in, so it then counts twice if it was also touched, and a new file with the same inode and time ends the run.
 - Only the folder that the path led to at the start is read. If the path comes to lead to another, the run ends with an incomplete report. The collector looks twice a second, at each signal and at the end, so it can miss a path that goes away and comes back. A path that leads nowhere ends the run too, at the latest at the next signal, unless it's put back first.
 - To notice a change, a chunk that has been touched is read again and compared by checksum. For the current chunk that's put off until it's left behind or the trace ends, unless its last bytes change. A write to an earlier chunk is missed if the chunk is removed before the collector looks, or if it keeps the size and comes within a few milliseconds of the write before. The report can then be final.
 - Linux drops the watch's events after some 16,000 changes while the collector is suspended or far behind. The log warns, and the report can still be final, since a fresh look finds every chunk that's still there and every gap. But if the trace's last chunks, or a chunk's replacement, were both written and removed among the dropped events, nothing shows that they existed, and rule 6 can't be kept.

@@ -166,8 +166,8 @@ Those rules are about the bytes that were read, and go by the order of the lines
 only in the times isn't noticed.
 
 About the chunks:
-- They're opened in the order of their numbers, with no number skipped or opened twice. But a file
-  that's read and then renamed to a later number is read again (REVIEWS.md, bug 3).
+- They're opened in the order of their numbers, with no number skipped or opened twice. That a file
+  isn't read again under a later number is only tested.
 - A report is only called final if every chunk that the collector had heard of when the trace was
   ended has been opened, even one whose file has gone since. With `--once`, that goes for every
   chunk that it heard of during the run.

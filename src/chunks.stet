@@ -8,7 +8,7 @@ import logging
 import streams
 import system
 import unix
-import ./fingerprint { Fingerprint }
+import ./fingerprint { Fingerprint, Inode }
 import ./folder { Folder }
 import ./renames { Renames }
 import ./writers { Writers }
@@ -27,6 +27,7 @@ pub type Broken =
   | removed(Text)
   | duplicate(Text, Text)
   | changed(Text)
+  | renumbered(Text, Text)
   | unnumbered(Text)
 
 pub Broken is Shown {
@@ -36,6 +37,7 @@ pub Broken is Shown {
       :removed(name) => "{name} was removed before it was read"
       :duplicate(one, other) => "{one} and {other} have the same number"
       :changed(name) => "{name} changed after it was read"
+      :renumbered(name, later) => "{name} was renamed to {later} after it was read"
       :unnumbered(name) => "{name} has no number, so it wasn't read"
     }
   }
@@ -68,6 +70,7 @@ pub type Chunks {
   writers: Writers,
   renames: Renames = Renames.new(),
   opened: List<Opened> = [],
+  by_inode: Map<Inode, Int> = Map(),  // the positions of those that aren't known to be removed
   current: Current? = none,
   nameless: List<Nameless> = [],  // oldest first
   unopened: Map<Int, Text> = Map(),  // names by position
@@ -146,6 +149,11 @@ pub fn Chunks.handle_change(edit self, change: unix.Change) {
   subject = @renames.follow(name, change, by_number)
   if change.kind is :created | :moved_here and by_number is some(position) and subject != position {
     @refuse_newcomer(position, name)
+  }
+
+  if change.kind is :removed and subject is some(position) and @folder.entry(name) is none {
+    inode = @opened[position].contents.inode()
+    if @by_inode.get(inode) == position { _ = @by_inode.swap_remove(inode) }
   }
 }
 
@@ -313,11 +321,24 @@ fn Chunks.leave_current(edit self) {
   @verify()
   current = @current.take() else return
   position = @opened.size - 1
-  chunk = @opened[position]
-  now = @folder.target(chunk.name)
-  if now is some(found) and chunk.contents.is_same_file(found) { return }
+  if @has_its_name(@opened[position]) { return }
   if @nameless.size == max_nameless { _ = @nameless.remove(0) }
   @nameless.push(Nameless { position, file: take current.file })
+}
+
+fn Chunks.has_its_name(self, chunk: Opened) -> Bool {
+  @folder.target(chunk.name) is some(now) and chunk.contents.is_same_file(now)
+}
+
+// Returns the position of the chunk that this file was read as, before it was renamed. The watch
+// can't follow one by way of another folder, and may not have reported the rename yet.
+fn Chunks.former_position(self, name: Str, contents: Fingerprint) -> Int? {
+  if @renames.position_at(name) is some(position) { return position }
+  position = try @by_inode.get(contents.inode())
+  chunk = @opened[position]
+
+  // A link to a chunk that's still there is a chunk of its own.
+  if chunk.contents.is_as_old_as(contents) and not @has_its_name(chunk) { position } else { none }
 }
 
 // If the name has gone since it was noticed, this leaves a gap.
@@ -331,8 +352,14 @@ fn Chunks.open_next(edit self) {
   }
 
   @leave_current()
+  contents = Fingerprint.new(file)
+  if @former_position(name, contents) is some(former) {
+    fail Broken.renumbered(@opened[former].name, name)
+  }
+
   logging.info("reading a chunk", [("file", "{name}")])
-  @opened.push(Opened { name, contents: Fingerprint.new(file) })
+  @by_inode[contents.inode()] = position
+  @opened.push(Opened { name, contents })
   _ = @unopened.swap_remove(position)
   _ = @removed.swap_remove(position)
   @current = Current { file, recent: streams.Tail.new(overlap_bytes) }

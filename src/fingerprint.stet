@@ -2,14 +2,17 @@
 import crc
 import file_details
 import io
-import unix
+import unix { FileInfo }
 
 // Writes that are closer together than this may leave a file with the same times.
 const coarsest_tick = 2s
 
+pub data Inode { device: Int, number: Int }
+
 pub type Fingerprint {
   pub readonly size: Size = 0,
   checksum: u32 = 0,
+  born: Int?,              // when the file was created, if the disk says
   trusted: unix.Metadata,  // from before the last time that the file was read
   was_settled: Bool,       // When it was opened, any further write was sure to change its times.
 }
@@ -17,7 +20,13 @@ pub type Fingerprint {
 // Call this before the first read.
 pub fn Fingerprint.new(file: io.File) -> Fingerprint {
   trusted = file_details.metadata_of(file)
-  Fingerprint { trusted, was_settled: Clock.now() - trusted.changed.moment() > coarsest_tick }
+  born = match FileInfo.id_of(file.handle) {
+    :ok(identity) => identity.created
+    :unsupported => none
+    :failed(reason) => fail file.error(reason)
+  }
+
+  Fingerprint { born, trusted, was_settled: Clock.now() - trusted.changed.moment() > coarsest_tick }
 }
 
 pub fn Fingerprint.add(edit self, piece: [u8]) {
@@ -27,6 +36,15 @@ pub fn Fingerprint.add(edit self, piece: [u8]) {
 
 // A new file can get the inode of one that was removed, so this isn't enough by itself.
 pub fn Fingerprint.is_same_file(self, now: unix.Metadata) -> Bool { now.is_same_file(@trusted) }
+
+pub fn Fingerprint.inode(self) -> Inode {
+  Inode { device: @trusted.device, number: @trusted.inode }
+}
+
+// Tells this file from a later one that has got its inode. A rename leaves `modified` as it was.
+pub fn Fingerprint.is_as_old_as(self, other: Fingerprint) -> Bool {
+  if @born is none { @trusted.modified == other.trusted.modified } else { @born == other.born }
+}
 
 // This goes by `changed`, since a program such as `cp -p` can put `modified` back.
 pub fn Fingerprint.is_untouched(self, now: unix.Metadata) -> Bool {

@@ -1701,7 +1701,7 @@ test "a chunk that's renamed to the next number doesn't count twice" with scenar
     expect process.wait_for_exit(1s) == 1
     expect process.stdout() == "Incomplete report: 2 lines, 0 requests in flight\n\n{one_pair}"
     expect complaints(process.stderr()) == [
-      `"the trace is incomplete","reason":"\"0.trace\" was renamed to \"1.trace\" after it was read"}`,
+      `"the trace is incomplete","reason":"\"0.trace\" was renamed to 1.trace after it was read"}`,
     ]
   }))
 }

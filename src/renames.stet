@@ -10,6 +10,9 @@ pub type Renames { positions: Map<Text, Int> = Map(), leaving: Move? = none }
 
 pub fn Renames.new() -> Renames { Renames {} }
 
+// Returns the position of the opened chunk that was renamed to this.
+pub fn Renames.position_at(self, name: Str) -> Int? { @positions.get(name) }
+
 // Returns the position of the opened chunk that the change is to, or none if it's to another file.
 // `by_number` is the opened chunk that has the name's number, if there is one.
 pub fn Renames.follow(edit self, name: Str, change: unix.Change, by_number: Int?) -> Int? {

@@ -15,10 +15,13 @@ wait_for() {
   exit 1
 }
 
+# Takes a folder, and any command to run the collector under.
 start() {
-  mkdir "$1"
+  folder=$1
+  shift
+  mkdir -p "$folder"
   : > log
-  timeout -k 5 60 "$PROGRAM" "$1" > out 2> log &
+  timeout -k 5 60 "$@" "$PROGRAM" "$folder" > out 2> log &
   collector=$!
   wait_for log '"watching"'
   pid=$(sed -n 's/.*"pid":\([0-9]*\).*/\1/p' log)
@@ -101,6 +104,36 @@ kill -TERM "$pid"
 kill -CONT "$pid"
 expect_incomplete
 grep -q '0.trace.* was removed before it was read' log
+
+pair() { printf '0 sda 1 submit\n5000 sda 1 complete\n'; }
+
+# tar sets the time of each link that it unpacks, which Linux reports as a write with no close.
+mkdir -p packed/raw
+for number in 0 1; do
+  pair > "packed/raw/$number"
+  ln -s "raw/$number" "packed/$number.trace"
+done
+start unpacked
+tar c -C packed raw 0.trace 1.trace | tar x -C unpacked
+wait_for log '"1.trace"'
+finish
+grep -q '^sda: 2 clean pairs$' out
+
+# So is `touch -c -m`. Without CAP_LEASE, even root isn't told whether another user's file is open.
+mkdir touched
+pair > touched/0.trace
+if chown 12345 touched/0.trace 2> /dev/null && setpriv --bounding-set -lease true; then
+  start touched setpriv --bounding-set -lease
+  wait_for log '"0.trace"'
+  sleep 0.1
+  touch -c -m touched/0.trace
+  pair > touched/1.trace
+  wait_for log '"1.trace"'
+  finish
+  grep -q '^sda: 2 clean pairs$' out
+else
+  echo "skipped another user's chunk, which needs root"
+fi
 
 # The path comes to lead to another folder, which Linux doesn't report.
 mkdir parent

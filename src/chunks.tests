@@ -334,3 +334,67 @@ test "however the path goes back and forth, all the bytes are from the first fol
 
   expect "a0a1a2".bytes.starts_with(bytes)
 }
+
+// Sets just the time of modification, by name, as `touch -c -m` and `tar` do. Linux reports that as
+// a write, and no close follows.
+fn touch(name: Str) {
+  later = file_details.metadata_of(io.open("t/{name}")).modified.moment() + 1s
+  file_details.set_metadata(io.Folder.open_to_edit("t"), name, modified: system.FileTime.of(later))
+}
+
+type Doing = add | close | touch
+type Doings = List<Doing> where it.size <= 8
+type Owner = this_user | another_user
+
+// The watch reports each step at once. It says nothing of a link's target.
+test "the next chunk waits exactly while a writer that has added to this one has it open" (
+  doings: Doings,
+  owner: Owner,
+  is_link: Bool,
+  is_current: Bool,
+) {
+  path: Path = if is_link { "t/raw/0" } else { "t/0.trace" }
+  io.make_folders("t/raw")
+  io.save(path, "a")
+  if is_link { file_details.make_symlink("raw/0", "t/0.trace") }
+  var chunks = Chunks.new("t", 0), writer: io.File? = none
+  chunks.scan()
+  if is_current { _ = chunks.drain() }
+  for doing in doings {
+    match doing {
+      :add => {
+        if writer is none { writer = io.open_to_write(path) }
+        if writer is some(file) { file.add("a") }
+        if not is_link { chunks.hear(:written, "0.trace") }
+      }
+      :close => if writer is not none {
+        writer = none
+        if not is_link { chunks.hear(:closed_after_write, "0.trace") }
+      }
+      :touch => {
+        touch("0.trace")
+        chunks.hear(:written, "0.trace")
+      }
+    }
+  }
+
+  put("1.trace", "b")
+  if owner is :another_user { Fs.user = 1000 }
+  shows_writer = owner is :this_user or not is_link
+  expect chunks.drain().ends_with("b") == not (writer is not none and shows_writer)
+}
+
+test "a touch that can't be told from a write is waited for" {
+  put("0.trace", "a")
+  var chunks = Chunks.new("t", 0)
+  _ = chunks.drain()
+  append("0.trace", "b")
+  touch("0.trace")
+  put("1.trace", "c")
+  Fs.user = 1000
+  for kind in [unix.ChangeKind.written, :closed_after_write, :written] {
+    chunks.hear(kind, "0.trace")
+  }
+
+  expect chunks.drain() == "b" and chunks.next() == :paused(:writer_is_busy)
+}

@@ -32,7 +32,7 @@
 - An interim or incomplete report counts open submits as "in flight", and not as anomalies. An interim report leaves the warm-up out of that count. It covers what's been read so far, which during a backlog isn't yet all that's in the folder.
 - A chunk is read as it grows, so it may only be appended to. It's left behind once the next one exists and its writer has closed it. The end of the trace waits for that close too, but not for the last chunk's, which is read as far as it has got when its turn comes.
 - The trace ends with the highest chunk that's known at the signal to stop, or at the start of `--once`. Later chunks aren't read. The log warns if there are any, if a `.trace` file with no number has come since, or if the last chunk has grown or is still open. With `--once` the report is then incomplete. After a signal it's still final, and may show the cut as open requests and a malformed line.
-- Linux only tells root and a file's owner whether it's open. For anyone else, and for a symbolic link, a chunk counts as closed unless the collector has seen it written to since its last close.
+- README.md says how the collector tells whether a chunk's writer has finished. If the last chunk is a symbolic link, it counts as closed, so `--once` is final unless it grows.
 - Reading waits at a missing number, which includes a chunk that was removed or renamed before it was read, even the last one. So a temporary name mustn't look like a chunk's. If it's still missing at the end, the report is incomplete.
 - The run ends at once, with an incomplete report, if two chunks have one number, a chunk isn't a readable file (as with a link to nothing or to a file outside the folder), the folder is removed, or a chunk that's been read is replaced or changes. So it does when the turn comes of a later number that such a chunk was renamed to. A subfolder that's named like a chunk ends it too, but one that's made during the run may only be found at the next signal.
 - A file that comes with the number of a chunk that's been read ends the run even if it's gone again before the collector looks. A chunk's own renames within the folder don't count, but one that's moved out, moved back and removed between two looks does. The watch doesn't report on a link's target, so one that's replaced and then removed can be missed.

@@ -65,6 +65,17 @@ so beware: the pairs in such a report may span what was skipped, and its anomali
 It reads about 10 million records a second. Memory grows with the anomalies, the open requests, the
 number of chunks and the longest line, and not with the clean pairs.
 
+### Waiting for a writer
+The next chunk isn't read until this one's writer has closed it, or for a symbolic link, its target.
+Linux only tells root and a file's owner whether it's open. For anyone else, a link counts as closed,
+and so does a file unless the collector has seen a write to it since its last close.
+
+Linux also reports a write when just a file's time is set, as by `touch -c -m`. The collector ignores
+a write that gave a chunk a new time and kept its size. But it can't tell if it hadn't looked at the
+chunk between the last real write and the touch, or if the time stayed the same. Then it goes on
+waiting, even after the first signal to stop. To end that wait, open the chunk for writing and close
+it, as a plain `touch` does, or signal again for an incomplete report.
+
 ## Starting later
 A chunk can begin inside a record, and the digits that are left of a time look like a whole one. So
 with `--first` above 0, a submit on line 1 is never measured, whatever the earlier chunks hold. That

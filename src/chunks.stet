@@ -133,7 +133,10 @@ pub fn Chunks.handle_change(edit self, change: unix.Change) {
   claim if succeeds and change.kind is :events_lost { Chunks.scan returned _ }
 
   name = system.decode_file_name(change.name)
-  @writers.note(name, change.kind, Clock.monotonic())
+  if change.kind is not :written or not @is_only_touched(name) {
+    @writers.note(name, change.kind, Clock.monotonic())
+  }
+
   match change.kind {
     :created | :written | :closed_after_write | :moved_here | :removed | :moved_away =>
       @notice(name)
@@ -155,6 +158,12 @@ pub fn Chunks.handle_change(edit self, change: unix.Change) {
     inode = @opened[position].contents.inode()
     if @by_inode.get(inode) == position { _ = @by_inode.swap_remove(inode) }
   }
+}
+
+fn Chunks.is_only_touched(self, name: Str) -> Bool {
+  is_trace_name(name)
+    and @folder.entry(name) is some(entry)
+    and @writers.is_only_touched(name, entry)
 }
 
 // Returns the position of the chunk that has this name's number, if that has been opened.
@@ -189,6 +198,7 @@ fn Chunks.notice(edit self, name: Str) {
   now = @folder.target(name) else return @notice_absent(position, name)
   if now.kind is :folder { fail @folder.error(name, :is_folder) }
   if now.kind is not :file { fail @folder.error(name, :not_file) }
+  if position >= @opened.size - 1 { @writers.see(name, now) }
   if position < @opened.size { return @check_unchanged(position, name, now) }
 
   // The other name may be gone, if the chunk was renamed.
@@ -314,13 +324,14 @@ fn Chunks.knows_of_more(self) -> Bool { not @unopened.is_empty() or not @removed
 fn Chunks.has_next(self) -> Bool { @unopened.has(@opened.size) and not @has_opened_all() }
 
 fn Chunks.is_being_written(self, name: Str) -> Bool {
-  @writers.is_busy(name, @folder.is_open_for_writing(name), Clock.monotonic())
+  @writers.is_busy(name, @folder.has_writer(name), Clock.monotonic())
 }
 
 fn Chunks.leave_current(edit self) {
   @verify()
   current = @current.take() else return
   position = @opened.size - 1
+  @writers.forget_look(@opened[position].name)
   if @has_its_name(@opened[position]) { return }
   if @nameless.size == max_nameless { _ = @nameless.remove(0) }
   @nameless.push(Nameless { position, file: take current.file })

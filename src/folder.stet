@@ -40,8 +40,7 @@ pub fn Folder.entry(self, name: Str) -> unix.Metadata? { file_details.metadata_i
 pub fn Folder.target(self, name: Str) -> unix.Metadata? {
   entry = try @entry(name)
   if entry.kind is not :link { return entry }
-  resolved = @resolve(name) catch io.Error { reason: :missing | :not_folder, .. } { return none }
-  @entry(resolved)
+  @entry(try @target_name(name))
 }
 
 pub fn Folder.open(self, name: Str) -> io.File {
@@ -50,8 +49,19 @@ pub fn Folder.open(self, name: Str) -> io.File {
 
 pub fn Folder.is_open_for_writing(self, name: Str) -> Bool? { @handle.is_open_for_writing(name) }
 
+// Like is_open_for_writing, but asks about what the name leads to.
+pub fn Folder.has_writer(self, name: Str) -> Bool? {
+  if @is_open_for_writing(name) is some(answer) { return answer }
+  if @entry(name)?.kind != :link { return none }
+  @is_open_for_writing(try @target_name(name))
+}
+
 pub fn Folder.error(self, name: Str, reason: system.FsError) -> io.Error {
   @handle.error(name, reason)
+}
+
+fn Folder.target_name(self, link: Str) -> Text? {
+  @resolve(link) catch io.Error { reason: :missing | :not_folder, .. } { return none }
 }
 
 // An open folder follows no links, so this goes by the path. It only gives a name to look up.

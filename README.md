@@ -68,7 +68,9 @@ number of chunks and the longest line, and not with the clean pairs.
 ### Waiting for a writer
 The next chunk isn't read until this one's writer has closed it, or for a symbolic link, its target.
 Linux only tells root and a file's owner whether it's open. For anyone else, a link counts as closed,
-and so does a file unless the collector has seen a write to it since its last close.
+and so does a file unless the collector has seen a write to it since its last close. Once a wait has
+held up the next chunk for two seconds, the log warns `waiting for a chunk's writer`, with the awaited
+chunk's name. It does so once for each chunk, with or without `--once`.
 
 Linux also reports a write when just a file's time is set, as by `touch -c -m`. The collector ignores
 a write that gave a chunk a new time and kept its size. But it can't tell if it hadn't looked at the

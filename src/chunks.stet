@@ -252,6 +252,8 @@ fn highest_in(names: Map<Int, Text>) -> Int {
   names.keys().max() else -1
 }
 
+pub fn Chunks.current_name(self) -> Str? { (try @opened.last()).name }
+
 pub fn Chunks.has_ended(self) -> Bool { @last is not none }
 
 pub fn Chunks.has_opened_all(self) -> Bool {

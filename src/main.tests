@@ -1759,3 +1759,43 @@ test "each file that was delivered counts once, whatever numbers it goes by" (
     }
   }))
 }
+
+test "a writer that holds up the next chunk for two seconds is logged, once for each chunk"
+    with scenarios {
+  with_tool(() => main_host().run_function(() => {
+    is_once = each(false, true)
+    var writers = Map<Int, io.File>(), expected = List<Text>()
+    for number in 0..2 { writers[number] = io.open_to_write("t/{number}.trace") }
+    io.save("t/2.trace", "")
+    process = start_command(if is_once { "t --once" } else { "t" })
+    for number in 0..2 {
+      wait(1s)
+      writers[number].add("#\n")  // Reading more doesn't start the wait again.
+      wait(800ms)
+      expect complaints(process.stderr()) == expected
+      expected.push(`"waiting for a chunk's writer","file":"` + "{number}" + `.trace"}`)
+      for pause in [400ms, 5s] {
+        wait(pause)
+        expect complaints(process.stderr()) == expected
+      }
+
+      _ = writers.swap_remove(number)
+    }
+
+    if not is_once { process.signal(:term) }
+    expect process.wait_for_exit(1s) == 0 and process.stdout().starts_with("Final report: 2 lines")
+  }))
+}
+
+test "a writer isn't logged for the time before there was a next chunk" with scenarios {
+  with_tool(() => main_host().run_function(() => {
+    writer = io.open_to_write("t/0.trace")
+    process = start_watching()
+    wait(5s)
+    io.save("t/1.trace", "")
+    wait(1800ms)
+    writer.close()
+    wait(5s)
+    expect complaints(process.stderr()).is_empty()
+  }))
+}

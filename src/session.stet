@@ -20,6 +20,9 @@ const batch_time = 100ms
 // Linux reports a close just before the file stops counting as open.
 const writer_poll = 50ms
 
+// How long a chunk's writer may hold up the next chunk before the log says so.
+const writer_patience = 2s
+
 // How often to look at where the folder's path leads. The watch can't tell, and may not even report
 // the removal of a folder that's open.
 const folder_poll = 500ms
@@ -46,6 +49,9 @@ Unfinished is Shown {
   }
 }
 
+// A wait for a chunk's writer that's holding up the next chunk.
+data Wait { chunk: Text, since: MonotonicTime }
+
 type Session {
   chunks: Chunks,
   collector: Collector,
@@ -54,6 +60,8 @@ type Session {
   last_stop: MonotonicTime? = none,
   events: Events = Events.new(),
   logged_gap: Int? = none,
+  wait: Wait? = none,
+  logged_wait: Text? = none,
 }
   // Each byte that's read is collected, once and in order.
   claim @collector.seen() == @chunks.given
@@ -138,6 +146,7 @@ fn Session.follow(edit self, edit watch: file_watch.TreeWatch, signals: SignalQu
     }
 
     @log_new_gap()
+    @log_long_wait(pause)
     (changes, signal) = wait_for_news(edit watch, signals, wait_after(pause))
     previous_look = replace(edit last_look, Clock.monotonic())
     @chunks.folder.check_not_lost()
@@ -265,6 +274,19 @@ fn Session.log_new_gap(edit self) {
   }
 
   @logged_gap = gap
+}
+
+fn Session.log_long_wait(edit self, pause: Pause?) {
+  if pause == :caught_up { @wait = none }
+  if pause != :writer_is_busy { return }
+  chunk = @chunks.current_name() else panic("a chunk is being waited for")
+  now = Clock.monotonic()
+  since = if @wait is some(wait) and wait.chunk == chunk { wait.since } else { now }
+  @wait = Wait { chunk, since }
+  if now - since >= writer_patience and @logged_wait != chunk {
+    logging.warn("waiting for a chunk's writer", [("file", "{chunk}")])
+    @logged_wait = chunk
+  }
 }
 
 fn print_report(found: Findings, coverage: Coverage) {

@@ -135,6 +135,33 @@ else
   echo "skipped another user's chunk, which needs root"
 fi
 
+# A write to a mapped page that's already dirty changes neither the file's size nor its times.
+mkdir mapped
+: > step
+timeout 60 python3 - <<'END' &
+import mmap, time
+pair = b'0 sda 1 submit\n5000 sda 1 complete\n'
+with open('mapped/0.trace', 'w+b') as file:
+    file.truncate(2**20)
+    with mmap.mmap(file.fileno(), 0) as chunk:
+        chunk[:] = b'\n' * 2**20
+        chunk.write(pair)
+        time.sleep(3)
+        print('filled', file=open('step', 'w'), flush=True)
+        while 'read' not in open('step').read(): time.sleep(0.05)
+        chunk.write(pair * 9999)
+END
+writer=$!
+wait_for step filled
+start mapped
+kill -USR1 "$pid"
+wait_for out 'sda: 1 clean pair'
+echo read > step
+wait "$writer"
+kill -TERM "$collector"
+expect_incomplete
+grep -q '0.trace.* changed after it was read' log
+
 # The path comes to lead to another folder, which Linux doesn't report.
 mkdir parent
 start parent/run

@@ -1799,3 +1799,46 @@ test "a writer isn't logged for the time before there was a next chunk" with sce
     expect complaints(process.stderr()).is_empty()
   }))
 }
+
+// What a writer does once it has written through its mapping. Only the last chunk's has a choice.
+type Unmapping = close | close_and_go_on | keep_open | move_away | move_away_and_go_on
+
+test "a change that leaves a chunk's size and times alone still makes the report incomplete" (
+  is_changed: Bool,
+  is_last: Bool,
+  is_mapped_first: Bool,
+  is_another_users: Bool,
+  unmapping: Unmapping,
+) with scenarios {
+  with_tool(() => main_host().run_function(() => {
+    padding = "\n".repeat(100)
+    for number in 0..2 { io.save("t/{number}.trace", pair_text + padding) }
+    name = if is_last { "1.trace" } else { "0.trace" }
+    var writer: io.File? = if is_mapped_first { io.open_to_write("t/{name}") } else { none }
+    if is_another_users {
+      main_host().edit_disk((edit disk) => { disk.user = 1000 })
+    }
+
+    wait(3s)
+    process = start_watching()
+    if not is_mapped_first { writer = io.open_to_write("t/{name}") }
+
+    ending = if is_last { unmapping } else { Unmapping.close }
+    is_moved = ending is :move_away | :move_away_and_go_on
+    if is_moved { io.rename("t/{name}", "away") }
+    if ending is :move_away_and_go_on { io.save("t/2.trace", "") }
+    wait(100ms)
+    if is_changed {
+      text = pair_text.replace("5000", "9000") + padding
+      path: Text = if is_moved { "away" } else { "t/{name}" }
+      main_host().edit_disk((edit disk) => { disk.files[path] = copy text.bytes })
+    }
+
+    if ending is not :keep_open { writer = none }
+    if ending is :close_and_go_on { io.save("t/2.trace", "") }
+    process.signal(:term)
+    expect process.wait_for_exit(1s) == if is_changed { 1 } else { 0 }
+    expect process.stderr().contains("changed after it was read") == is_changed
+    if take writer is some(file) { file.close() }
+  }))
+}

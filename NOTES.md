@@ -39,6 +39,7 @@
 - A copy of a chunk that's been read, or a link to it, is a chunk of its own. A chunk that gets a later number by way of another folder, or while the watch drops events, is known by its inode and birth time. On a disk with no birth times its modification time stands in, so it then counts twice if it was also touched, and a new file with the same inode and time ends the run.
 - Only the folder that the path led to at the start is read. If the path comes to lead to another, the run ends with an incomplete report. The collector looks twice a second, at each signal and at the end, so it can miss a path that goes away and comes back. A path that leads nowhere ends the run too, at the latest at the next signal, unless it's put back first.
 - To notice a change, a chunk that has been touched is read again and compared by checksum. For the current chunk that's put off until it's left behind or the trace ends, unless its last bytes change. A write to an earlier chunk is missed if the chunk is removed before the collector looks, or if it keeps the size and comes within a few milliseconds of the write before. The report can then be final.
+- A write through a memory mapping needn't change a file's times. So a chunk is also read again after a writer closes it, and before it's left behind or the trace ends if it may have had a writer. Such a write can still be missed in an earlier chunk whose close the watch hasn't reported by the end: one that's still mapped, is behind a link, or was closed among dropped events. So can one behind a link that's mapped and closed between two looks, or in another user's last chunk that's still mapped when it's read at the end.
 - Linux drops the watch's events after some 16,000 changes while the collector is suspended or far behind. The log warns, and the report can still be final, since a fresh look finds every chunk that's still there and every gap. But if the trace's last chunks, or a chunk's replacement, were both written and removed among the dropped events, nothing shows that they existed, and rule 6 can't be kept.
 - A chunk can be removed once the next one is being read. If it's removed or moved sooner, the collector can't wait for its writer. So it keeps the last 8 such chunks open, which holds their space on the disk, and the report is incomplete if one of those changes. The collector itself changes no file, and saves nothing, so a new run starts over.
 - A `.trace` file with no number makes the report incomplete if it's there when the trace ends, even if it's empty or is removed while the rest is being read. One that was renamed or removed before then only gets a warning. A link counts as such a file unless it leads to a subfolder, and a number of 2^63 or more counts as none.

@@ -206,8 +206,9 @@ The proofs say nothing about a run that panics or runs out of memory.
 - That a file with no number makes the report incomplete, and that with `--once` so does a last
   chunk that's still open or has grown.
 - That all the chunks come from one folder, wherever its path comes to lead.
+- Which writers are waited for, and the log's warnings of a long wait and of a time that may be cut.
 - The rest of what touches the system: racing writers, links, signals, hangups and failing reads.
 
 That a chunk hasn't changed since it was read is checked as the collector runs, within the limits in
-NOTES.md. That check is tested on drawn rewrites, renames and removals. It can miss a change that's
-made through `mmap` (REVIEWS.md, bug 2).
+NOTES.md. That check is tested on drawn rewrites, replacements, renames and removals, and on changes
+that leave a file's times alone, as those through `mmap` can.

@@ -56,7 +56,8 @@ data Opened { name: Text, contents: Fingerprint }
 type Current {
   file: io.File,
   recent: streams.Tail,
-  final_size: Size? = none,  // for the trace's last chunk, how far it had got when its turn came
+  final_size: Size? = none,   // for the trace's last chunk, how far it had got when its turn came
+  was_awaited: Bool = false,  // The collector has paused on it, for its writer or for more.
 }
 
 // A chunk whose name was gone when it was left behind. Without one, Linux can't say whether its
@@ -137,19 +138,24 @@ pub fn Chunks.handle_change(edit self, change: unix.Change) {
     @writers.note(name, change.kind, Clock.monotonic())
   }
 
+  by_number = @opened_position(name)
+  subject = @renames.follow(name, change, by_number)
+  if subject is some(position) and change.kind is :closed_after_write {
+    @opened[position].contents.doubt()
+  }
+
   match change.kind {
     :created | :written | :closed_after_write | :moved_here | :removed | :moved_away =>
       @notice(name)
     :events_lost => {
       logging.warn("the watch lost events, so a last chunk that came and went would be missed")
+      if @current is not none { @opened[@opened.size - 1].contents.doubt() }
       @scan()
     }
     :watch_ended => fail @folder.error("", :missing)
     :metadata_changed | :unreadable => {}
   }
 
-  by_number = @opened_position(name)
-  subject = @renames.follow(name, change, by_number)
   if change.kind is :created | :moved_here and by_number is some(position) and subject != position {
     @refuse_newcomer(position, name)
   }
@@ -287,8 +293,13 @@ pub fn Chunks.next(edit self) -> Step {
 
   loop {
     if @read_piece() is some(piece) { return :piece(piece) }
-    if not @has_next() { return :paused(:caught_up) }
+    if not @has_next() {
+      if not @has_ended() { @note_wait() }
+      return :paused(:caught_up)
+    }
+
     if @opened.last() is some(chunk) and @is_being_written(chunk.name) {
+      @note_wait()
       return :paused(:writer_is_busy)
     }
 
@@ -298,15 +309,36 @@ pub fn Chunks.next(edit self) -> Step {
   }
 }
 
+fn Chunks.note_wait(edit self) {
+  if edit @current is some(current) { current.was_awaited = true }
+}
+
 // Fails unless the chunks that are still open hold what was read from them. That can take another
 // read of the whole current chunk, so it isn't done each time that the chunk grows.
 pub fn Chunks.verify(edit self) {
+  // Nothing reports on the writers of these.
+  for left in @nameless { @opened[left.position].contents.doubt() }
+  @verify_open_chunks()
+}
+
+fn Chunks.verify_open_chunks(edit self) {
   for left in @nameless {
     edit chunk = @opened[left.position]
     if chunk.needs_verifying(file_details.metadata_of(left.file)) { chunk.verify(left.file) }
   }
 
-  if @current is some(current) { @opened[@opened.size - 1].verify(current.file) }
+  current = @current else return
+  position = @opened.size - 1
+  if current.was_awaited and @may_have_been_mapped(@opened[position]) {
+    @opened[position].contents.doubt()
+  }
+
+  @opened[position].verify(current.file)
+}
+
+// A large chunk was asked about when it was opened, but a small one's writer may have gone unseen.
+fn Chunks.may_have_been_mapped(self, chunk: Opened) -> Bool {
+  chunk.contents.is_small() or @folder.has_writer(chunk.name) != false or not @has_its_name(chunk)
 }
 
 // Returns the number of the next chunk, if that isn't there and the trace is known to go on.
@@ -330,7 +362,7 @@ fn Chunks.is_being_written(self, name: Str) -> Bool {
 }
 
 fn Chunks.leave_current(edit self) {
-  @verify()
+  @verify_open_chunks()
   current = @current.take() else return
   position = @opened.size - 1
   @writers.forget_look(@opened[position].name)
@@ -365,11 +397,12 @@ fn Chunks.open_next(edit self) {
   }
 
   @leave_current()
-  contents = Fingerprint.new(file)
+  var contents = Fingerprint.new(file)
   if @former_position(name, contents) is some(former) {
     fail Broken.renumbered(@opened[former].name, name)
   }
 
+  if not contents.is_small() and @folder.has_writer(name) == true { contents.doubt() }
   logging.info("reading a chunk", [("file", "{name}")])
   @by_inode[contents.inode()] = position
   @opened.push(Opened { name, contents })

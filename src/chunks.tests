@@ -1,5 +1,6 @@
 import file_details
 import system { FakeDisk, FakeLog }
+import tasks
 
 with Fs, Disk, FileInfo, FileControl = FakeDisk.new(), Log = FakeLog.new()
 
@@ -397,4 +398,26 @@ test "a touch that can't be told from a write is waited for" {
   }
 
   expect chunks.drain() == "b" and chunks.next() == :paused(:writer_is_busy)
+}
+
+test "a finished chunk isn't read again, and one whose writer went unreported is" {
+  has_writer = each(false, true)
+  text = "a".repeat(each(100, 70_000))
+  put("data", text)
+  file_details.make_symlink("data", "t/0.trace")
+  writer = if has_writer { some(io.open_to_write("t/data")) } else { none }
+  _ = tasks.sleep(3s)
+  var chunks = Chunks.new("t", 0)
+  chunks.scan()
+  if not has_writer { chunks.end() }
+  expect chunks.drain() == text
+
+  // Only a second read could see this.
+  Fs.files["t/data"][0] = 'b'
+  if take writer is some(file) {
+    file.close()
+    expect chunks.verify() fails Broken.changed("0.trace")
+  } else {
+    chunks.verify()
+  }
 }

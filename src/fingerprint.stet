@@ -7,14 +7,18 @@ import unix { FileInfo }
 // Writes that are closer together than this may leave a file with the same times.
 const coarsest_tick = 2s
 
+// Up to this size, asking Linux about a file's writer would add noticeably to reading it.
+const small_bytes = 65_536
+
 pub data Inode { device: Int, number: Int }
 
 pub type Fingerprint {
   pub readonly size: Size = 0,
   checksum: u32 = 0,
-  born: Int?,              // when the file was created, if the disk says
-  trusted: unix.Metadata,  // from before the last time that the file was read
-  was_settled: Bool,       // When it was opened, any further write was sure to change its times.
+  born: Int?,                // when the file was created, if the disk says
+  trusted: unix.Metadata,    // from before the last time that the file was read
+  was_settled: Bool,         // When it was opened, any further write was sure to change its times.
+  is_doubted: Bool = false,  // It may have been written to through a mapping since it was read.
 }
 
 // Call this before the first read.
@@ -28,6 +32,8 @@ pub fn Fingerprint.new(file: io.File) -> Fingerprint {
 
   Fingerprint { born, trusted, was_settled: Clock.now() - trusted.changed.moment() > coarsest_tick }
 }
+
+pub fn Fingerprint.is_small(self) -> Bool { @trusted.size <= small_bytes }
 
 pub fn Fingerprint.add(edit self, piece: [u8]) {
   @size += piece.size
@@ -46,9 +52,16 @@ pub fn Fingerprint.is_as_old_as(self, other: Fingerprint) -> Bool {
   if @born is none { @trusted.modified == other.trusted.modified } else { @born == other.born }
 }
 
+// A write through a memory mapping needn't change the file's times, so this makes the next check
+// read it again.
+pub fn Fingerprint.doubt(edit self) { @is_doubted = true }
+
 // This goes by `changed`, since a program such as `cp -p` can put `modified` back.
 pub fn Fingerprint.is_untouched(self, now: unix.Metadata) -> Bool {
-  @is_same_file(now) and now.size == @trusted.size and now.changed == @trusted.changed
+  not @is_doubted
+    and @is_same_file(now)
+    and now.size == @trusted.size
+    and now.changed == @trusted.changed
 }
 
 // Returns whether the file still begins with all that was read.
@@ -61,5 +74,6 @@ pub fn Fingerprint.verify(edit self, file: io.File) -> Bool {
   file.read_with(max_bytes: @size, piece => { checksum = crc.crc32(checksum, piece) })
   if checksum != @checksum { return false }
   @trusted = now
+  @is_doubted = false
   true
 }

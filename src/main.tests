@@ -4,6 +4,7 @@ import io
 import server/scenarios {
   HostProcess, becomes_true, main_host, run_command, start_command, wait, write_file,
 }
+import sim
 import unix
 import ./model
 
@@ -1808,10 +1809,13 @@ test "a change that leaves a chunk's size and times alone still makes the report
   is_last: Bool,
   is_mapped_first: Bool,
   is_another_users: Bool,
+  is_large: Bool,
   unmapping: Unmapping,
 ) with scenarios {
+  // A simulated watch takes 2 ms to give what's queued, which is longer than the end asks it for.
+  sim.set_max_delay(0ms)
   with_tool(() => main_host().run_function(() => {
-    padding = "\n".repeat(100)
+    padding = "#".repeat(if is_large { 70_000 } else { 100 }) + "\n"
     for number in 0..2 { io.save("t/{number}.trace", pair_text + padding) }
     name = if is_last { "1.trace" } else { "0.trace" }
     var writer: io.File? = if is_mapped_first { io.open_to_write("t/{name}") } else { none }

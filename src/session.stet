@@ -168,9 +168,10 @@ fn Session.check_end(edit self, edit watch: file_watch.TreeWatch) {
   claim if succeeds and old @is_once { @chunks.has_opened_all_known() }
   claim if succeeds { not has_read_failed() and last Chunks.verify returned _ }
 
+  // This comes first, since a close may be the only sign of a change.
+  @catch_up(edit watch)
   @chunks.verify()
   if @chunks.skipped is some(name) { fail chunks.Broken.unnumbered(name) }
-  @catch_up(edit watch)
   @chunks.folder.check_path()
   if @chunks.has_outrun_end() {
     logging.warn("the trace was ended while it was still being written")

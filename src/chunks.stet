@@ -156,14 +156,19 @@ pub fn Chunks.handle_change(edit self, change: unix.Change) {
     :metadata_changed | :unreadable => {}
   }
 
+  // This comes after the look at the name, in case the file goes in between.
   if change.kind is :created | :moved_here and by_number is some(position) and subject != position {
     @refuse_newcomer(position, name)
   }
 
-  if change.kind is :removed and subject is some(position) and @folder.entry(name) is none {
-    inode = @opened[position].contents.inode()
-    if @by_inode.get(inode) == position { _ = @by_inode.swap_remove(inode) }
-  }
+  if change.kind is :removed and subject is some(position) { @forget_inode(position, name) }
+}
+
+// A new file may get a removed chunk's inode, so soon that even their birth times are the same.
+fn Chunks.forget_inode(edit self, position: Int, name: Str) {
+  if @folder.entry(name) is not none { return }  // The news may be of an earlier file.
+  inode = @opened[position].contents.inode()
+  if @by_inode.get(inode) == position { _ = @by_inode.swap_remove(inode) }
 }
 
 fn Chunks.is_only_touched(self, name: Str) -> Bool {
@@ -280,6 +285,7 @@ pub fn Chunks.has_outrun_end(self) -> Bool {
   current = @current else return false
   chunk = @opened[@opened.size - 1]
 
+  // A link counts as closed here, whatever has its target open (see NOTES.md).
   // The size comes last, since a writer may add to the chunk and close it between the two looks.
   @writers.is_open(chunk.name, @folder.is_open_for_writing(chunk.name))
     or current.file.size() > chunk.contents.size

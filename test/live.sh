@@ -107,6 +107,34 @@ grep -q '0.trace.* was removed before it was read' log
 
 pair() { printf '0 sda 1 submit\n5000 sda 1 complete\n'; }
 
+# The current chunk is replaced and then removed.
+start replaced
+pair > replaced/0.trace
+wait_for log '"0.trace"'
+kill -STOP "$pid"
+{ pair; pair; pair; } > replaced/.new
+mv replaced/.new replaced/0.trace
+pair > replaced/1.trace
+rm replaced/0.trace
+kill -TERM "$pid"
+kill -CONT "$pid"
+expect_incomplete
+
+# An earlier chunk leaves the folder and is removed, and a copy that may well get its inode counts.
+# Another comes back under a later number, and doesn't.
+start renumbered
+for number in 0 1 2; do pair > "renumbered/$number.trace"; done
+wait_for log '"2.trace"'
+mv renumbered/0.trace outside
+rm outside
+pair > renumbered/3.trace
+wait_for log '"3.trace"'
+mv renumbered/1.trace outside
+mv outside renumbered/4.trace
+expect_incomplete
+grep -q '^sda: 4 clean pairs$' out
+grep -q '1.trace.* was renamed to 4.trace' log
+
 # tar sets the time of each link that it unpacks, which Linux reports as a write with no close.
 mkdir -p packed/raw
 for number in 0 1; do

@@ -1,7 +1,7 @@
 # Notes
 
 ## Open questions about the spec
-- Should `--from` also hide a warm-up request that hangs, or whose tag is reused? Its ticket says to leave warm-up requests out of the report, but rules 2 and 4 say that I'm told of every reused tag and of every submit that's open at the end, and the ticket doesn't name them. So they're kept: both are still listed and logged, and an incomplete report, which lists no open requests, still counts a warm-up request as in flight. To hide them, change those two rules.
+None.
 
 ## Rules that must always hold
 1. A latency lands in bucket floor(log2) of its microseconds, on its own device, and one below a microsecond lands in bucket zero.
@@ -18,6 +18,8 @@
 12. No histogram holds a request that was submitted before the time of `--from`, wherever the chunks are cut.
 13. With `--from 0`, or without the option, the rules for the warm-up change nothing in any report.
 14. No latency comes from a time that `--first` cut short.
+15. A final report has what my chunks held, each chunk once, within the limits below and in README.md.
+16. Checking for changes doesn't slow the reading of a finished trace.
 
 ## Other rules
 - README.md gives the format of the records, the order of the chunks, the ways to ask for a report, and the rules for `--lossy`, gap lines, the count of submits, `--from` and `--first`.
@@ -26,6 +28,7 @@
 - Without `--lossy`, a reused tag is clean again once each of its submits has had a completion, since until then a completion could belong to any of them. So if the tracer drops a completion, every later request with that tag is flagged and none is measured, even after a gap line. With `--lossy`, the tag's next completion makes it clean.
 - A completion that's timed before its submit is an anomaly, and not a latency below one microsecond, so that a clock fault can't pass for a fast disk. If the tag was reused, or the request spans a gap, is warm-up or may have been cut by `--first`, its time isn't looked at.
 - Without `--lossy`, if only some of a reused tag's submits complete, the oldest are the ones listed as open.
+- `--from` doesn't hide a warm-up request that hangs or whose tag is reused.
 - A warm-up request holds its tag like any other, so a request that overlaps it on that tag isn't measured. With `--lossy`, each of the two is counted or left out by its own submit's time.
 - A completion with no submit is an orphan even if it's timed before `--from`, since only a submit's time makes a request warm-up.
 - A request spans a gap if the gap's line is between its two records, whatever their times. A malformed line isn't a gap, and a gap isn't something that the collector left out, so rules 6 and 7 don't apply to it.

@@ -28,7 +28,7 @@ prints
 |-|-|
 | See a report so far | Send SIGUSR1. The log's first line has the pid |
 | End the trace, and see the final report | Press Ctrl-C, or send SIGTERM or SIGHUP. It first reads what's in the folder, unless you do so again |
-| Report on a finished trace | `tmp/main --once traces`. If it's still being written, the report is incomplete |
+| Report on a finished trace | `tmp/main --once traces`. If it's seen to be still being written, the report is incomplete |
 | Start at a chunk other than 0 | `tmp/main --first 1 traces`, and see [Starting later](#starting-later) |
 | Leave out the first 30 s of a clock that starts at 0 | `tmp/main --from 30000000000 traces`, and see [The warm-up](#the-warm-up) |
 | Keep measuring though the tracer drops records | `tmp/main --lossy traces`, and see [Dropped records](#dropped-records) |

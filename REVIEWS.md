@@ -1,4 +1,6 @@
 # Reviews
+Bugs 1 to 5 have been fixed since. Of the owner's points, 3 is settled as built, a long wait (8) is
+now logged, and the rest stay as built.
 
 ## 2027-01-07, at 3f86826
 Three bugs. Each gives a wrong final report, with exit code 0 and no warning. Only the first is

@@ -39,7 +39,7 @@ None.
 - Reading waits at a missing number, which includes a chunk that was removed or renamed before it was read, even the last one. So a temporary name mustn't look like a chunk's. If it's still missing at the end, the report is incomplete.
 - The run ends at once, with an incomplete report, if two chunks have one number, a chunk isn't a readable file (as with a link to nothing or to a file outside the folder), the folder is removed, or a chunk that's been read is replaced or changes. So it does when the turn comes of a later number that such a chunk was renamed to. A subfolder that's named like a chunk ends it too, but one that's made during the run may only be found at the next signal.
 - A file that comes with the number of a chunk that's been read ends the run even if it's gone again before the collector looks. A chunk's own renames within the folder don't count, but one that's moved out, moved back and removed between two looks does. The watch doesn't report on a link's target, so one that's replaced and then removed can be missed.
-- A copy of a chunk that's been read, or a link to it, is a chunk of its own. A chunk that gets a later number by way of another folder, or while the watch drops events, is known by its inode and birth time. On a disk with no birth times its modification time stands in, so it then counts twice if it was also touched, and a new file with the same inode and time ends the run.
+- A copy of a chunk that's been read, or a link to it, is a chunk of its own. A chunk that gets a later number by way of another folder, or while the watch drops events, is known by its inode and birth time. On a disk with no birth times its modification time stands in, so it then counts twice if it was also touched. A new file with the same inode and time ends the run, unless the watch saw the old one removed.
 - Only the folder that the path led to at the start is read. If the path comes to lead to another, the run ends with an incomplete report. The collector looks twice a second, at each signal and at the end, so it can miss a path that goes away and comes back. A path that leads nowhere ends the run too, at the latest at the next signal, unless it's put back first.
 - To notice a change, a chunk that has been touched is read again and compared by checksum. For the current chunk that's put off until it's left behind or the trace ends, unless its last bytes change. A write to an earlier chunk is missed if the chunk is removed before the collector looks, or if it keeps the size and comes within a few milliseconds of the write before. The report can then be final.
 - A write through a memory mapping needn't change a file's times. So a chunk is also read again after a writer closes it, and before it's left behind or the trace ends if it may have had a writer. Such a write can still be missed in an earlier chunk whose close the watch hasn't reported by the end: one that's still mapped, is behind a link, or was closed among dropped events. So can one behind a link that's mapped and closed between two looks, or in another user's last chunk that's still mapped when it's read at the end.

@@ -125,6 +125,7 @@ expect_incomplete
 start renumbered
 for number in 0 1 2; do pair > "renumbered/$number.trace"; done
 wait_for log '"2.trace"'
+sleep 0.05  # Birth times only go up with each tick of the clock.
 mv renumbered/0.trace outside
 rm outside
 pair > renumbered/3.trace

@@ -1846,3 +1846,189 @@ test "a change that leaves a chunk's size and times alone still makes the report
     if take writer is some(file) { file.close() }
   }))
 }
+
+test "a latency on a bucket's edge goes by its whole microseconds" with scenarios {
+  with_tool(() => {
+    var text = ""
+    for tag, end in [1000, 1999, 2999, 3000, 4999, 16_999, 17_000] {
+      text.add("1000 sda {tag} submit\n{end} sda {tag} complete\n")
+    }
+
+    result = run_on([("0.trace", text)])
+    expect result.exit_code == 0
+    expect result.stdout == """
+      Final report: 14 lines
+
+      sda: 7 clean pairs
+        bucket  microseconds  count
+             0           0-1      3  ########################################
+             1           2-3      2  ###########################
+             2           4-7      0
+             3          8-15      1  ##############
+             4         16-31      1  ##############
+
+      0 anomalies
+
+      """
+  })
+}
+
+test "tags are compared as text, on their own device, whatever blanks are around them"
+    with scenarios {
+  with_tool(() => {
+    text = "# fio\r\n0 sda 7 submit\r\n\r\n \t0\tsda  07 submit \r\n3000 259,0 7 complete\r\n"
+      + "5000 sda 07 complete\r\n"
+    result = run_on([("0.trace", text)])
+    expect result.exit_code == 0
+    expect result.stdout == """
+      Final report: 6 lines
+
+      259,0: 0 clean pairs
+
+      sda: 1 clean pair
+        bucket  microseconds  count
+             2           4-7      1  ########################################
+
+      2 anomalies
+        line 2: open request: sda tag 7 at 0 ns
+        line 5: orphan completion: 259,0 tag 7 at 3000 ns
+
+      """
+  })
+}
+
+test "chunks with different prefixes are one sequence" with scenarios {
+  with_tool(() => {
+    result = run_on([
+      ("cpu0.trace", "0 sda 1 submit\n50"),
+      ("b-001.trace", "00 sda 1 complete\n6000 sda 1 sub"),
+      ("a2.trace", "mit\n15000 sda 1 complete"),
+    ])
+    expect result.exit_code == 0
+    expect result.stdout == """
+      Final report: 4 lines
+
+      sda: 2 clean pairs
+        bucket  microseconds  count
+             2           4-7      1  ########################################
+             3          8-15      1  ########################################
+
+      0 anomalies
+
+      """
+  })
+}
+
+test "two chunks with one number make the report incomplete" with scenarios {
+  with_tool(() => {
+    result = run_on([("a0.trace", "0 sda 1 submit\n"), ("b00.trace", "5000 sda 1 complete\n")])
+    expect result.exit_code == 1 and result.stderr.contains("have the same number")
+    expect result.stdout == "Incomplete report: 0 lines, 0 requests in flight\n\n0 anomalies\n"
+  })
+}
+
+test "a gap's device has to be spelled as in the records" with scenarios {
+  with_tool(() => {
+    result = run_on([("0.trace", "0 sda 1 submit\ngap /dev/sda\n9000000000 sda 1 complete\n")])
+    expect result.exit_code == 0
+    expect result.stdout == """
+      Final report: 3 lines
+
+      sda: 1 clean pair
+        bucket      microseconds  count
+            23  8388608-16777215      1  ########################################
+
+      1 anomaly
+        line 2: gap: /dev/sda
+
+      """
+  })
+}
+
+test "two requests become one if the records between them are malformed" with scenarios {
+  with_tool(() => {
+    text = "0 sda 1 submit\n5000 sda 1 comp1ete\n-8995000 sda 1 submit\n9000000 sda 1 complete\n"
+      + "9223372036854775808 sda 1 submit\n"
+    result = run_on([("0.trace", text)])
+    expect result.exit_code == 0
+    expect result.stdout == """
+      Final report: 5 lines
+
+      sda: 1 clean pair
+        bucket  microseconds  count
+            13    8192-16383      1  ########################################
+
+      3 anomalies
+        line 2: malformed line
+        line 3: malformed line
+        line 5: malformed line
+
+      """
+  })
+}
+
+test "--first past the last chunk gives a trace of 0 lines" with scenarios {
+  with_tool(() => {
+    result = run_on([("0.trace", pair_text)], "--once --first 1 t")
+    expect result.exit_code == 0 and result.stdout == "Final report: 0 lines\n\n0 anomalies\n"
+  })
+}
+
+test "--first, --from and --lossy work together" with scenarios {
+  with_tool(() => {
+    text = "4000 sda 1 submit\n5000 sda 1 submit\n6000 sda 1 complete\n7000 sda 1 submit\n"
+      + "9000 sda 1 complete\n"
+    result = run_on(
+      [("0.trace", "1 sdb 9 submit\n"), ("1.trace", text)],
+      "--once --lossy --first 1 --from 5000 t",
+    )
+    expect result.exit_code == 0
+    expect result.stdout == """
+      Final report: 5 lines, warm-up until 5000 ns
+
+      sda: 1 clean pair
+        2 submits: 1 measured, 0 lost, 1 discarded, 0 open
+        bucket  microseconds  count
+             1           2-3      1  ########################################
+
+      1 anomaly
+        line 2: reused tag: sda tag 1 at 5000 ns, still open from line 1
+
+      """
+  })
+}
+
+test "--once can't tell that the last chunk is open if it's a link or another user's"
+    with scenarios {
+  with_tool(() => main_host().run_function(() => {
+    is_link = each(true, false)
+    writer = io.open_to_write(if is_link { "t/raw" } else { "t/0.trace" })
+    writer.add(pair_text)
+    if is_link {
+      file_details.make_symlink("raw", "t/0.trace")
+    } else {
+      main_host().edit_disk((edit disk) => { disk.user = 1000 })
+    }
+
+    result = run_command("t --once")
+    writer.close()
+    expect result.exit_code == 0 and result.stdout == "Final report: 2 lines\n\n{one_pair}"
+  }))
+}
+
+test "renaming the folder away and back ends the run, unless it's a folder above it"
+    with scenarios {
+  with_tool(() => main_host().run_function(() => {
+    process = start_command(set_up_switch(:move_parent))
+    expect_logged(process, "watching")
+    is_above = each(true, false)
+    renamed: Path = if is_above { "runs/now" } else { "runs/now/t" }
+    io.rename(renamed, "away")
+    io.rename("away", renamed)
+    expect process.wait_for_exit(1s) == if is_above { none } else { 1 }
+    if is_above {
+      process.signal(:term)
+      expect process.wait_for_exit(1s) == 0
+    }
+  }))
+}

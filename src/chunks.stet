@@ -8,12 +8,12 @@ import logging
 import streams
 import system
 import unix
+import ./broken { Broken }
 import ./fingerprint { Fingerprint, Inode }
 import ./folder { Folder }
+import ./names { Number, is_trace_name, number_in, position_of }
 import ./renames { Renames }
 import ./writers { Writers }
-
-const suffix = ".trace"
 
 // How much of what was last read from a chunk is read again, to notice early that it was
 // overwritten. All of it is checked before it's left behind.
@@ -21,27 +21,6 @@ const overlap_bytes = 64
 
 // Each chunk that's kept open after its removal keeps its space on the disk too.
 const max_nameless = 8
-
-pub type Broken =
-  | missing(number: Int)
-  | removed(Text)
-  | duplicate(Text, Text)
-  | changed(Text)
-  | renumbered(Text, Text)
-  | unnumbered(Text)
-
-pub Broken is Shown {
-  fn text(self) -> LogLine {
-    match self {
-      :missing(number) => "chunk {number} is missing, so the later ones weren't read"
-      :removed(name) => "{name} was removed before it was read"
-      :duplicate(one, other) => "{one} and {other} have the same number"
-      :changed(name) => "{name} changed after it was read"
-      :renumbered(name, later) => "{name} was renamed to {later} after it was read"
-      :unnumbered(name) => "{name} has no number, so it wasn't read"
-    }
-  }
-}
 
 pub type Pause =
   | caught_up
@@ -98,8 +77,6 @@ pub type Chunks {
     }
   }
 
-pub type Number = Int where 0 <= it
-
 pub fn Chunks.new(path: Path, first: Number) -> Chunks {
   claim if succeeds { result.given.size == 0 }
 
@@ -108,8 +85,8 @@ pub fn Chunks.new(path: Path, first: Number) -> Chunks {
 
 pub fn Chunks.scan(edit self) {
   claim if succeeds {
-    any io.Folder.list_names(_, _) returned names {
-      every name in names { @has_noticed(name) }
+    any io.Folder.list_names(_, _) returned listing {
+      every name in listing { @has_noticed(name) }
     }
   }
 
@@ -134,10 +111,7 @@ pub fn Chunks.handle_change(edit self, change: unix.Change) {
   claim if succeeds and change.kind is :events_lost { Chunks.scan returned _ }
 
   name = system.decode_file_name(change.name)
-  if change.kind is not :written or not @is_only_touched(name) {
-    @writers.note(name, change.kind, Clock.monotonic())
-  }
-
+  @writers.hear(@folder, name, change.kind)
   by_number = @opened_position(name)
   subject = @renames.follow(name, change, by_number)
   if subject is some(position) and change.kind is :closed_after_write {
@@ -171,16 +145,10 @@ fn Chunks.forget_inode(edit self, position: Int, name: Str) {
   if @by_inode.get(inode) == position { _ = @by_inode.swap_remove(inode) }
 }
 
-fn Chunks.is_only_touched(self, name: Str) -> Bool {
-  is_trace_name(name)
-    and @folder.entry(name) is some(entry)
-    and @writers.is_only_touched(name, entry)
-}
-
 // Returns the position of the chunk that has this name's number, if that has been opened.
 fn Chunks.opened_position(self, name: Str) -> Int? {
   if not is_trace_name(name) { return none }
-  position = (try number_in(name.trim_suffix(suffix))) - @first
+  position = (try number_in(name)) - @first
   if 0 <= position < @opened.size { position } else { none }
 }
 
@@ -195,7 +163,7 @@ fn Chunks.notice(edit self, name: Str) {
   claim if succeeds { @has_noticed(name) }
 
   if not is_trace_name(name) { return }
-  number = number_in(name.trim_suffix(suffix)) else {
+  number = number_in(name) else {
     if not @unnumbered.has(name) and @has_file(name) {
       _ = @unnumbered.add(name)
       logging.warn("ignoring a file with no number", [("file", "{name}")])
@@ -285,10 +253,8 @@ pub fn Chunks.has_outrun_end(self) -> Bool {
   current = @current else return false
   chunk = @opened[@opened.size - 1]
 
-  // A link counts as closed here, whatever has its target open (see NOTES.md).
   // The size comes last, since a writer may add to the chunk and close it between the two looks.
-  @writers.is_open(chunk.name, @folder.is_open_for_writing(chunk.name))
-    or current.file.size() > chunk.contents.size
+  @writers.has_last_open(@folder, chunk.name) or current.file.size() > chunk.contents.size
 }
 
 // Returns the next bytes of the trace, or why there are none for now.
@@ -304,7 +270,7 @@ pub fn Chunks.next(edit self) -> Step {
       return :paused(:caught_up)
     }
 
-    if @opened.last() is some(chunk) and @is_being_written(chunk.name) {
+    if @opened.last() is some(chunk) and @writers.holds_up_next(@folder, chunk.name) {
       @note_wait()
       return :paused(:writer_is_busy)
     }
@@ -344,7 +310,9 @@ fn Chunks.verify_open_chunks(edit self) {
 
 // A large chunk was asked about when it was opened, but a small one's writer may have gone unseen.
 fn Chunks.may_have_been_mapped(self, chunk: Opened) -> Bool {
-  chunk.contents.is_small() or @folder.has_writer(chunk.name) != false or not @has_its_name(chunk)
+  chunk.contents.is_small()
+    or @folder.target_has_writer(chunk.name) != false
+    or not @has_its_name(chunk)
 }
 
 // Returns the number of the next chunk, if that isn't there and the trace is known to go on.
@@ -362,10 +330,6 @@ pub fn Chunks.refuse_gap(self) {
 fn Chunks.knows_of_more(self) -> Bool { not @unopened.is_empty() or not @removed.is_empty() }
 
 fn Chunks.has_next(self) -> Bool { @unopened.has(@opened.size) and not @has_opened_all() }
-
-fn Chunks.is_being_written(self, name: Str) -> Bool {
-  @writers.is_busy(name, @folder.has_writer(name), Clock.monotonic())
-}
 
 fn Chunks.leave_current(edit self) {
   @verify_open_chunks()
@@ -408,7 +372,7 @@ fn Chunks.open_next(edit self) {
     fail Broken.renumbered(@opened[former].name, name)
   }
 
-  if not contents.is_small() and @folder.has_writer(name) == true { contents.doubt() }
+  if not contents.is_small() and @folder.target_has_writer(name) == true { contents.doubt() }
   logging.info("reading a chunk", [("file", "{name}")])
   @by_inode[contents.inode()] = position
   @opened.push(Opened { name, contents })
@@ -468,20 +432,6 @@ fn Opened.needs_verifying(self, now: unix.Metadata) -> Bool {
 
 fn Opened.verify(edit self, file: io.File) {
   if not @contents.verify(file) { fail Broken.changed(@name) }
-}
-
-fn is_trace_name(name: Str) -> Bool { not name.starts_with(".") and name.ends_with(suffix) }
-
-// Returns the number that a name ends with, such as 7 for nvme0-007.
-fn number_in(stem: Str) -> Number? {
-  start = (stem.bytes.find_last_where(byte => not byte.is_digit()) else -1) + 1
-  stem.bytes[start..].parse_digits(10)
-}
-
-spec fn position_of(name: Str, first: Number) -> Int? {
-  if name.starts_with(".") or not name.ends_with(suffix) { return none }
-  number = try number_in(name.trim_suffix(suffix))
-  if number >= first { number - first } else { none }
 }
 
 // Whether the trace is known to have a chunk at this position.

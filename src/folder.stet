@@ -47,13 +47,14 @@ pub fn Folder.open(self, name: Str) -> io.File {
   @handle.open(name) catch io.Error { reason: :link, .. } { @handle.open(@resolve(name)) }
 }
 
-pub fn Folder.is_open_for_writing(self, name: Str) -> Bool? { @handle.is_open_for_writing(name) }
+// Returns whether the name itself is open for writing, or none if Linux won't say, as for a link.
+pub fn Folder.entry_has_writer(self, name: Str) -> Bool? { @handle.is_open_for_writing(name) }
 
-// Like is_open_for_writing, but asks about what the name leads to.
-pub fn Folder.has_writer(self, name: Str) -> Bool? {
-  if @is_open_for_writing(name) is some(answer) { return answer }
+// Asks the same about what the name leads to.
+pub fn Folder.target_has_writer(self, name: Str) -> Bool? {
+  if @entry_has_writer(name) is some(answer) { return answer }
   if @entry(name)?.kind != :link { return none }
-  @is_open_for_writing(try @target_name(name))
+  @entry_has_writer(try @target_name(name))
 }
 
 pub fn Folder.error(self, name: Str, reason: system.FsError) -> io.Error {

@@ -3,19 +3,19 @@ import cli
 import io
 import logging
 import sockets
-import ./chunks
 import ./device { Mode }
 import ./histogram { Nanoseconds }
+import ./names
 import ./session
 
 // Pairs the submits and completions in a folder of trace chunks, and prints latency histograms.
 // SIGUSR1 prints a report so far. Ctrl-C, SIGTERM or SIGHUP ends the trace, with a final report.
 data Options {
   folder: cli.File,
-  once: Bool,                // end the trace with the chunks that are there now
-  first: chunks.Number = 0,  // the number of the first chunk
-  lossy: Bool,               // take a reused tag to mean that a completion was dropped
-  from: Nanoseconds = 0,     // leave out the warm-up: the requests submitted before this time
+  once: Bool,               // end the trace with the chunks that are there now
+  first: names.Number = 0,  // the number of the first chunk
+  lossy: Bool,              // take a reused tag to mean that a completion was dropped
+  from: Nanoseconds = 0,    // leave out the warm-up: the requests submitted before this time
 }
 
 Options is cli.Cli { folder as "FOLDER", from as "--from NS" }

@@ -5,12 +5,14 @@ import logging
 import sockets { SignalQueue }
 import tasks
 import unix
+import ./broken { Broken }
 import ./chunks { Chunks, Pause }
 import ./collector { Collector }
 import ./device { Mode }
 import ./events { Events }
 import ./findings { Findings }
 import ./histogram { Nanoseconds }
+import ./names
 import ./report { Coverage }
 
 // How long to read for before looking for signals and changes again.
@@ -69,7 +71,7 @@ type Session {
 // Returns how much of the trace the last report covers.
 pub fn run(
   folder: Path,
-  first: chunks.Number,
+  first: names.Number,
   once: Bool,
   mode: Mode,
   from: Nanoseconds,
@@ -171,7 +173,7 @@ fn Session.check_end(edit self, edit watch: file_watch.TreeWatch) {
   // This comes first, since a close may be the only sign of a change.
   @catch_up(edit watch)
   @chunks.verify()
-  if @chunks.skipped is some(name) { fail chunks.Broken.unnumbered(name) }
+  if @chunks.skipped is some(name) { fail Broken.unnumbered(name) }
   @chunks.folder.check_path()
   if @chunks.has_outrun_end() {
     logging.warn("the trace was ended while it was still being written")

@@ -9,10 +9,10 @@ import streams
 import system
 import unix
 import ./broken { Broken }
-import ./fingerprint { Fingerprint, Inode }
+import ./fingerprint { Fingerprint }
 import ./folder { Folder }
+import ./identities { Identities }
 import ./names { Number, is_trace_name, number_in, position_of }
-import ./renames { Renames }
 import ./writers { Writers }
 
 // How much of what was last read from a chunk is read again, to notice early that it was
@@ -48,9 +48,8 @@ pub type Chunks {
   pub readonly folder: Folder,
   first: Number,
   writers: Writers,
-  renames: Renames = Renames.new(),
+  identities: Identities = Identities.new(),
   opened: List<Opened> = [],
-  by_inode: Map<Inode, Int> = Map(),  // the positions of those that aren't known to be removed
   current: Current? = none,
   nameless: List<Nameless> = [],  // oldest first
   unopened: Map<Int, Text> = Map(),  // names by position
@@ -113,7 +112,7 @@ pub fn Chunks.handle_change(edit self, change: unix.Change) {
   name = system.decode_file_name(change.name)
   @writers.hear(@folder, name, change.kind)
   by_number = @opened_position(name)
-  subject = @renames.follow(name, change, by_number)
+  subject = @identities.follow(name, change, by_number)
   if subject is some(position) and change.kind is :closed_after_write {
     @opened[position].contents.doubt()
   }
@@ -141,8 +140,7 @@ pub fn Chunks.handle_change(edit self, change: unix.Change) {
 // A new file may get a removed chunk's inode, so soon that even their birth times are the same.
 fn Chunks.forget_inode(edit self, position: Int, name: Str) {
   if @folder.entry(name) is not none { return }  // The news may be of an earlier file.
-  inode = @opened[position].contents.inode()
-  if @by_inode.get(inode) == position { _ = @by_inode.swap_remove(inode) }
+  @identities.forget_inode(@opened[position].contents.inode(), position)
 }
 
 // Returns the position of the chunk that has this name's number, if that has been opened.
@@ -345,11 +343,10 @@ fn Chunks.has_its_name(self, chunk: Opened) -> Bool {
   @folder.target(chunk.name) is some(now) and chunk.contents.is_same_file(now)
 }
 
-// Returns the position of the chunk that this file was read as, before it was renamed. The watch
-// can't follow one by way of another folder, and may not have reported the rename yet.
+// Returns the position of the chunk that this file was read as, before it was renamed.
 fn Chunks.former_position(self, name: Str, contents: Fingerprint) -> Int? {
-  if @renames.position_at(name) is some(position) { return position }
-  position = try @by_inode.get(contents.inode())
+  if @identities.renamed_to(name) is some(position) { return position }
+  position = try @identities.with_inode(contents.inode())
   chunk = @opened[position]
 
   // A link to a chunk that's still there is a chunk of its own.
@@ -374,7 +371,7 @@ fn Chunks.open_next(edit self) {
 
   if not contents.is_small() and @folder.target_has_writer(name) == true { contents.doubt() }
   logging.info("reading a chunk", [("file", "{name}")])
-  @by_inode[contents.inode()] = position
+  @identities.add_inode(contents.inode(), position)
   @opened.push(Opened { name, contents })
   _ = @unopened.swap_remove(position)
   _ = @removed.swap_remove(position)

@@ -1,6 +1,7 @@
 import file_details
 import system { FakeDisk, FakeLog }
 import tasks
+import ./current { overlap_bytes }
 
 with Fs, Disk, FileInfo, FileControl = FakeDisk.new(), Log = FakeLog.new()
 
@@ -416,8 +417,8 @@ test "a finished chunk isn't read again, and one whose writer went unreported is
   Fs.files["t/data"][0] = 'b'
   if take writer is some(file) {
     file.close()
-    expect chunks.verify() fails Broken.changed("0.trace")
+    expect chunks.check_at_end() fails Broken.changed("0.trace")
   } else {
-    chunks.verify()
+    chunks.check_at_end()
   }
 }

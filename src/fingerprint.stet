@@ -15,10 +15,8 @@ pub data Inode { device: Int, number: Int }
 pub type Fingerprint {
   pub readonly size: Size = 0,
   checksum: u32 = 0,
-  born: Int?,                // when the file was created, if the disk says
-  trusted: unix.Metadata,    // from before the last time that the file was read
-  was_settled: Bool,         // When it was opened, any further write was sure to change its times.
-  is_doubted: Bool = false,  // It may have been written to through a mapping since it was read.
+  born: Int?,              // when the file was created, if the disk says
+  trusted: unix.Metadata,  // from before the last time that the file was read
 }
 
 // Call this before the first read.
@@ -30,7 +28,12 @@ pub fn Fingerprint.new(file: io.File) -> Fingerprint {
     :failed(reason) => fail file.error(reason)
   }
 
-  Fingerprint { born, trusted, was_settled: Clock.now() - trusted.changed.moment() > coarsest_tick }
+  Fingerprint { born, trusted }
+}
+
+// Returns whether its last write was so long ago that another would give it different times.
+pub fn Fingerprint.is_settled(self, now: Moment) -> Bool {
+  now - @trusted.changed.moment() > coarsest_tick
 }
 
 pub fn Fingerprint.is_small(self) -> Bool { @trusted.size <= small_bytes }
@@ -52,28 +55,19 @@ pub fn Fingerprint.is_as_old_as(self, other: Fingerprint) -> Bool {
   if @born is none { @trusted.modified == other.trusted.modified } else { @born == other.born }
 }
 
-// A write through a memory mapping needn't change the file's times, so this makes the next check
-// read it again.
-pub fn Fingerprint.doubt(edit self) { @is_doubted = true }
-
 // This goes by `changed`, since a program such as `cp -p` can put `modified` back.
 pub fn Fingerprint.is_untouched(self, now: unix.Metadata) -> Bool {
-  not @is_doubted
-    and @is_same_file(now)
-    and now.size == @trusted.size
-    and now.changed == @trusted.changed
+  @is_same_file(now) and now.size == @trusted.size and now.changed == @trusted.changed
 }
 
-// Returns whether the file still begins with all that was read.
-pub fn Fingerprint.verify(edit self, file: io.File) -> Bool {
-  now = file_details.metadata_of(file)
-  if @was_settled and @is_untouched(now) { return true }
+// Reads the file again, and returns whether it still begins with all that was read. If it does,
+// `now`, which is the file's metadata, is trusted from here on.
+pub fn Fingerprint.reread(edit self, file: io.File, now: unix.Metadata) -> Bool {
   if not @is_same_file(now) or now.size < @size { return false }
 
   var checksum: u32 = 0
   file.read_with(max_bytes: @size, piece => { checksum = crc.crc32(checksum, piece) })
   if checksum != @checksum { return false }
   @trusted = now
-  @is_doubted = false
   true
 }

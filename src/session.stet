@@ -126,7 +126,9 @@ fn Session.follow(edit self, edit watch: file_watch.TreeWatch, signals: SignalQu
   claim @collector.findings.is_cut == old @collector.findings.is_cut
   claim if succeeds { @chunks.skipped is none }
   claim if succeeds and old @is_once { @chunks.has_opened_all_known() }
-  claim if succeeds { not has_read_failed() and last Chunks.verify returned _ }
+  claim if succeeds {
+    not has_read_failed() and last Chunks.check_at_end returned _
+  }
 
   @look(edit watch)
   var is_report_due = false, last_look = Clock.monotonic()
@@ -168,11 +170,13 @@ fn Session.check_end(edit self, edit watch: file_watch.TreeWatch) {
   proved require @chunks.has_opened_all()
   claim if succeeds { @chunks.has_opened_all() and @chunks.skipped is none }
   claim if succeeds and old @is_once { @chunks.has_opened_all_known() }
-  claim if succeeds { not has_read_failed() and last Chunks.verify returned _ }
+  claim if succeeds {
+    not has_read_failed() and last Chunks.check_at_end returned _
+  }
 
   // This comes first, since a close may be the only sign of a change.
   @catch_up(edit watch)
-  @chunks.verify()
+  @chunks.check_at_end()
   if @chunks.skipped is some(name) { fail Broken.unnumbered(name) }
   @chunks.folder.check_path()
   if @chunks.has_outrun_end() {

@@ -1,8 +1,7 @@
 // Takes a trace a piece at a time, and passes its lines on.
-import ./device { Mode }
 import ./findings { Findings }
-import ./histogram { Nanoseconds }
 import ./lines { Lines, all_lines, ended_lines }
+import ./measuring { Measuring }
 
 pub type Collector { pub readonly findings: Findings, lines: Lines }
   // The findings so far depend only on the bytes so far, and not on where they were cut.
@@ -10,11 +9,10 @@ pub type Collector { pub readonly findings: Findings, lines: Lines }
 
 pub spec fn Collector.seen(self) -> [u8] { @lines.seen }
 
-pub fn Collector.new(mode: Mode, from: Nanoseconds = 0, is_cut: Bool = false) -> Collector {
-  claim result.seen().size == 0 and result.findings.mode == mode and result.findings.from == from
-  claim result.findings.is_cut == is_cut
+pub fn Collector.new(measuring: Measuring) -> Collector {
+  claim result.seen().size == 0 and result.findings.measuring == measuring
 
-  Collector { findings: Findings.new(mode, from, is_cut), lines: Lines.new() }
+  Collector { findings: Findings.new(measuring), lines: Lines.new() }
 }
 
 // Takes the next bytes of the trace. They can begin and end anywhere, even inside a record.
@@ -42,8 +40,7 @@ pub fn Collector.finish(take self) -> Findings {
 
 // Two collectors that were given the same options and bytes agree, both so far and at the end.
 pub proof fn cuts_make_no_difference(one: Collector, other: Collector) {
-  require one.seen() == other.seen(), one.findings.mode == other.findings.mode
-  require one.findings.from == other.findings.from, one.findings.is_cut == other.findings.is_cut
+  require one.seen() == other.seen(), one.findings.measuring == other.findings.measuring
   claim agree(one.findings, other.findings)
   claim if one.finish() returns first and other.finish() returns second { agree(first, second) }
 }

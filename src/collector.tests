@@ -2,13 +2,8 @@ import ./device { Stamp }
 import ./findings { Anomaly, Subject }
 import ./model { Disk, Expected, Line, Tag, write_trace }
 
-fn collect(
-  pieces: [Str],
-  mode: Mode = :strict,
-  from: Nanoseconds = 0,
-  is_cut: Bool = false,
-) -> Findings {
-  var collector = Collector.new(mode, from, is_cut)
+fn collect(pieces: [Str], measuring: Measuring = Measuring {}) -> Findings {
+  var collector = Collector.new(measuring)
   for piece in pieces { collector.add(piece) }
   collector.finish()
 }
@@ -51,18 +46,15 @@ fn word_for(anomaly: Anomaly) -> Text {
 test "a warm-up request that hangs or is reused is still an anomaly, and so is an orphan" {
   found = collect(
     ["1 sda a submit\n2 sda b submit\n3 sda b submit\n4 sda b complete\n5 sda c complete\n"],
-    from: 100,
+    Measuring { from: 100 },
   )
   expect summary_of(found).anomalies == [(1, "open"), (2, "open"), (3, "reused"), (5, "orphan")]
 }
 
 test "matches a plain model" (generated: List<Line>, drawn: u16, is_cut: Bool) {
   (text, written) = write_trace(generated)
-  for mode in Mode.all {
-    for from in model.warm_up_ends(written, drawn) {
-      expect summary_of(collect([text], mode, from, is_cut))
-        == model.expected(written, mode, from, is_cut)
-    }
+  for measuring in model.options_for(written, drawn, is_cut) {
+    expect summary_of(collect([text], measuring)) == model.expected(written, measuring)
   }
 }
 
@@ -73,12 +65,11 @@ test "where the trace is cut makes no difference" (
   is_cut: Bool,
 ) {
   (text, written) = write_trace(generated)
-  mode = each(Mode.all)
-  for from in model.warm_up_ends(written, drawn) {
-    var collector = Collector.new(mode, from, is_cut)
+  for measuring in model.options_for(written, drawn, is_cut) {
+    var collector = Collector.new(measuring)
     for piece in model.cut(text, sizes) { collector.add(piece) }
     cut = collector.finish()
-    whole = collect([text], mode, from, is_cut)
+    whole = collect([text], measuring)
     expect summary_of(cut) == summary_of(whole) and cut.anomalies == whole.anomalies
   }
 }
@@ -92,7 +83,7 @@ test "when it's lossy, every latency is real, and a dropped completion costs lit
   turns: List<Turn>,
   can_overflow: Bool,
 ) {
-  var collector = Collector.new(:lossy), in_flight = Map<(Disk, Tag), Int>()
+  var collector = Collector.new(Measuring { mode: :lossy }), in_flight = Map<(Disk, Tag), Int>()
   var time = 0, finished_count = 0, drop_count = 0, measured = List<(Text, Int)>()
   for turn in turns {
     time += turn.pause

@@ -1,11 +1,8 @@
 // Pairs one device's submits with its completions, and keeps its histogram.
 import ./histogram { Histogram, Nanoseconds }
+import ./measuring { Measuring, Mode }
 
 pub type Kind = submit | complete
-
-// What a second submit of an open tag means. When it's `lossy`, the first one's completion was
-// dropped. When it's `strict`, both may be in flight.
-pub type Mode = strict | lossy
 
 // Where a record is: its line in the whole trace, and its time.
 pub data Stamp { line: Int, time: Nanoseconds }
@@ -36,9 +33,7 @@ pub type Outcome =
   | backwards(submit: Stamp)  // a completion that's timed before its submit
 
 pub type Device {
-  pub readonly mode: Mode,
-  pub readonly from: Nanoseconds,  // A request that's submitted before this is warm-up.
-  pub readonly is_cut: Bool,  // The trace may begin inside a record, so line 1's time may be short.
+  pub readonly measuring: Measuring,
   pub readonly open: Map<Text, Open>,
   pub readonly histogram: Histogram,
   pub readonly submit_count: Int = 0,
@@ -46,59 +41,64 @@ pub type Device {
   pub readonly discarded_count: Int = 0,
   pub readonly history: ProofOnly<List<Event>>,
 }
-  claim @histogram.latencies == clean_latencies(@history, @mode, @from, @is_cut)
-  claim every tag: Text { agrees(@open.get(tag), @history, tag, @mode) }
+  claim @histogram.latencies == clean_latencies(@history, @measuring)
+  claim every tag: Text { agrees(@open.get(tag), @history, tag, @measuring.mode) }
   claim every tag: Text {
-    stamps_in(@open.get(tag)) == open_stamps(@history, tag, @mode)
+    stamps_in(@open.get(tag)) == open_stamps(@history, tag, @measuring.mode)
   }
   claim @submit_count
-    == @history.count(event => event.kind is :submit and event.stamp.time >= @from)
-  claim @lost_count == lost_in(@history, @mode, @from)
-    and @discarded_count == discarded_in(@history, @mode, @from, @is_cut)
+    == @history.count(event => event.kind is :submit and event.stamp.time >= @measuring.from)
+  claim @lost_count == lost_in(@history, @measuring)
+    and @discarded_count == discarded_in(@history, @measuring)
 
   // When it's lossy, each submit after the warm-up is counted exactly once.
-  claim if @mode is :lossy {
+  claim if @measuring.mode is :lossy {
     @submit_count
-      == @histogram.latencies.size + @lost_count + @discarded_count + open_in(@open, @from)
+      == @histogram.latencies.size
+        + @lost_count
+        + @discarded_count
+        + open_in(@open, @measuring.from)
   }
 
-pub fn Device.new(mode: Mode, from: Nanoseconds = 0, is_cut: Bool = false) -> Device {
-  claim result.history.size == 0 and result.mode == mode and result.from == from
-  claim result.is_cut == is_cut
+pub fn Device.new(measuring: Measuring) -> Device {
+  claim result.history.size == 0 and result.measuring == measuring
 
-  Device { mode, from, is_cut, open: Map(), histogram: Histogram.new(), history: proof_only([]) }
+  Device { measuring, open: Map(), histogram: Histogram.new(), history: proof_only([]) }
 }
 
 // How many open tags were last submitted after the warm-up.
 pub fn Device.open_tag_count(self) -> Int {
-  claim result == open_in(@open, @from)
+  claim result == open_in(@open, @measuring.from)
 
-  @open.count((_, open) => open.newest().time >= @from)
+  @open.count((_, open) => not @measuring.is_warm_up(open.newest().time))
 }
 
 pub fn Device.submit(edit self, tag: Str, stamp: Stamp) -> Outcome {
   claim @history == old @history + [Event { kind: :submit, tag, stamp }]
-  claim if open_count(old @history, tag, @mode) > 0 {
+  claim if open_count(old @history, tag, @measuring.mode) > 0 {
     result is :reused(_)
   } else {
     result is :opened
   }
 
-  claim if result is :reused(earlier) { open_stamps(old @history, tag, @mode).last() == earlier }
+  claim if result is :reused(earlier) {
+    open_stamps(old @history, tag, @measuring.mode).last() == earlier
+  }
 
   @history = proof_only(@history + [Event { kind: :submit, tag, stamp }])
-  if stamp.time >= @from { @submit_count += 1 }
+  if not @measuring.is_warm_up(stamp.time) { @submit_count += 1 }
   edit open = @open.get(tag) else {
     @open[tag] = :alone(stamp)
     return :opened
   }
 
   earlier = open.newest()
-  if @mode is :lossy and earlier.time >= @from { @lost_count += 1 }
+  is_lossy = @measuring.mode is :lossy
+  if is_lossy and not @measuring.is_warm_up(earlier.time) { @lost_count += 1 }
   match edit open {
-    :alone(_) => open = :reused(if @mode is :lossy { [stamp] } else { [earlier, stamp] })
+    :alone(_) => open = :reused(if is_lossy { [stamp] } else { [earlier, stamp] })
     :reused(submits) => {
-      if @mode is :lossy { submits.clear() }
+      if is_lossy { submits.clear() }
       submits.push(stamp)
     }
   }
@@ -109,22 +109,22 @@ pub fn Device.submit(edit self, tag: Str, stamp: Stamp) -> Outcome {
 pub fn Device.complete(edit self, tag: Str, stamp: Stamp, last_gap: Int) -> Outcome {
   spec event = Event { kind: :complete, tag, stamp, last_gap }
   claim @history == old @history + [event]
-  claim (result is :orphan) == (open_count(old @history, tag, @mode) == 0)
+  claim (result is :orphan) == (open_count(old @history, tag, @measuring.mode) == 0)
   claim (result is :backwards(_))
-    == (matching_submit(old @history, event, @mode, @from, @is_cut) is some(submit)
+    == (matching_submit(old @history, event, @measuring) is some(submit)
       and stamp.time < submit.time)
   claim if result is :backwards(submit) {
-    matching_submit(old @history, event, @mode, @from, @is_cut) == submit
+    matching_submit(old @history, event, @measuring) == submit
   }
 
   claim result is not (:opened | :reused(_))
 
   @history = proof_only(@history + [event])
   open = @open.swap_remove(tag) else return :orphan
-  is_warm_up = open.newest().time < @from
+  is_warm_up = @measuring.is_warm_up(open.newest().time)
   outcome = match take open {
     :alone(submit) if is_warm_up or submit.line < last_gap => Outcome.discarded
-    :alone(submit) if @is_cut and submit.line == 1 => :discarded
+    :alone(submit) if @measuring.may_be_cut(submit.line) => :discarded
     :alone(submit) if stamp.time < submit.time => :backwards(submit)
     :alone(submit) => {
       @histogram.add(stamp.time - submit.time)
@@ -187,33 +187,22 @@ pub spec fn clean_submit(history: [Event], tag: Str, mode: Mode) -> Stamp? {
 
 // The clean submit that a completion answers, unless it's warm-up, its time may be cut, or there's
 // a gap between them.
-pub spec fn matching_submit(
-  earlier: [Event],
-  completion: Event,
-  mode: Mode,
-  from: Int,
-  is_cut: Bool,
-) -> Stamp? {
-  submit = try clean_submit(earlier, completion.tag, mode)
-  if is_cut and submit.line == 1 { return none }
-  if submit.time < from or submit.line < completion.last_gap { none } else { submit }
+pub spec fn matching_submit(earlier: [Event], completion: Event, measuring: Measuring) -> Stamp? {
+  submit = try clean_submit(earlier, completion.tag, measuring.mode)
+  if measuring.is_cut and submit.line == 1 { return none }
+  if submit.time < measuring.from or submit.line < completion.last_gap { none } else { submit }
 }
 
 // The latency of each clean pair, which is a completion and its matching submit.
-pub spec fn clean_latencies(
-  history: [Event],
-  mode: Mode,
-  from: Int,
-  is_cut: Bool,
-) -> [Nanoseconds] {
+pub spec fn clean_latencies(history: [Event], measuring: Measuring) -> [Nanoseconds] {
   last = history.last() else return []
   earlier = history[..history.size - 1]
   if last.kind is :complete
-      and matching_submit(earlier, last, mode, from, is_cut) is some(submit)
+      and matching_submit(earlier, last, measuring) is some(submit)
       and submit.time <= last.stamp.time {
-    clean_latencies(earlier, mode, from, is_cut) + [last.stamp.time - submit.time]
+    clean_latencies(earlier, measuring) + [last.stamp.time - submit.time]
   } else {
-    clean_latencies(earlier, mode, from, is_cut)
+    clean_latencies(earlier, measuring)
   }
 }
 
@@ -228,24 +217,24 @@ spec fn open_in(tags: Map<Text, Open>, from: Int) -> Int {
 }
 
 // How many requests after the warm-up were replaced by a later submit.
-spec fn lost_in(history: [Event], mode: Mode, from: Int) -> Int {
+spec fn lost_in(history: [Event], measuring: Measuring) -> Int {
   last = history.last() else return 0
   earlier = history[..history.size - 1]
-  is_lost = mode is :lossy
+  is_lost = measuring.mode is :lossy
     and last.kind is :submit
-    and ends_after_warm_up(open_stamps(earlier, last.tag, mode), from)
-  lost_in(earlier, mode, from) + if is_lost { 1 } else { 0 }
+    and ends_after_warm_up(open_stamps(earlier, last.tag, measuring.mode), measuring.from)
+  lost_in(earlier, measuring) + if is_lost { 1 } else { 0 }
 }
 
 // How many requests after the warm-up a completion ended without a latency.
-spec fn discarded_in(history: [Event], mode: Mode, from: Int, is_cut: Bool) -> Int {
+spec fn discarded_in(history: [Event], measuring: Measuring) -> Int {
   last = history.last() else return 0
   earlier = history[..history.size - 1]
-  is_ended =
-    last.kind is :complete and ends_after_warm_up(open_stamps(earlier, last.tag, mode), from)
-  is_measured = matching_submit(earlier, last, mode, from, is_cut) is some(submit)
-    and submit.time <= last.stamp.time
-  discarded_in(earlier, mode, from, is_cut) + if is_ended and not is_measured { 1 } else { 0 }
+  is_ended = last.kind is :complete
+    and ends_after_warm_up(open_stamps(earlier, last.tag, measuring.mode), measuring.from)
+  is_measured =
+    matching_submit(earlier, last, measuring) is some(submit) and submit.time <= last.stamp.time
+  discarded_in(earlier, measuring) + if is_ended and not is_measured { 1 } else { 0 }
 }
 
 pub spec fn stamps_in(open: Open?) -> [Stamp] {

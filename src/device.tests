@@ -4,7 +4,7 @@ const no_gap = 0
 fn at(microseconds: Size) -> Stamp { Stamp { line: microseconds, time: microseconds * 1000 } }
 
 test "completions find their submits by tag, in any order" {
-  var device = Device.new(:strict)
+  var device = Device.new(Measuring { mode: :strict })
   expect device.submit("a", at(0)) == :opened and device.submit("b", at(1)) == :opened
   expect device.complete("b", at(3), no_gap) == :paired
     and device.complete("a", at(8), no_gap) == :paired
@@ -12,7 +12,7 @@ test "completions find their submits by tag, in any order" {
 }
 
 test "neither request with a reused tag becomes a latency" {
-  var device = Device.new(:strict)
+  var device = Device.new(Measuring { mode: :strict })
   _ = device.submit("a", at(0))
   expect device.submit("a", at(1)) == :reused(at(0))
   expect device.complete("a", at(2), no_gap) == :discarded
@@ -24,7 +24,7 @@ test "neither request with a reused tag becomes a latency" {
 }
 
 test "a tag stays reused while any of its submits is open" {
-  var device = Device.new(:strict)
+  var device = Device.new(Measuring { mode: :strict })
   for time in [0, 1] { _ = device.submit("a", at(time)) }
   _ = device.complete("a", at(2), no_gap)
   expect device.submit("a", at(3)) == :reused(at(0))
@@ -33,14 +33,14 @@ test "a tag stays reused while any of its submits is open" {
 }
 
 test "a completion with no submit is an orphan, and doesn't answer a later submit" {
-  var device = Device.new(:strict)
+  var device = Device.new(Measuring { mode: :strict })
   expect device.complete("a", at(0), no_gap) == :orphan
   expect device.submit("a", at(1)) == :opened and device.complete("a", at(2), no_gap) == :paired
   expect device.complete("a", at(3), no_gap) == :orphan
 }
 
 test "a completion may tie with its submit, but not come before it" {
-  var device = Device.new(:strict)
+  var device = Device.new(Measuring { mode: :strict })
   for tag in ["a", "b"] { _ = device.submit(tag, at(5)) }
   expect device.complete("a", at(5), no_gap) == :paired
   expect device.complete("b", at(4), no_gap) == :backwards(at(5))
@@ -48,7 +48,7 @@ test "a completion may tie with its submit, but not come before it" {
 }
 
 test "a completion ends a request that spans a gap, whatever its time, and frees its tag" {
-  var device = Device.new(:strict)
+  var device = Device.new(Measuring { mode: :strict })
   _ = device.submit("a", at(5))
   expect device.complete("a", Stamp { line: 7, time: each(0, 9000) }, last_gap: 6) == :discarded
   expect device.histogram.total() == 0 and device.open.is_empty()
@@ -57,7 +57,7 @@ test "a completion ends a request that spans a gap, whatever its time, and frees
 }
 
 test "when it's lossy, a submit replaces the open one, and one completion makes the tag clean" {
-  var device = Device.new(:lossy)
+  var device = Device.new(Measuring { mode: :lossy })
   _ = device.submit("a", at(1))
   expect device.submit("a", at(2)) == :reused(at(1)) and device.submit("a", at(3)) == :reused(at(2))
   expect device.open.get("a") == :reused([at(3)])
@@ -67,7 +67,7 @@ test "when it's lossy, a submit replaces the open one, and one completion makes 
 }
 
 test "a warm-up request isn't measured, whatever its completion's time, and frees its tag" {
-  var device = Device.new(each(Mode.all), from: 5000)
+  var device = Device.new(Measuring { mode: each(Mode.all), from: 5000 })
   _ = device.submit("a", Stamp { line: 1, time: 4999 })
   expect device.complete("a", Stamp { line: 2, time: each(0, 4999, 9000) }, no_gap) == :discarded
   expect device.histogram.total() == 0 and device.open.is_empty()
@@ -75,7 +75,7 @@ test "a warm-up request isn't measured, whatever its completion's time, and free
 }
 
 test "a request that overlaps a warm-up one on its tag isn't measured" {
-  var device = Device.new(each(Mode.all), from: 5000)
+  var device = Device.new(Measuring { mode: each(Mode.all), from: 5000 })
   _ = device.submit("a", at(1))
   expect device.submit("a", at(6)) == :reused(at(1))
   for time in [7, 8] { _ = device.complete("a", at(time), no_gap) }

@@ -1,7 +1,7 @@
 // Takes a trace a line at a time, and keeps each device's histogram and the anomalies.
-import ./device { Device, Event, Mode, Stamp, open_count }
+import ./device { Device, Event, Stamp, open_count }
 import ./gaps { Gaps }
-import ./histogram { Nanoseconds }
+import ./measuring { Measuring }
 import ./record { Record }
 import ./rules {
   anomalies_in, anomalies_of, event_on, events_in, last_gap_in, open_requests_in, times_open,
@@ -30,25 +30,20 @@ pub fn Anomaly.line(self) -> Int {
 pub type LineNumber = Int where 0 <= it
 
 pub type Findings {
-  pub readonly mode: Mode,
-  pub readonly from: Nanoseconds,            // when the warm-up ends
-  pub readonly is_cut: Bool,                 // The trace may begin inside a record.
-  pub readonly cut_submit: Subject? = none,  // the submit on line 1 of such a trace
+  pub readonly measuring: Measuring,
+  pub readonly cut_submit: Subject? = none,  // a submit whose time may be cut
   pub readonly devices: Map<Text, Device> = Map(),
   pub readonly anomalies: List<Anomaly> = [],  // in the order that they were found
   pub readonly line_count: LineNumber = 0,
   pub readonly lines: ProofOnly<List<List<u8>>> = proof_only([]),
   gaps: Gaps = Gaps.new(),
 }
-  claim every _, state in @devices {
-    state.mode == @mode and state.from == @from and state.is_cut == @is_cut
-  }
+  claim every _, state in @devices { state.measuring == @measuring }
 
-pub fn Findings.new(mode: Mode, from: Nanoseconds, is_cut: Bool) -> Findings {
-  claim result.mode == mode and result.from == from and result.is_cut == is_cut
-  claim result.lines.size == 0 and result.is_up_to_date()
+pub fn Findings.new(measuring: Measuring) -> Findings {
+  claim result.measuring == measuring and result.lines.size == 0 and result.is_up_to_date()
 
-  Findings { mode, from, is_cut }
+  Findings { measuring }
 }
 
 // Makes an anomaly of each submit that's still open.
@@ -57,13 +52,14 @@ pub fn Findings.add_open_requests(edit self) {
   claim @is_final_for(old @lines)
 
   in_order = @open_submits().sorted_by(submit => submit.stamp.line)
-  proof rules.open_requests_have_one_order(@lines, in_order, @mode)
+  proof rules.open_requests_have_one_order(@lines, in_order, @measuring.mode)
   @anomalies.append(in_order.map(submit => Anomaly.open_request(submit)))
 }
 
 pub fn Findings.open_submits(self) -> List<Subject> {
   claim every submit: Subject {
-    result.count_of(submit) == times_open_in(history_of(@devices, submit.device), submit, @mode)
+    result.count_of(submit)
+      == times_open_in(history_of(@devices, submit.device), submit, @measuring.mode)
   }
 
   var submits = List<Subject>()
@@ -73,7 +69,7 @@ pub fn Findings.open_submits(self) -> List<Subject> {
         == if _rest.has(submit.device) {
           0
         } else {
-          times_open_in(history_of(@devices, submit.device), submit, @mode)
+          times_open_in(history_of(@devices, submit.device), submit, @measuring.mode)
         }
     }
 
@@ -87,7 +83,11 @@ fn add_open_submits(edit submits: List<Subject>, name: Str, state: Device) {
   claim every submit: Subject {
     submits.count_of(submit)
       == (old submits).count_of(submit)
-        + if submit.device == name { times_open_in(state.history, submit, state.mode) } else { 0 }
+        + if submit.device == name {
+          times_open_in(state.history, submit, state.measuring.mode)
+        } else {
+          0
+        }
   }
 
   for tag, open in state.open {
@@ -95,7 +95,7 @@ fn add_open_submits(edit submits: List<Subject>, name: Str, state: Device) {
       submits.count_of(submit)
         == (old submits).count_of(submit)
           + if submit.device == name and not _rest.has(submit.tag) {
-            times_open_in(state.history, submit, state.mode)
+            times_open_in(state.history, submit, state.measuring.mode)
           } else {
             0
           }
@@ -160,12 +160,11 @@ fn Findings.add_record(edit self, found: Record) {
 
   // It adds just the anomaly that the rules give, and none if it's clean.
   claim @anomalies
-    == old @anomalies
-      + anomalies_of(found, old @line_count, before, last_gap, @mode, @from, @is_cut)
+    == old @anomalies + anomalies_of(found, old @line_count, before, last_gap, @measuring)
 
   // Every reuse and every orphan is listed, and no earlier anomaly is lost.
   spec subject = Subject { device: found.device, tag: found.tag, stamp: here }
-  spec was_open = open_count(before, found.tag, old @mode) > 0
+  spec was_open = open_count(before, found.tag, (old @measuring).mode) > 0
   spec known = (old @anomalies).size
   claim @anomalies.size >= known and @anomalies[..known] == old @anomalies
   claim (found.kind is :submit and was_open)
@@ -174,11 +173,11 @@ fn Findings.add_record(edit self, found: Record) {
     == (@anomalies[known..] is [:orphan_completion(listed)] and listed == subject)
 
   stamp = Stamp { line: @line_count, time: found.time }
-  if @is_cut and stamp.line == 1 and found.kind is :submit {
+  if found.kind is :submit and @measuring.may_be_cut(stamp.line) {
     @cut_submit = subject_of(found, stamp)
   }
 
-  edit state = @devices.get_or_insert_by(found.device, () => Device.new(@mode, @from, @is_cut))
+  edit state = @devices.get_or_insert_by(found.device, () => Device.new(@measuring))
   outcome = match found.kind {
     :submit => state.submit(found.tag, stamp)
     :complete => state.complete(found.tag, stamp, @gaps.latest(found.device))
@@ -198,15 +197,15 @@ fn subject_of(found: Record, stamp: Stamp) -> Subject {
 
 pub spec fn Findings.is_up_to_date(self) -> Bool {
   @has_measured(@lines)
-    and @anomalies == anomalies_in(@lines, @mode, @from, @is_cut)
+    and @anomalies == anomalies_in(@lines, @measuring)
     and every name: Text { @gaps.latest(name) == last_gap_in(@lines, name) }
 }
 
 pub spec fn Findings.is_final_for(self, lines: [[u8]]) -> Bool {
   @has_measured(lines)
     and @anomalies
-      == anomalies_in(lines, @mode, @from, @is_cut)
-        + open_requests_in(lines, @mode).map(submit => Anomaly.open_request(submit))
+      == anomalies_in(lines, @measuring)
+        + open_requests_in(lines, @measuring.mode).map(submit => Anomaly.open_request(submit))
 }
 
 // A device's own claims say what its histogram and its open submits are, given its history.

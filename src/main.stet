@@ -3,8 +3,8 @@ import cli
 import io
 import logging
 import sockets
-import ./device { Mode }
 import ./histogram { Nanoseconds }
+import ./measuring { Measuring }
 import ./names
 import ./session
 
@@ -21,11 +21,15 @@ data Options {
 Options is cli.Cli { folder as "FOLDER", from as "--from NS" }
 
 fn run(options: Options) -> u8 {
-  mode: Mode = if options.lossy { :lossy } else { :strict }
+  measuring = Measuring {
+    mode: if options.lossy { :lossy } else { :strict },
+    from: options.from,
+    is_cut: options.first > 0,
+  }
 
   // Under nohup, receive_signals leaves SIGHUP ignored.
   coverage = sockets.receive_signals([:usr1, :int, :term, :hup], signals => {
-    session.run(options.folder.path(), options.first, options.once, mode, options.from, signals)
+    session.run(options.folder.path(), options.first, options.once, measuring, signals)
   }) catch e {
     return match e {
       io.Error(cause) => log_failure(2, "can't watch the folder", cause)

@@ -6,6 +6,7 @@ import server/scenarios {
 }
 import sim
 import unix
+import ./measuring { Mode }
 import ./model
 
 fn with_tool(scene: fn()) {
@@ -66,6 +67,7 @@ test "a drawn trace in drawn chunks gives the model's report and log" (
 ) with scenarios {
   (text, written) = model.write_trace(generated)
   trace_text = if has_last_newline { text[..] } else { text.trim_suffix("\n") }
+  measuring = Measuring { mode, from: from else 0, is_cut: first > 0 }
   with_tool(() => {
     for number, piece in model.cut(trace_text, sizes) {
       write_file("t/{first + number}.trace", piece)
@@ -76,7 +78,7 @@ test "a drawn trace in drawn chunks gives the model's report and log" (
     if first > 0 { arguments.add(" --first {first}") }
     result = run_command(arguments)
     expect result.exit_code == 0
-    model.expect_report(result.stdout, written, mode, from else 0, is_cut: first > 0)
+    model.expect_report(result.stdout, written, measuring)
 
     var logged = complaints(result.stderr)
     if first > 0 and written.first() is some(:record(_, _, _, :submit)) {
@@ -84,7 +86,7 @@ test "a drawn trace in drawn chunks gives the model's report and log" (
       expect warning.starts_with(`"time may be cut"`) and warning.contains(`"line":1,`)
     }
 
-    anomalies = model.expected(written, mode, from else 0, is_cut: first > 0).anomalies
+    anomalies = model.expected(written, measuring).anomalies
     expect logged.size == anomalies.size
     for (line, word) in anomalies {
       start = if word == "gap" { "\"gap\"," } else { "\"{word} " }

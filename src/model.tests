@@ -1,5 +1,6 @@
 // Drawn traces, and a plain model of what should be found in them.
-import ./device { Mode }
+import ./device
+import ./measuring { Measuring, Mode }
 
 // With so few devices and tags, generated records often meet.
 pub type Disk = sda | sdb
@@ -57,8 +58,14 @@ pub fn cut(bytes: [u8], sizes: [u8]) -> List<List<u8>> {
 
 pub type Written = record(Int, Disk, Tag, device.Kind) | gap(Disk?) | comment | junk
 
+// The options to try on a trace: each mode, with each end of a warm-up.
+pub fn options_for(written: [Written], drawn: u16, is_cut: Bool) -> List<Measuring> {
+  ends = warm_up_ends(written, drawn)
+  Mode.all.flat_map(mode => ends.map(from => Measuring { mode, from, is_cut }))
+}
+
 // The ends of a warm-up that are worth trying: none, a drawn one, and on or just after a submit.
-pub fn warm_up_ends(written: [Written], drawn: u16) -> List<Size> {
+fn warm_up_ends(written: [Written], drawn: u16) -> List<Size> {
   var ends: List<Size> = [0, drawn]
   submits = written.filter(line => line is :record(_, _, _, :submit))
   if not submits.is_empty() and submits[drawn % submits.size] is :record(time, _, _, _) {
@@ -75,7 +82,7 @@ pub data Expected { buckets: List<(Text, Int)> = [], anomalies: List<(Int, Text)
 // and only if no gap on its disk falls inside it. When it's lossy, any completion ends a stretch.
 // A pair that starts before `from` is warm-up, and gives neither a latency nor an anomaly.
 // Nor does one that starts on line 1, if --first may have cut that line.
-pub fn expected(written: [Written], mode: Mode, from: Int, is_cut: Bool) -> Expected {
+pub fn expected(written: [Written], measuring: Measuring) -> Expected {
   var found = Expected {}
   for index, line in written {
     if line is :junk { found.anomalies.push((index + 1, "malformed")) }
@@ -83,32 +90,22 @@ pub fn expected(written: [Written], mode: Mode, from: Int, is_cut: Bool) -> Expe
   }
 
   for disk in Disk.all {
-    for tag in Tag.all {
-      model_tag(written, disk, tag, mode, from, is_cut, edit found)
-    }
+    for tag in Tag.all { model_tag(written, disk, tag, measuring, edit found) }
   }
 
   Expected { buckets: found.buckets.sorted(), anomalies: found.anomalies.sorted() }
 }
 
-fn model_tag(
-  written: [Written],
-  disk: Disk,
-  tag: Tag,
-  mode: Mode,
-  from: Int,
-  is_cut: Bool,
-  edit found: Expected,
-) {
+fn model_tag(written: [Written], disk: Disk, tag: Tag, measuring: Measuring, edit found: Expected) {
   var open_lines = List<Int>(), stretch = List<Int>(), is_spoiled = false
   for index, line in written {
     if (line == :gap(none) or line == :gap(disk)) and not stretch.is_empty() { is_spoiled = true }
     :record(time, its_disk, its_tag, kind) = line else continue
     if (its_disk, its_tag) != (disk, tag) { continue }
     if kind is :submit {
-      if is_cut and index == 0 { is_spoiled = true }
+      if measuring.is_cut and index == 0 { is_spoiled = true }
       if not open_lines.is_empty() { found.anomalies.push((index + 1, "reused")) }
-      if mode is :lossy { open_lines.clear() }
+      if measuring.mode is :lossy { open_lines.clear() }
       open_lines.push(index + 1)
     } else if open_lines.pop() is none {
       found.anomalies.push((index + 1, "orphan"))
@@ -116,7 +113,7 @@ fn model_tag(
 
     stretch.push(time)
     if not open_lines.is_empty() { continue }
-    if stretch is [start, end] and not is_spoiled and start >= from {
+    if stretch is [start, end] and not is_spoiled and start >= measuring.from {
       if end < start {
         found.anomalies.push((index + 1, "early"))
       } else {
@@ -132,11 +129,11 @@ fn model_tag(
 }
 
 // The count of submits for --lossy. What became of a submit depends on its tag's next record.
-fn expected_submits(written: [Written], device_name: Str, from: Int, is_cut: Bool) -> Text {
+fn expected_submits(written: [Written], device_name: Str, measuring: Measuring) -> Text {
   var submits = 0, lost = 0, ended = 0, open = 0
   for index, line in written {
     :record(time, disk, tag, :submit) = line else continue
-    if disk.name != device_name or time < from { continue }
+    if disk.name != device_name or time < measuring.from { continue }
     submits += 1
     next = written[index + 1..].first_where(
       later => later is :record(_, its_disk, its_tag, _) and (its_disk, its_tag) == (disk, tag)
@@ -148,8 +145,7 @@ fn expected_submits(written: [Written], device_name: Str, from: Int, is_cut: Boo
     }
   }
 
-  measured =
-    expected(written, :lossy, from, is_cut).buckets.count(bucket => bucket.0 == device_name)
+  measured = expected(written, measuring).buckets.count(bucket => bucket.0 == device_name)
   "  {submits} {if submits == 1 { "submit" } else { "submits" }}: {measured} measured, "
     + "{lost} lost, {ended - measured} discarded, {open} open"
 }
@@ -159,25 +155,26 @@ pub fn halvings(number: Int) -> Int {
 }
 
 // Reads a final report as a person would, and expects it to agree with itself and with the trace.
-pub fn expect_report(report: Str, written: [Written], mode: Mode, from: Int, is_cut: Bool) {
+pub fn expect_report(report: Str, written: [Written], measuring: Measuring) {
   sections = report.split_text("\n\n").list()
   expect sections[0].words().get(2) == "{written.size}" and report.starts_with("Final report: ")
+  from = measuring.from
   expect sections[0].cut_text(", ").1 == if from == 0 { none } else { "warm-up until {from} ns" }
 
   var printed = Expected {}
   for section in sections[1..sections.size - 1] {
     var rows = section.lines()
-    if mode is :lossy {
+    if measuring.mode is :lossy {
       counts = rows.remove(1)
-      expect counts == expected_submits(written, rows[0].cut(':').0, from, is_cut)
+      expect counts == expected_submits(written, rows[0].cut(':').0, measuring)
     }
 
     read_histogram(rows, edit printed)
   }
 
   read_anomalies(sections[sections.size - 1], written, edit printed)
-  expect printed.buckets == expected(written, mode, from, is_cut).buckets
-  expect printed.anomalies.sorted() == expected(written, mode, from, is_cut).anomalies
+  expect printed.buckets == expected(written, measuring).buckets
+  expect printed.anomalies.sorted() == expected(written, measuring).anomalies
   expect printed.anomalies.map(anomaly => anomaly.0).is_sorted()
 }
 

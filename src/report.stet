@@ -17,16 +17,16 @@ pub fn render(found: Findings, coverage: Coverage) -> Text {
   if coverage is not :whole {
     // An incomplete report is the run's last, so it can't keep quiet about a hung warm-up request.
     in_flight = found.open_submits()
-      .count(submit => coverage is :incomplete or submit.stamp.time >= found.from)
+      .count(submit => coverage is :incomplete or not found.measuring.is_warm_up(submit.stamp.time))
     text.add(", {in_flight.with_noun("request")} in flight")
   }
 
-  if found.from > 0 { text.add(", warm-up until {found.from} ns") }
+  if found.measuring.from > 0 { text.add(", warm-up until {found.measuring.from} ns") }
   text.add("\n")
   for name in found.devices.keys().sorted() {
     state = found.devices[name]
     text.add("\n{name}: {state.histogram.total().with_noun("clean pair")}\n")
-    if found.mode is :lossy { text.add(render_submits(state)) }
+    if found.measuring.mode is :lossy { text.add(render_submits(state)) }
     text.add(render_histogram(state.histogram))
   }
 

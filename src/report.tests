@@ -1,14 +1,9 @@
 import ./collector { Collector }
-import ./device { Mode }
+import ./measuring { Measuring, Mode }
 import ./model
 
-fn collect(
-  trace: Str,
-  mode: Mode = :strict,
-  from: histogram.Nanoseconds = 0,
-  is_cut: Bool = false,
-) -> Collector {
-  var collector = Collector.new(mode, from, is_cut)
+fn collect(trace: Str, measuring: Measuring = Measuring {}) -> Collector {
+  var collector = Collector.new(measuring)
   collector.add(trace)
   collector
 }
@@ -69,16 +64,8 @@ test "the printed counts add up to the printed clean pairs, and match a plain mo
   is_cut: Bool,
 ) {
   (text, written) = model.write_trace(generated)
-  for mode in Mode.all {
-    for from in model.warm_up_ends(written, drawn) {
-      model.expect_report(
-        render(collect(text, mode, from, is_cut).finish(), :whole),
-        written,
-        mode,
-        from,
-        is_cut,
-      )
-    }
+  for measuring in model.options_for(written, drawn, is_cut) {
+    model.expect_report(render(collect(text, measuring).finish(), :whole), written, measuring)
   }
 }
 
@@ -87,7 +74,7 @@ test "each count of submits has commas" {
   text.add("1 sda b submit\n0 sda b complete\n".repeat(1003))
   for tag in 0..1004 { text.add("0 sda {tag} submit\n") }
   text.add("0 sda 0 submit\n".repeat(1002))
-  expect render(collect(text, :lossy).findings, :interim).lines()[3]
+  expect render(collect(text, Measuring { mode: :lossy }).findings, :interim).lines()[3]
     == "  4,010 submits: 1,001 measured, 1,002 lost, 1,003 discarded, 1,004 open"
 }
 
@@ -100,12 +87,17 @@ test "each submit of a reused tag is counted or left out by its own time" {
     (5, 1, "9 sda a complete\n", "1 submit: 0 measured, 1 lost, 0 discarded, 0 open"),
     (5, 1, "", "1 submit: 0 measured, 1 lost, 0 discarded, 0 open"),
   )
-  collector = collect("{first} sda a submit\n{second} sda a submit\n{ending}", :lossy, from: 5)
+  collector = collect("{first} sda a submit\n{second} sda a submit\n{ending}", Measuring {
+    mode: :lossy,
+    from: 5,
+  })
+
   expect render(collector.finish(), :whole).lines()[3] == "  {counts}"
 }
 
 test "an open warm-up request is left out of an interim report, but not of the run's last" {
-  collector = collect("4 sda a submit\n5 sda b submit\n", each(Mode.all), from: 5)
+  collector =
+    collect("4 sda a submit\n5 sda b submit\n", Measuring { mode: each(Mode.all), from: 5 })
   expect render(collector.findings, :interim).lines()[0]
     == "Interim report: 2 lines, 1 request in flight, warm-up until 5 ns"
   expect render(collector.findings, :incomplete).lines()[0]

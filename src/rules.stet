@@ -1,6 +1,7 @@
 // What should be found in a trace, in terms of its lines alone. Only proofs use this.
-import ./device { Event, Mode, Stamp, clean_latencies, clean_submit, matching_submit, open_stamps }
+import ./device { Event, Stamp, clean_latencies, clean_submit, matching_submit, open_stamps }
 import ./findings { Anomaly, Findings, LineNumber, Subject }
+import ./measuring { Measuring, Mode }
 import ./record { Record, gap_in, is_malformed, record_in }
 
 // One device's records.
@@ -40,28 +41,21 @@ spec fn is_gap_on(line: [u8], name: Str) -> Bool {
 }
 
 // All the anomalies but the open requests.
-pub spec fn anomalies_in(lines: [[u8]], mode: Mode, from: Int, is_cut: Bool) -> [Anomaly] {
+pub spec fn anomalies_in(lines: [[u8]], measuring: Measuring) -> [Anomaly] {
   last = lines.last() else return []
   earlier = lines[..lines.size - 1]
   if is_malformed(last) {
-    return anomalies_in(earlier, mode, from, is_cut) + [:malformed_line(last_number(lines))]
+    return anomalies_in(earlier, measuring) + [:malformed_line(last_number(lines))]
   }
 
   if gap_in(last) is some(gap) {
-    return anomalies_in(earlier, mode, from, is_cut) + [:gap(last_number(lines), gap.device)]
+    return anomalies_in(earlier, measuring) + [:gap(last_number(lines), gap.device)]
   }
 
-  found = record_in(last) else return anomalies_in(earlier, mode, from, is_cut)
+  found = record_in(last) else return anomalies_in(earlier, measuring)
   before = events_in(earlier, found.device)
-  anomalies_in(earlier, mode, from, is_cut) + anomalies_of(
-    found,
-    last_number(lines),
-    before,
-    last_gap_in(earlier, found.device),
-    mode,
-    from,
-    is_cut,
-  )
+  anomalies_in(earlier, measuring)
+    + anomalies_of(found, last_number(lines), before, last_gap_in(earlier, found.device), measuring)
 }
 
 // What's wrong with a record, if anything, given what its device had before it.
@@ -70,17 +64,15 @@ pub spec fn anomalies_of(
   line: LineNumber,
   before: [Event],
   last_gap: Int,
-  mode: Mode,
-  from: Int,
-  is_cut: Bool,
+  measuring: Measuring,
 ) -> [Anomaly] {
   subject = subject_on(line, found)
   event = event_on(line, found, last_gap)
-  match (found.kind, open_stamps(before, found.tag, mode).last()) {
+  match (found.kind, open_stamps(before, found.tag, measuring.mode).last()) {
     (:submit, none) => []
     (:submit, some(earlier)) => [:reused_tag(subject, earlier)]
     (:complete, none) => [:orphan_completion(subject)]
-    (:complete, some(_)) => if matching_submit(before, event, mode, from, is_cut) is some(submit)
+    (:complete, some(_)) => if matching_submit(before, event, measuring) is some(submit)
         and found.time < submit.time {
       [:early_completion(subject, submit)]
     } else {
@@ -122,11 +114,11 @@ spec fn last_number(lines: [[u8]]) -> LineNumber { min(lines.size, Int.max_value
 // No request that hung goes unreported: a submit that no completion follows is in the final list.
 // When it's lossy, that's unless a later submit replaces it.
 pub proof fn hung_request_is_listed(found: Findings, lines: [[u8]], at: Int, hung: Record) {
-  require found.is_final_for(lines), hangs(lines, at, hung, found.mode)
+  require found.is_final_for(lines), hangs(lines, at, hung, found.measuring.mode)
   claim found.anomalies.has(:open_request(subject_on(at + 1, hung)))
 
-  hung_request_is_open(lines, at, hung, found.mode)
-  open_at_most_once(lines, subject_on(at + 1, hung), found.mode)
+  hung_request_is_open(lines, at, hung, found.measuring.mode)
+  open_at_most_once(lines, subject_on(at + 1, hung), found.measuring.mode)
 }
 
 spec fn hangs(lines: [[u8]], at: Int, hung: Record, mode: Mode) -> Bool {
@@ -156,16 +148,14 @@ pub proof fn replaced_request_is_named(
   at: Int,
   hung: Record,
   next: Record,
-  mode: Mode,
-  from: Int,
-  is_cut: Bool,
+  measuring: Measuring,
 ) {
   require 0 < lines.size <= Int.max_value(), hangs(lines[..lines.size - 1], at, hung, :lossy)
   require record_in(lines[lines.size - 1]) == next, next == Record { ..hung, time: next.time }
-  claim anomalies_in(lines, mode, from, is_cut).last()
+  claim anomalies_in(lines, measuring).last()
     == :reused_tag(subject_on(lines.size, next), Stamp { line: at + 1, time: hung.time })
 
-  hung_request_is_newest(lines[..lines.size - 1], at, hung, mode)
+  hung_request_is_newest(lines[..lines.size - 1], at, hung, measuring.mode)
 }
 
 proof fn hung_request_is_newest(lines: [[u8]], at: Int, hung: Record, mode: Mode) {
@@ -180,29 +170,24 @@ proof fn hung_request_is_newest(lines: [[u8]], at: Int, hung: Record, mode: Mode
 
 // No latency spans a gap or a reuse. If a line adds one, it's a completion, and no gap on its
 // device or record of its tag has come since the submit that it's measured from.
-pub proof fn no_latency_spans_a_gap(
-  earlier: [[u8]],
-  line: [u8],
-  name: Str,
-  mode: Mode,
-  from: Int,
-  is_cut: Bool,
-) {
+pub proof fn no_latency_spans_a_gap(earlier: [[u8]], line: [u8], name: Str, measuring: Measuring) {
   require earlier.size < Int.max_value()
 
-  spec before = clean_latencies(events_in(earlier, name), mode, from, is_cut)
-  spec after = clean_latencies(events_in(earlier + [line], name), mode, from, is_cut)
+  spec before = clean_latencies(events_in(earlier, name), measuring)
+  spec after = clean_latencies(events_in(earlier + [line], name), measuring)
   claim after == before
     or (record_in(line) is some(found)
       and found.kind is :complete
       and found.device == name
-      and clean_submit(events_in(earlier, name), found.tag, mode) is some(submit)
+      and clean_submit(events_in(earlier, name), found.tag, measuring.mode) is some(submit)
       and after == before + [found.time - submit.time]
       and is_latest_record(earlier, name, found.tag, submit)
       and every later in submit.line..earlier.size { not is_gap_on(earlier[later], name) })
 
   no_gap_follows_the_last(earlier, name)
-  if record_in(line) is some(found) { clean_submit_is_latest(earlier, name, found.tag, mode) }
+  if record_in(line) is some(found) {
+    clean_submit_is_latest(earlier, name, found.tag, measuring.mode)
+  }
 }
 
 spec fn is_latest_record(lines: [[u8]], name: Str, tag: Str, submit: Stamp) -> Bool {
@@ -233,6 +218,8 @@ proof fn no_gap_follows_the_last(lines: [[u8]], name: Str) {
   if lines.size > 0 { no_gap_follows_the_last(lines[..lines.size - 1], name) }
 }
 
+spec fn without_warm_up(measuring: Measuring) -> Measuring { Measuring { ..measuring, from: 0 } }
+
 // No histogram holds a warm-up request, and the warm-up costs no other its latency. A line adds
 // the latency that it would with no warm-up if its submit's line has a time from `from` on, and
 // otherwise adds none.
@@ -240,25 +227,26 @@ pub proof fn only_the_warm_up_is_left_out(
   earlier: [[u8]],
   line: [u8],
   name: Str,
-  mode: Mode,
-  from: Int,
-  is_cut: Bool,
+  measuring: Measuring,
 ) {
   require earlier.size < Int.max_value()
 
   spec (history, longer) = (events_in(earlier, name), events_in(earlier + [line], name))
-  spec (before, after) =
-    (clean_latencies(history, mode, from, is_cut), clean_latencies(longer, mode, from, is_cut))
-  claim if clean_latencies(longer, mode, 0, is_cut) == clean_latencies(history, mode, 0, is_cut) {
+  spec (before, after) = (clean_latencies(history, measuring), clean_latencies(longer, measuring))
+  claim if clean_latencies(longer, without_warm_up(measuring))
+      == clean_latencies(history, without_warm_up(measuring)) {
     after == before
   } else {
     record_in(line) is some(found)
-      and clean_submit(history, found.tag, mode) is some(submit)
+      and clean_submit(history, found.tag, measuring.mode) is some(submit)
       and is_latest_record(earlier, name, found.tag, submit)
-      and after == if submit.time < from { before } else { before + [found.time - submit.time] }
+      and after
+        == if submit.time < measuring.from { before } else { before + [found.time - submit.time] }
   }
 
-  if record_in(line) is some(found) { clean_submit_is_latest(earlier, name, found.tag, mode) }
+  if record_in(line) is some(found) {
+    clean_submit_is_latest(earlier, name, found.tag, measuring.mode)
+  }
 }
 
 // No latency comes from a time that --first cut short, and the cut costs no other request its
@@ -267,34 +255,35 @@ pub proof fn only_a_cut_time_is_left_out(
   earlier: [[u8]],
   line: [u8],
   name: Str,
-  mode: Mode,
-  from: Int,
+  measuring: Measuring,
 ) {
-  require earlier.size < Int.max_value()
+  require earlier.size < Int.max_value(), measuring.is_cut
 
+  spec uncut = Measuring { ..measuring, is_cut: false }
   spec (history, longer) = (events_in(earlier, name), events_in(earlier + [line], name))
-  spec before = clean_latencies(history, mode, from, is_cut: true)
-  spec after = clean_latencies(longer, mode, from, is_cut: true)
-  claim if clean_latencies(longer, mode, from, false)
-      == clean_latencies(history, mode, from, false) {
+  spec (before, after) = (clean_latencies(history, measuring), clean_latencies(longer, measuring))
+  claim if clean_latencies(longer, uncut) == clean_latencies(history, uncut) {
     after == before
   } else {
     record_in(line) is some(found)
-      and clean_submit(history, found.tag, mode) is some(submit)
+      and clean_submit(history, found.tag, measuring.mode) is some(submit)
       and is_latest_record(earlier, name, found.tag, submit)
       and after == if submit.line > 1 { before + [found.time - submit.time] } else { before }
   }
 
-  if record_in(line) is some(found) { clean_submit_is_latest(earlier, name, found.tag, mode) }
+  if record_in(line) is some(found) {
+    clean_submit_is_latest(earlier, name, found.tag, measuring.mode)
+  }
 }
 
 // A warm-up adds no anomaly, and hides none but the early completions of its own requests.
-pub proof fn warm_up_hides_no_other_anomaly(lines: [[u8]], mode: Mode, from: Int, is_cut: Bool) {
-  claim anomalies_in(lines, mode, from, is_cut) == anomalies_in(lines, mode, 0, is_cut)
-    .filter(anomaly => not (anomaly is :early_completion(_, submit) and submit.time < from))
+pub proof fn warm_up_hides_no_other_anomaly(lines: [[u8]], measuring: Measuring) {
+  claim anomalies_in(lines, measuring) == anomalies_in(lines, without_warm_up(measuring)).filter(
+    anomaly => not (anomaly is :early_completion(_, submit) and submit.time < measuring.from)
+  )
 
   if lines.size > 0 {
-    warm_up_hides_no_other_anomaly(lines[..lines.size - 1], mode, from, is_cut)
+    warm_up_hides_no_other_anomaly(lines[..lines.size - 1], measuring)
   }
 }
 

@@ -8,10 +8,9 @@ import unix
 import ./broken { Broken }
 import ./chunks { Chunks, Pause }
 import ./collector { Collector }
-import ./device { Mode }
 import ./events { Events }
 import ./findings { Findings }
-import ./histogram { Nanoseconds }
+import ./measuring { Measuring }
 import ./names
 import ./report { Coverage }
 
@@ -73,22 +72,22 @@ pub fn run(
   folder: Path,
   first: names.Number,
   once: Bool,
-  mode: Mode,
-  from: Nanoseconds,
+  measuring: Measuring,
   signals: SignalQueue,
 ) -> Coverage {
+  proved require measuring.is_cut == (first > 0)
+
   // A report is only called final once the whole trace has been read.
   claim before print_report(_, coverage) { coverage is not :whole or Session.follow returned _ }
   claim before Session.follow(started, _, _) { started.is_once == once }
-  claim before print_report(found, _) { found.mode == mode and found.from == from }
-  claim before print_report(found, _) { found.is_cut == (first > 0) }
+  claim before print_report(found, _) { found.measuring == measuring }
   claim if succeeds {
     last print_report(_, coverage) returned _ and coverage == result
   }
 
   var session = Session {
     chunks: Chunks.new(folder, first),
-    collector: Collector.new(mode, from, is_cut: first > 0),
+    collector: Collector.new(measuring),
     is_once: once,
     is_ending: once,
   }
@@ -118,12 +117,8 @@ fn Session.follow(edit self, edit watch: file_watch.TreeWatch, signals: SignalQu
     @chunks.has_opened_all() and last Chunks.next returned :paused(:caught_up)
   }
 
-  claim before print_report(found, _) { found.mode == old @collector.findings.mode }
-  claim before print_report(found, _) { found.from == old @collector.findings.from }
-  claim before print_report(found, _) { found.is_cut == old @collector.findings.is_cut }
-  claim @collector.findings.mode == old @collector.findings.mode
-  claim @collector.findings.from == old @collector.findings.from
-  claim @collector.findings.is_cut == old @collector.findings.is_cut
+  claim before print_report(found, _) { found.measuring == old @collector.findings.measuring }
+  claim @collector.findings.measuring == old @collector.findings.measuring
   claim if succeeds { @chunks.skipped is none }
   claim if succeeds and old @is_once { @chunks.has_opened_all_known() }
   claim if succeeds {

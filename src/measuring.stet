@@ -1,0 +1,20 @@
+// The options that decide which requests are measured. They're fixed for a whole run.
+//
+// The spec functions and the tests' model read these fields, but don't call the methods, so that a
+// slip in one of those can't change the code and its check together.
+import ./histogram { Nanoseconds }
+
+// What a second submit of an open tag means. When it's `lossy`, the first one's completion was
+// dropped. When it's `strict`, both may be in flight.
+pub type Mode = strict | lossy
+
+pub data Measuring {
+  mode: Mode = :strict,
+  from: Nanoseconds = 0,  // when the warm-up ends
+  is_cut: Bool = false,   // The trace may begin inside a record.
+}
+
+pub fn Measuring.is_warm_up(self, submit_time: Nanoseconds) -> Bool { submit_time < @from }
+
+// The digits that are left of a time look like a whole one.
+pub fn Measuring.may_be_cut(self, line: Int) -> Bool { @is_cut and line == 1 }

@@ -2,20 +2,22 @@ import ./device { Stamp }
 import ./findings { Anomaly, Subject }
 import ./model { Disk, Expected, Line, Tag, write_trace }
 
-fn collect(pieces: [Str], measuring: Measuring = Measuring {}) -> Findings {
+pub fn collect(trace: Str, measuring: Measuring = Measuring {}) -> Collector {
   var collector = Collector.new(measuring)
-  for piece in pieces { collector.add(piece) }
-  collector.finish()
+  collector.add(trace)
+  collector
 }
 
 test "a request pairs across pieces, and the last line needs no newline" {
-  found = collect(["1000 sda 7 sub", "mit\n50", "00 sda 7 complete"])
+  var collector = collect("1000 sda 7 sub")
+  for piece in ["mit\n50", "00 sda 7 complete"] { collector.add(piece) }
+  found = collector.finish()
   expect found.devices["sda"].histogram.counts[2] == 1
   expect found.anomalies.is_empty() and found.line_count == 2
 }
 
 test "devices don't share tags" {
-  found = collect(["1 sda 7 submit\n2 sdb 7 complete\n"])
+  found = collect("1 sda 7 submit\n2 sdb 7 complete\n").finish()
   expect found.anomalies == [
     :orphan_completion(Subject { device: "sdb", tag: "7", stamp: Stamp { line: 2, time: 2 } }),
     :open_request(Subject { device: "sda", tag: "7", stamp: Stamp { line: 1, time: 1 } }),
@@ -45,16 +47,16 @@ fn word_for(anomaly: Anomaly) -> Text {
 
 test "a warm-up request that hangs or is reused is still an anomaly, and so is an orphan" {
   found = collect(
-    ["1 sda a submit\n2 sda b submit\n3 sda b submit\n4 sda b complete\n5 sda c complete\n"],
+    "1 sda a submit\n2 sda b submit\n3 sda b submit\n4 sda b complete\n5 sda c complete\n",
     Measuring { from: 100 },
-  )
+  ).finish()
   expect summary_of(found).anomalies == [(1, "open"), (2, "open"), (3, "reused"), (5, "orphan")]
 }
 
 test "matches a plain model" (generated: List<Line>, drawn: u16, is_cut: Bool) {
   (text, written) = write_trace(generated)
   for measuring in model.options_for(written, drawn, is_cut) {
-    expect summary_of(collect([text], measuring)) == model.expected(written, measuring)
+    expect summary_of(collect(text, measuring).finish()) == model.expected(written, measuring)
   }
 }
 
@@ -69,7 +71,7 @@ test "where the trace is cut makes no difference" (
     var collector = Collector.new(measuring)
     for piece in model.cut(text, sizes) { collector.add(piece) }
     cut = collector.finish()
-    whole = collect([text], measuring)
+    whole = collect(text, measuring).finish()
     expect summary_of(cut) == summary_of(whole) and cut.anomalies == whole.anomalies
   }
 }

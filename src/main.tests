@@ -2,16 +2,47 @@
 import file_details
 import io
 import server/scenarios {
-  HostProcess, becomes_true, main_host, run_command, start_command, wait, write_file,
+  CommandResult, HostProcess, becomes_true, main_host, run_command, start_command, wait, write_file,
 }
 import sim
-import unix
 import ./measuring { Mode }
 import ./model
 
 fn with_tool(scene: fn()) {
   scenarios.run(main, autostart: false, files: [("t/notes", "")], scene)
 }
+
+// Runs the tool on a folder t that holds these files.
+fn run_on(files: [(Str, Str)], arguments: Str = "--once t") -> CommandResult {
+  for (name, contents) in files { write_file("t/{name}", contents) }
+  run_command(arguments)
+}
+
+// Asks a run to end the trace. If it's suspended, the signal is waiting for it when it resumes.
+fn end_and_resume(process: HostProcess) {
+  process.signal(:term)
+  process.signal(:cont)
+}
+
+const pair_text = "0 sda 1 submit\n5000 sda 1 complete\n"
+
+const pair_histogram = """
+  sda: 1 clean pair
+    bucket  microseconds  count
+         2           4-7      1  ########################################
+
+  """
+
+// The reports on one such pair, on a submit alone, and on no lines.
+const final_on_pair: Text = "Final report: 2 lines\n\n{pair_histogram}\n0 anomalies\n"
+
+const incomplete_on_pair: Text =
+  "Incomplete report: 2 lines, 0 requests in flight\n\n{pair_histogram}\n0 anomalies\n"
+
+const incomplete_on_submit =
+  "Incomplete report: 1 line, 1 request in flight\n\nsda: 0 clean pairs\n\n0 anomalies\n"
+
+const incomplete_on_nothing = "Incomplete report: 0 lines, 0 requests in flight\n\n0 anomalies\n"
 
 // Returns the warnings and errors in a log, each from its message on.
 fn complaints(log: Str) -> List<Text> {
@@ -20,30 +51,20 @@ fn complaints(log: Str) -> List<Text> {
     .map(line => copy (line.cut_text(`"msg":`).1 else line))
 }
 
-const one_pair = """
-  sda: 1 clean pair
-    bucket  microseconds  count
-         2           4-7      1  ########################################
-
-  0 anomalies
-
-  """
-
 test "a request is paired across chunks" with scenarios {
   with_tool(() => {
-    write_file("t/0.trace", "1000 sda 7 submit\n50")
-    write_file("t/1.trace", "00 sda 7 complete\n")
-    result = run_command("t --once")
+    result = run_on([("0.trace", "1000 sda 7 submit\n50"), ("1.trace", "00 sda 7 complete\n")])
     expect result.exit_code == 0 and complaints(result.stderr).is_empty()
-    expect result.stdout == "Final report: 2 lines\n\n{one_pair}"
+    expect result.stdout == final_on_pair
   })
 }
 
 test "each anomaly is logged once, with its fields" with scenarios {
   with_tool(() => {
-    write_file("t/0.trace", "1 sda 7 submit\n2 sda 7 submit\n3 sda 7 complete\n4 sda 8 complete\n")
-    write_file("t/1.trace", "6 sdb 1 submit\n5 sdb 1 complete\n7 sda 7 compl")
-    result = run_command("t --once")
+    result = run_on([
+      ("0.trace", "1 sda 7 submit\n2 sda 7 submit\n3 sda 7 complete\n4 sda 8 complete\n"),
+      ("1.trace", "6 sdb 1 submit\n5 sdb 1 complete\n7 sda 7 compl"),
+    ])
     expect result.exit_code == 0
     expect complaints(result.stderr) == [
       `"reused tag","device":"sda","tag":"7","line":2,"time_ns":2,"earlier_line":1}`,
@@ -99,12 +120,12 @@ test "a drawn trace in drawn chunks gives the model's report and log" (
 
 test "nothing is paired across a missing chunk" with scenarios {
   with_tool(() => {
-    write_file("t/1.trace", "1000 sda 7 submit\n")
-    write_file("t/3.trace", "5000 sda 7 complete\n")
-    result = run_command("t --once --first 1")
+    result = run_on(
+      [("1.trace", "1000 sda 7 submit\n"), ("3.trace", "5000 sda 7 complete\n")],
+      "t --once --first 1",
+    )
     expect result.exit_code == 1
-    expect result.stdout
-      == "Incomplete report: 1 line, 1 request in flight\n\nsda: 0 clean pairs\n\n0 anomalies\n"
+    expect result.stdout == incomplete_on_submit
     expect complaints(result.stderr) == [
       `"time may be cut","device":"sda","tag":"7","line":1,"time_ns":1000}`,
       `"the trace is incomplete","reason":"chunk 2 is missing, so the later ones weren't read"}`,
@@ -114,9 +135,8 @@ test "nothing is paired across a missing chunk" with scenarios {
 
 test "a last chunk that's a link to nothing makes the report incomplete" with scenarios {
   with_tool(() => {
-    write_file("t/0.trace", "1000 sda 7 submit\n")
     main_host().run_function(() => file_details.make_symlink("nowhere", "t/1.trace"))
-    result = run_command("t --once")
+    result = run_on([("0.trace", "1000 sda 7 submit\n")])
     expect result.exit_code == 1 and result.stdout.starts_with("Incomplete report")
     expect complaints(result.stderr)
       == [`"the trace is incomplete","reason":"\"t/1.trace\": no such file or folder"}`]
@@ -169,7 +189,7 @@ test "SIGUSR1 reports so far, and a signal to stop reports on all that was writt
     write_file("t/1.trace", "00 sda 7 complete\n")
     process.signal(each(:int, :term, :hup))
     expect process.wait_for_exit(1s) == 0
-    expect process.stdout() == "{interim}Final report: 2 lines\n\n{one_pair}"
+    expect process.stdout() == "{interim}{final_on_pair}"
   })
 }
 
@@ -212,7 +232,7 @@ test "a missing chunk is logged once, and waited for" with scenarios {
     write_file("t/0.trace", "1000 sda 7 submit\n")
     process.signal(:term)
     expect process.wait_for_exit(1s) == 0
-    expect process.stdout() == "Final report: 2 lines\n\n{one_pair}"
+    expect process.stdout() == final_on_pair
     expect complaints(process.stderr()) == [`"waiting for a missing chunk","number":0}`]
   })
 }
@@ -232,8 +252,7 @@ test "a last chunk that came and went unread makes the report incomplete" with s
     expect_logged(process, "missing chunk")
     process.signal(:term)
     expect process.wait_for_exit(1s) == 1
-    expect process.stdout()
-      == "Incomplete report: 1 line, 1 request in flight\n\nsda: 0 clean pairs\n\n0 anomalies\n"
+    expect process.stdout() == incomplete_on_submit
     expect complaints(process.stderr()) == [
       `"waiting for a missing chunk","number":1}`,
       `"the trace is incomplete","reason":"\"1.trace\" was removed before it was read"}`,
@@ -271,8 +290,7 @@ test "the report is final exactly if every chunk that was written was read" (hap
       while not is_suspended and present.has(read_count) { read_count += 1 }
     }
 
-    process.signal(:term)
-    process.signal(:cont)
+    end_and_resume(process)
     while present.has(read_count) { read_count += 1 }
     is_whole = read_count == written_count
     expect process.wait_for_exit(1s) == if is_whole { 0 } else { 1 }
@@ -291,13 +309,13 @@ test "the end doesn't wait for the last chunk's writer" with scenarios {
     process = start_watching()
     main_host().run_function(() => {
       writer = io.open_to_write("t/0.trace")
-      writer.add("1000 sda 7 submit\n5000 sda 7 complete\n")
+      writer.add(pair_text)
       process.signal(:term)
       expect process.wait_for_exit(1s) == 0
       writer.close()
     })
 
-    expect process.stdout() == "Final report: 2 lines\n\n{one_pair}"
+    expect process.stdout() == final_on_pair
     expect complaints(process.stderr())
       == [`"the trace was ended while it was still being written"}`]
   })
@@ -324,7 +342,7 @@ test "the end waits for a chunk's writer, unless a second signal gives up" with 
         writer.add("5000 sda 7 ")
         writer.close()
         expect process.wait_for_exit(1s) == 0
-        expect process.stdout() == "Final report: 2 lines\n\n{one_pair}"
+        expect process.stdout() == final_on_pair
       }
     })
   })
@@ -352,7 +370,7 @@ test "two close signals count as one, however late the second is looked at" with
 test "losing the folder or a chunk's contents ends the run with what was read" with scenarios {
   with_tool(() => {
     process = start_watching()
-    write_file("t/0.trace", "1000 sda 7 submit\n5000 sda 7 complete\n")
+    write_file("t/0.trace", pair_text)
     expect_logged(process, "reading a chunk")
     if each(true, false) {
       main_host().run_function(() => io.remove_tree("t"))
@@ -361,22 +379,21 @@ test "losing the folder or a chunk's contents ends the run with what was read" w
     }
 
     expect process.wait_for_exit(1s) == 1
-    expect process.stdout() == "Incomplete report: 2 lines, 0 requests in flight\n\n{one_pair}"
+    expect process.stdout() == incomplete_on_pair
   })
 }
 
 test "a chunk that's overwritten and keeps its size makes the report incomplete" with scenarios {
   with_tool(() => {
     padding = "#\n".repeat(50)
-    for number in 0..2 {
-      write_file("t/{number}.trace", "1000 sda 7 submit\n5000 sda 7 complete\n{padding}")
-    }
+    for number in 0..2 { write_file("t/{number}.trace", pair_text + padding) }
 
     process = start_watching()
     expect_logged(process, "1.trace")
     wait(100ms)
     name = each("0.trace", "1.trace")
-    main_host().run_function(() => io.open_to_write("t/{name}").write_at(18, "9"))
+    changed = pair_text.replace("5000", "9000")
+    main_host().run_function(() => io.open_to_write("t/{name}").write_at(0, changed))
     process.signal(:term)
     expect process.wait_for_exit(1s) == 1 and process.stdout().starts_with("Incomplete report")
     expect complaints(process.stderr())
@@ -390,7 +407,7 @@ test "what's added to a chunk after its removal and its turn makes the report in
     process = start_watching()
     main_host().run_function(() => {
       writer = io.open_to_write("t/0.trace")
-      writer.add("1000 sda 7 submit\n5000 sda 7 complete\n")
+      writer.add(pair_text)
       expect_logged(process, "0.trace")
       if each(true, false) { io.remove("t/0.trace") } else { io.rename("t/0.trace", "elsewhere") }
       io.save("t/1.trace", "")
@@ -401,7 +418,7 @@ test "what's added to a chunk after its removal and its turn makes the report in
 
     process.signal(:term)
     expect process.wait_for_exit(1s) == 1
-    expect process.stdout() == "Incomplete report: 2 lines, 0 requests in flight\n\n{one_pair}"
+    expect process.stdout() == incomplete_on_pair
     expect complaints(process.stderr())
       == [`"the trace is incomplete","reason":"\"0.trace\" changed after it was read"}`]
   })
@@ -456,10 +473,7 @@ test "however the chunks are revised, a final report is about what they hold at 
       })
     }
 
-    if process.exit_code() is none {
-      process.signal(:term)
-      process.signal(:cont)
-    }
+    if process.exit_code() is none { end_and_resume(process) }
 
     exit_code = process.wait_for_exit(1s)
     if exit_code == 0 {
@@ -541,24 +555,34 @@ test "the trace ends with the chunks that were there, whatever comes while they'
   })
 }
 
+// Fails each of the disk's calls in turn, while `run` reads a trace of one pair. The run has to
+// give the whole report, unless the call did fail and its exit code says so.
+fn with_each_call_failing(run: fn() -> CommandResult) -> CommandResult {
+  calls_before_failure = each(0..60)
+  main_host().edit_disk((edit disk) => { disk.failing_calls = [calls_before_failure] })
+  result = run()
+  has_failed = main_host().edit_disk((edit disk) => disk.failing_calls.is_empty())
+  if calls_before_failure == 59 { expect not has_failed }  // Every call has had its turn.
+  if result.exit_code == 0 { expect result.stdout == final_on_pair } else { expect has_failed }
+  result
+}
+
 test "whatever call fails while watching, a final report covers the whole trace" with scenarios {
   with_tool(() => {
     write_file("t/0.trace", "1000 sda 7 submit\n")
     process = start_watching()
     process.signal(:stop)
     write_file("t/1.trace", "5000 sda 7 complete\n")
-    calls_before_failure = each(0..60)
-    main_host().edit_disk((edit disk) => { disk.failing_calls = [calls_before_failure] })
-    process.signal(:cont)
-    wait(1s)
-    if process.exit_code() is none { process.signal(:term) }
-    exit_code = process.wait_for_exit(1s)
-    has_failed = main_host().edit_disk((edit disk) => disk.failing_calls.is_empty())
-    if calls_before_failure == 59 { expect not has_failed }  // Every call has had its turn.
-    if exit_code == 0 {
-      expect process.stdout() == "Final report: 2 lines\n\n{one_pair}"
-    } else {
-      expect has_failed and exit_code == 1 and process.stdout().starts_with("Incomplete report")
+    result = with_each_call_failing(() => {
+      process.signal(:cont)
+      wait(1s)
+      if process.exit_code() is none { process.signal(:term) }
+      exit_code = process.wait_for_exit(1s) else panic("the run didn't end")
+      CommandResult { exit_code, stdout: process.stdout() }
+    })
+
+    if result.exit_code != 0 {
+      expect result.exit_code == 1 and result.stdout.starts_with("Incomplete report")
     }
   })
 }
@@ -569,35 +593,14 @@ test "whatever read fails, a final report covers the whole trace" with scenarios
       write_file("t/{number}.trace", text)
     }
 
-    calls_before_failure = each(0..60)
-    main_host().edit_disk((edit disk) => { disk.failing_calls = [calls_before_failure] })
-    result = run_command("t --once")
-    has_failed = main_host().edit_disk((edit disk) => disk.failing_calls.is_empty())
-    if calls_before_failure == 59 { expect not has_failed }  // Every call has had its turn.
-    if result.exit_code == 0 {
-      expect result.stdout == "Final report: 2 lines\n\n{one_pair}"
-    } else {
-      expect has_failed and result.stderr.contains(`"level":"error"`)
+    result = with_each_call_failing(() => run_command("t --once"))
+    if result.exit_code != 0 {
+      expect result.stderr.contains(`"level":"error"`)
       expect (result.exit_code == 1 and result.stdout.starts_with("Incomplete report"))
         or (result.exit_code == 2 and result.stdout == "")
     }
   })
 }
-
-// Runs the tool on a folder t that holds these files.
-fn run_on(files: [(Str, Str)], arguments: Str = "--once t") -> scenarios.CommandResult {
-  for (name, text) in files { write_file("t/{name}", text) }
-  run_command(arguments)
-}
-
-const pair_text = "0 sda 1 submit\n5000 sda 1 complete\n"
-
-const one_bucket = """
-  sda: 1 clean pair
-    bucket  microseconds  count
-         2           4-7      1  ########################################
-
-  """
 
 test "the numbered chunks from split -x are read, but aren't the whole trace" with scenarios {
   with_tool(() => {
@@ -620,7 +623,7 @@ test "chunks that all lack numbers aren't a trace of 0 lines" with scenarios {
   with_tool(() => {
     result = run_on([("aa.trace", "0 sda 1 submit\n"), ("ab.trace", "5000 sda 1 complete\n")])
     expect result.exit_code == 1
-    expect result.stdout == "Incomplete report: 0 lines, 0 requests in flight\n\n0 anomalies\n"
+    expect result.stdout == incomplete_on_nothing
     expect result.stderr.contains("aa.trace") and result.stderr.contains("ab.trace")
   })
 }
@@ -629,7 +632,7 @@ test "even an empty file with no number makes the report incomplete" with scenar
   with_tool(() => {
     result = run_on([("0.trace", pair_text), ("run.trace", "")])
     expect result.exit_code == 1 and result.stderr.contains("run.trace")
-    expect result.stdout == "Incomplete report: 2 lines, 0 requests in flight\n\n{one_pair}"
+    expect result.stdout == incomplete_on_pair
   })
 }
 
@@ -706,9 +709,7 @@ test "the report is final exactly if it covers each trace file that was there at
       }
 
       process = watcher else start_command("t --once")
-      if ending is not :once {
-        for signal in [unix.SignalKind.term, :cont] { process.signal(signal) }
-      }
+      if ending is not :once { end_and_resume(process) }
 
       wait(100ms)
       if is_cleared_afterwards {
@@ -721,10 +722,10 @@ test "the report is final exactly if it covers each trace file that was there at
         .filter(extra => extra.looks_like_trace and present[extra] is :file | :link_to_nothing)
       if left_out.is_empty() {
         expect process.wait_for_exit(1s) == 0
-        expect process.stdout() == "Final report: 2 lines\n\n{one_pair}"
+        expect process.stdout() == final_on_pair
       } else {
         expect process.wait_for_exit(1s) == 1
-        expect process.stdout() == "Incomplete report: 2 lines, 0 requests in flight\n\n{one_pair}"
+        expect process.stdout() == incomplete_on_pair
         expect left_out.all(extra => process.stderr().contains(extra.file))
       }
     })
@@ -739,8 +740,7 @@ test "--once doesn't take a record that's half written for the end of the trace"
       result = run_command("t --once")
       writer.close()
       expect result.exit_code == 1 and result.stderr.contains("still being written")
-      expect result.stdout
-        == "Incomplete report: 1 line, 1 request in flight\n\nsda: 0 clean pairs\n\n0 anomalies\n"
+      expect result.stdout == incomplete_on_submit
     })
   })
 }
@@ -830,11 +830,9 @@ test "a submit isn't paired with a completion in the folder that took its place"
       wait(100ms)
       process.signal(:stop)
       io.save("{switch_folder(switch)}/1.trace", "9000000000 sda 1 complete\n")
-      process.signal(:term)
-      process.signal(:cont)
+      end_and_resume(process)
       expect process.wait_for_exit(1s) == 1
-      expect process.stdout()
-        == "Incomplete report: 1 line, 1 request in flight\n\nsda: 0 clean pairs\n\n0 anomalies\n"
+      expect process.stdout() == incomplete_on_submit
     })
   })
 }
@@ -872,8 +870,7 @@ test "once the path leads elsewhere, nothing there counts, and the last report i
 
     if take writer is some(file) { file.close() }
     if process.exit_code() is none {
-      if not runs_once { process.signal(:term) }
-      process.signal(:cont)
+      if runs_once { process.signal(:cont) } else { end_and_resume(process) }
     }
 
     expect process.wait_for_exit(1s) == 1
@@ -905,7 +902,7 @@ test "a link that's made again, to the same folder, loses nothing" with scenario
     file_details.make_symlink("runs/now/t", "cur")
     process.signal(:term)
     expect process.wait_for_exit(1s) == 0
-    expect process.stdout() == "Final report: 2 lines\n\n{one_pair}"
+    expect process.stdout() == final_on_pair
   }))
 }
 
@@ -943,10 +940,10 @@ test "whichever signals ask it to stop, and whenever, what was read is reported"
     writer.close()
     if is_once or later is not none {
       expect process.wait_for_exit(1s) == 1
-      expect process.stdout() == "Incomplete report: 2 lines, 0 requests in flight\n\n{one_pair}"
+      expect process.stdout() == incomplete_on_pair
     } else {
       expect process.wait_for_exit(1s) == 0
-      expect process.stdout() == "Final report: 2 lines\n\n{one_pair}"
+      expect process.stdout() == final_on_pair
     }
   }))
 }
@@ -955,7 +952,7 @@ test "the log says that a subfolder that's named like a chunk is a folder" with 
   with_tool(() => {
     result = run_on([("0.trace/notes.txt", "fio\n")])
     expect result.exit_code == 1
-    expect result.stdout == "Incomplete report: 0 lines, 0 requests in flight\n\n0 anomalies\n"
+    expect result.stdout == incomplete_on_nothing
     expect complaints(result.stderr)
       == [`"the trace is incomplete","reason":"\"t/0.trace\": it's a folder"}`]
   })
@@ -1007,13 +1004,10 @@ test "each gap is listed and logged, and changes neither the title nor the exit 
 
 test "a gap on one device spoils only that device's requests, and adds no device" with scenarios {
   with_tool(() => {
-    write_file(
-      "t/0.trace",
-      "0 sda 1 submit\n0 sdb 1 submit\n \tgap  sda \ngap sdc\nGap\ngap sda sdb\n7 gap\n"
-        + "# gap\n5000 sda 1 complete\n5000 sdb 1 complete\n6000 gap 1 submit\n"
-        + "7000 gap 1 complete\ngap",
-    )
-    result = run_command("--once t")
+    text = "0 sda 1 submit\n0 sdb 1 submit\n \tgap  sda \ngap sdc\nGap\ngap sda sdb\n7 gap\n"
+      + "# gap\n5000 sda 1 complete\n5000 sdb 1 complete\n6000 gap 1 submit\n"
+      + "7000 gap 1 complete\ngap"
+    result = run_on([("0.trace", text)])
     expect result.exit_code == 0
     expect result.stdout == """
       Final report: 13 lines
@@ -1042,13 +1036,10 @@ test "a gap on one device spoils only that device's requests, and adds no device
 
 test "a gap frees no tag, and what's open stays open" with scenarios {
   with_tool(() => {
-    write_file(
-      "t/0.trace",
-      "0 sda 1 submit\n0 sda 2 submit\ngap\n1000 sda 1 submit\n2000 sda 1 complete\n"
-        + "3000 sda 1 submit\n4000 sda 1 complete\n5000 sda 2 complete\n6000 sda 2 submit\n"
-        + "6500 sda 2 complete\n",
-    )
-    result = run_command("--once t")
+    text = "0 sda 1 submit\n0 sda 2 submit\ngap\n1000 sda 1 submit\n2000 sda 1 complete\n"
+      + "3000 sda 1 submit\n4000 sda 1 complete\n5000 sda 2 complete\n6000 sda 2 submit\n"
+      + "6500 sda 2 complete\n"
+    result = run_on([("0.trace", text)])
     expect result.exit_code == 0
     expect result.stdout == """
       Final report: 10 lines
@@ -1069,16 +1060,12 @@ test "a gap frees no tag, and what's open stays open" with scenarios {
 
 test "with --lossy, a tag is measured again after a dropped completion" with scenarios {
   with_tool(() => {
-    write_file(
-      "t/0.trace",
-      "0 sda 1 submit\n5000 sda 1 complete\n6000 sda 1 submit\n20000 sda 1 submit\n",
+    chunk_1 = "25000 sda 1 complete\n26000 sda 1 submit\n35000 sda 1 complete\n36000 sda 1 submit\n"
+      + "41000 sda 1 complete\n"
+    result = run_on(
+      [("0.trace", "{pair_text}6000 sda 1 submit\n20000 sda 1 submit\n"), ("1.trace", chunk_1)],
+      "--once --lossy t",
     )
-    write_file(
-      "t/1.trace",
-      "25000 sda 1 complete\n26000 sda 1 submit\n35000 sda 1 complete\n36000 sda 1 submit\n"
-        + "41000 sda 1 complete\n",
-    )
-    result = run_command("--once --lossy t")
     expect result.exit_code == 0 and result.stderr.contains("reused tag")
     expect result.stdout == """
       Final report: 9 lines
@@ -1099,12 +1086,9 @@ test "with --lossy, a tag is measured again after a dropped completion" with sce
 test "with --lossy, a lost request isn't open, and a further completion is an orphan"
     with scenarios {
   with_tool(() => {
-    write_file(
-      "t/0.trace",
-      "0 sda 1 submit\n1000 sda 1 submit\n2000 sda 1 submit\n1500 sda 1 complete\n"
-        + "4000 sda 1 complete\n5000 sdb 1 submit\n6000 sdb 1 submit\n",
-    )
-    result = run_command("--once --lossy t")
+    text = "0 sda 1 submit\n1000 sda 1 submit\n2000 sda 1 submit\n1500 sda 1 complete\n"
+      + "4000 sda 1 complete\n5000 sdb 1 submit\n6000 sdb 1 submit\n"
+    result = run_on([("0.trace", text)], "--once --lossy t")
     expect result.exit_code == 0
     expect result.stdout == """
       Final report: 7 lines
@@ -1128,16 +1112,11 @@ test "with --lossy, a lost request isn't open, and a further completion is an or
 
 test "with --lossy, a gap that's cut in two spoils what's open on every device" with scenarios {
   with_tool(() => {
-    write_file(
-      "t/0.trace",
-      "0 sda 1 submit\n0 sda 2 submit\n0 sdb 1 submit\n0 sdb 2 submit\n" + "3000 sdb 2 complete\ng",
-    )
-    write_file(
-      "t/1.trace",
-      "ap\n9000000 sda 1 complete\n9001000 sda 2 submit\n9002000 sda 1 submit\n"
-        + "9006000 sda 2 complete\n9007000 sda 1 complete\n9008000 sdb 2 complete\n",
-    )
-    result = run_command("--once --lossy t")
+    chunk_0 =
+      "0 sda 1 submit\n0 sda 2 submit\n0 sdb 1 submit\n0 sdb 2 submit\n3000 sdb 2 complete\ng"
+    chunk_1 = "ap\n9000000 sda 1 complete\n9001000 sda 2 submit\n9002000 sda 1 submit\n"
+      + "9006000 sda 2 complete\n9007000 sda 1 complete\n9008000 sdb 2 complete\n"
+    result = run_on([("0.trace", chunk_0), ("1.trace", chunk_1)], "--once --lossy t")
     expect result.exit_code == 0 and result.stderr.contains("gap")
     expect result.stdout == """
       Final report: 12 lines
@@ -1165,12 +1144,9 @@ test "with --lossy, a gap that's cut in two spoils what's open on every device" 
 test "with --lossy, an early completion is discarded, and is no anomaly after a gap"
     with scenarios {
   with_tool(() => {
-    write_file(
-      "t/0.trace",
-      "9000 sda 1 submit\ngap sda\ngap\n9000 sda 2 submit\n8000 sda 1 complete\n"
-        + "8000 sda 2 complete\n100 sdb 4 complete\n200 sdc 4 submit\n2200 sdc 4 complete\n",
-    )
-    result = run_command("--once --lossy t")
+    text = "9000 sda 1 submit\ngap sda\ngap\n9000 sda 2 submit\n8000 sda 1 complete\n"
+      + "8000 sda 2 complete\n100 sdb 4 complete\n200 sdc 4 submit\n2200 sdc 4 complete\n"
+    result = run_on([("0.trace", text)], "--once --lossy t")
     expect result.exit_code == 0
     expect result.stdout == """
       Final report: 9 lines
@@ -1198,13 +1174,12 @@ test "with --lossy, an early completion is discarded, and is no anomaly after a 
 
 test "with --lossy and --first, an incomplete report has the count of submits" with scenarios {
   with_tool(() => {
-    write_file(
-      "t/1.trace",
-      "0 sda 1 submit\n1000 sda 1 submit\n1000 sda 2 submit\n17000 sda 2 complete\n"
-        + "18000 sda 3 submit\ngap\n",
+    chunk_1 = "0 sda 1 submit\n1000 sda 1 submit\n1000 sda 2 submit\n17000 sda 2 complete\n"
+      + "18000 sda 3 submit\ngap\n"
+    result = run_on(
+      [("1.trace", chunk_1), ("3.trace", "50000 sda 1 complete\n50000 sda 3 complete\n")],
+      "--once --lossy --first 1 t",
     )
-    write_file("t/3.trace", "50000 sda 1 complete\n50000 sda 3 complete\n")
-    result = run_command("--once --lossy --first 1 t")
     expect result.exit_code == 1
     expect result.stdout == """
       Incomplete report: 6 lines, 2 requests in flight
@@ -1249,10 +1224,14 @@ test "--lossy works live, and an interim report has the count of submits" with s
 test "--from leaves out the warm-up, however late it completes and wherever the chunks are cut"
     with scenarios {
   with_tool(() => {
-    write_file("t/0.trace", "0 sda 1 submit\n4000 sda 1 complete\n4999 sda 2 submit\n50")
-    write_file("t/1.trace", "00 sda 1 submit\n6000 sda 3 submit\n7000 sda 1 complete\n")
-    write_file("t/2.trace", "11000 sda 3 complete\n9000000 sda 2 complete\n")
-    result = run_command("t --once --from 5000")
+    result = run_on(
+      [
+        ("0.trace", "0 sda 1 submit\n4000 sda 1 complete\n4999 sda 2 submit\n50"),
+        ("1.trace", "00 sda 1 submit\n6000 sda 3 submit\n7000 sda 1 complete\n"),
+        ("2.trace", "11000 sda 3 complete\n9000000 sda 2 complete\n"),
+      ],
+      "t --once --from 5000",
+    )
     expect result.exit_code == 0
     expect result.stdout == """
       Final report: 8 lines, warm-up until 5000 ns
@@ -1271,12 +1250,9 @@ test "--from leaves out the warm-up, however late it completes and wherever the 
 test "only a submit's own time makes it warm-up, and a device with nothing else keeps its heading"
     with scenarios {
   with_tool(() => {
-    write_file(
-      "t/0.trace",
-      "6000 sda 1 submit\n4000 sda 2 submit\n100 sdb 1 submit\n50 sdb 1 complete\n"
-        + "8000 sda 3 submit\n4500 sda 3 complete\n14000 sda 1 complete\n20000 sda 2 complete\n",
-    )
-    result = run_command("t --once --from 5000")
+    text = "6000 sda 1 submit\n4000 sda 2 submit\n100 sdb 1 submit\n50 sdb 1 complete\n"
+      + "8000 sda 3 submit\n4500 sda 3 complete\n14000 sda 1 complete\n20000 sda 2 complete\n"
+    result = run_on([("0.trace", text)], "t --once --from 5000")
     expect result.exit_code == 0
     expect result.stdout == """
       Final report: 8 lines, warm-up until 5000 ns
@@ -1296,17 +1272,11 @@ test "only a submit's own time makes it warm-up, and a device with nothing else 
 
 test "with --lossy, the count of submits leaves out the warm-up" with scenarios {
   with_tool(() => {
-    write_file(
-      "t/0.trace",
-      "0 sda 1 submit\n1000 sdb 1 submit\n2000 sda 2 submit\n8000 sda 1 complete\n"
-        + "9000 sdb 1 complete\n10000 sda 1 submit\n",
-    )
-    write_file(
-      "t/1.trace",
-      "12000 sda 2 complete\n13000 sda 1 complete\n14000 sda 2 submit\n15000 sda 2 submit\n"
-        + "16000 sda 2 complete\n17000 sda 3 submit\n",
-    )
-    result = run_command("t --once --lossy --from 10000")
+    chunk_0 = "0 sda 1 submit\n1000 sdb 1 submit\n2000 sda 2 submit\n8000 sda 1 complete\n"
+      + "9000 sdb 1 complete\n10000 sda 1 submit\n"
+    chunk_1 = "12000 sda 2 complete\n13000 sda 1 complete\n14000 sda 2 submit\n15000 sda 2 submit\n"
+      + "16000 sda 2 complete\n17000 sda 3 submit\n"
+    result = run_on([("0.trace", chunk_0), ("1.trace", chunk_1)], "t --once --lossy --from 10000")
     expect result.exit_code == 0
     expect result.stdout == """
       Final report: 12 lines, warm-up until 10000 ns
@@ -1329,13 +1299,12 @@ test "with --lossy, the count of submits leaves out the warm-up" with scenarios 
 
 test "with --from and --first, lines, gaps and malformed lines count as usual" with scenarios {
   with_tool(() => {
-    write_file("t/0.trace", "# not asked for\n")
-    write_file(
-      "t/1.trace",
-      "0 sda 1 submit\noops\ngap sdb\n2000 sda 1 complete\n5000 sda 1 submit\ngap\n"
-        + "6000 sda 2 submit\n7000 sda 1 complete\n7500 sda 2 complete\n8000 sda 9 complete\n",
+    chunk_1 = "0 sda 1 submit\noops\ngap sdb\n2000 sda 1 complete\n5000 sda 1 submit\ngap\n"
+      + "6000 sda 2 submit\n7000 sda 1 complete\n7500 sda 2 complete\n8000 sda 9 complete\n"
+    result = run_on(
+      [("0.trace", "# not asked for\n"), ("1.trace", chunk_1)],
+      "t --once --first 1 --from 5000",
     )
-    result = run_command("t --once --first 1 --from 5000")
     expect result.exit_code == 0
     expect result.stdout == """
       Final report: 10 lines, warm-up until 5000 ns
@@ -1356,30 +1325,17 @@ test "with --from and --first, lines, gaps and malformed lines count as usual" w
 
 test "--from 0 changes nothing" with scenarios {
   with_tool(() => {
-    write_file("t/0.trace", "0 sda 1 submit\n4000 sda 1 complete\n")
-    result = run_command("t --once --from 0")
+    result = run_on([("0.trace", "0 sda 1 submit\n4000 sda 1 complete\n")], "t --once --from 0")
     expect result.exit_code == 0
-    expect result.stdout == """
-      Final report: 2 lines
-
-      sda: 1 clean pair
-        bucket  microseconds  count
-             2           4-7      1  ########################################
-
-      0 anomalies
-
-      """
+    expect result.stdout == final_on_pair
   })
 }
 
 test "--from can be the last time on the clock" with scenarios {
   with_tool(() => {
-    write_file(
-      "t/0.trace",
-      "0 sda 1 submit\n9223372036854775806 sda 2 submit\n4000 sda 1 complete\n"
-        + "9223372036854775807 sda 2 complete\n",
-    )
-    result = run_command("t --once --from 9223372036854775807")
+    text = "0 sda 1 submit\n9223372036854775806 sda 2 submit\n4000 sda 1 complete\n"
+      + "9223372036854775807 sda 2 complete\n"
+    result = run_on([("0.trace", text)], "t --once --from 9223372036854775807")
     expect result.exit_code == 0
     expect result.stdout == """
       Final report: 4 lines, warm-up until 9223372036854775807 ns
@@ -1394,13 +1350,10 @@ test "--from can be the last time on the clock" with scenarios {
 
 test "an incomplete report says when the warm-up ended" with scenarios {
   with_tool(() => {
-    write_file(
-      "t/0.trace",
-      "0 sda 1 submit\n4000 sda 1 complete\n5000 sda 1 submit\n6000 sda 2 submit\n"
-        + "21000 sda 1 complete\n",
-    )
-    write_file("t/2.trace", "30000 sda 2 complete\n")
-    result = run_command("t --once --from 5000")
+    chunk_0 = "0 sda 1 submit\n4000 sda 1 complete\n5000 sda 1 submit\n6000 sda 2 submit\n"
+      + "21000 sda 1 complete\n"
+    result =
+      run_on([("0.trace", chunk_0), ("2.trace", "30000 sda 2 complete\n")], "t --once --from 5000")
     expect result.exit_code == 1
     expect result.stdout == """
       Incomplete report: 5 lines, 1 request in flight, warm-up until 5000 ns
@@ -1417,9 +1370,8 @@ test "an incomplete report says when the warm-up ended" with scenarios {
 
 test "a missing, negative or unreadable --from is a wrong command line" with scenarios {
   with_tool(() => {
-    write_file("t/0.trace", "0 sda 1 submit\n4000 sda 1 complete\n")
     for ending in ["", "=", " -1", "=-1", " 5s", " 1.5", " 9223372036854775808", " --lossy"] {
-      result = run_command("t --once --from{ending}")
+      result = run_on([("0.trace", pair_text)], "t --once --from{ending}")
       expect result.exit_code == 2 and result.stdout == "" and result.stderr.contains("--from")
     }
 
@@ -1552,7 +1504,7 @@ test "after a blank line 1, the first submit is whole" with scenarios {
     )
     expect result.exit_code == 0 and not result.stderr.contains("time may be cut")
     expect result.stdout
-      == "Final report: 4 lines\n\n{one_bucket}\n"
+      == "Final report: 4 lines\n\n{pair_histogram}\n"
         + "1 anomaly\n  line 4: orphan completion: sda tag 9 at 7000 ns\n"
   })
 }
@@ -1617,9 +1569,9 @@ test "a chunk that's replaced and then removed makes the report incomplete" with
     io.save("t/0.trace", pair_text.repeat(3))
     io.save("t/1.trace", pair_text)
     io.remove("t/0.trace")
-    for signal in [unix.SignalKind.term, :cont] { process.signal(signal) }
+    end_and_resume(process)
     expect process.wait_for_exit(1s) == 1
-    expect process.stdout() == "Incomplete report: 2 lines, 0 requests in flight\n\n{one_pair}"
+    expect process.stdout() == incomplete_on_pair
     expect complaints(process.stderr())
       == [`"the trace is incomplete","reason":"\"0.trace\" changed after it was read"}`]
   }))
@@ -1686,9 +1638,7 @@ test "the report is final exactly if no other file ever had the number of a chun
     }
 
     io.save("t/2.trace", orphans([2]))
-    if process.exit_code() is none {
-      for signal in [unix.SignalKind.term, :cont] { process.signal(signal) }
-    }
+    if process.exit_code() is none { end_and_resume(process) }
 
     expect process.wait_for_exit(1s) == if is_whole { 0 } else { 1 }
     if is_whole { expect_report_on(process, "Final", [0, 1, 2]) }
@@ -1702,7 +1652,7 @@ test "a chunk that's renamed to the next number doesn't count twice" with scenar
     expect_logged(process, "0.trace")
     io.rename("t/0.trace", "t/1.trace")
     expect process.wait_for_exit(1s) == 1
-    expect process.stdout() == "Incomplete report: 2 lines, 0 requests in flight\n\n{one_pair}"
+    expect process.stdout() == incomplete_on_pair
     expect complaints(process.stderr()) == [
       `"the trace is incomplete","reason":"\"0.trace\" was renamed to 1.trace after it was read"}`,
     ]
@@ -1752,7 +1702,7 @@ test "each file that was delivered counts once, whatever numbers it goes by" (
       :link_to_it => file_details.make_hard_link(earlier, next)
     }
 
-    for signal in [unix.SignalKind.term, :cont] { process.signal(signal) }
+    end_and_resume(process)
     if successor is :itself(_) {
       expect process.wait_for_exit(1s) == 1
       expect_report_on(process, "Incomplete", List.filled(read_count + 1, 7))
@@ -1925,7 +1875,7 @@ test "two chunks with one number make the report incomplete" with scenarios {
   with_tool(() => {
     result = run_on([("a0.trace", "0 sda 1 submit\n"), ("b00.trace", "5000 sda 1 complete\n")])
     expect result.exit_code == 1 and result.stderr.contains("have the same number")
-    expect result.stdout == "Incomplete report: 0 lines, 0 requests in flight\n\n0 anomalies\n"
+    expect result.stdout == incomplete_on_nothing
   })
 }
 
@@ -2014,7 +1964,7 @@ test "--once can't tell that the last chunk is open if it's a link or another us
 
     result = run_command("t --once")
     writer.close()
-    expect result.exit_code == 0 and result.stdout == "Final report: 2 lines\n\n{one_pair}"
+    expect result.exit_code == 0 and result.stdout == final_on_pair
   }))
 }
 

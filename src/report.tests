@@ -1,12 +1,6 @@
-import ./collector { Collector }
+import ./collector { collect }
 import ./measuring { Measuring, Mode }
 import ./model
-
-fn collect(trace: Str, measuring: Measuring = Measuring {}) -> Collector {
-  var collector = Collector.new(measuring)
-  collector.add(trace)
-  collector
-}
 
 test "a report has each device's histogram, and the anomalies in the trace's order" {
   collector = collect("""

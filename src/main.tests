@@ -1,32 +1,51 @@
-// These tests run the real main on a simulated machine.
+// Helpers for the tests in end_to_end/, which run the real main on a simulated machine.
 import file_details
 import io
+import sim
 import server/scenarios {
   CommandResult, HostProcess, becomes_true, main_host, run_command, start_command, wait, write_file,
 }
-import sim
-import ./measuring { Mode }
 import ./model
 
-fn with_tool(scene: fn()) {
+pub fn with_tool(scene: fn()) {
   scenarios.run(main, autostart: false, files: [("t/notes", "")], scene)
 }
 
 // Runs the tool on a folder t that holds these files.
-fn run_on(files: [(Str, Str)], arguments: Str = "--once t") -> CommandResult {
+pub fn run_on(files: [(Str, Str)], arguments: Str = "--once t") -> CommandResult {
   for (name, contents) in files { write_file("t/{name}", contents) }
   run_command(arguments)
 }
 
 // Asks a run to end the trace. If it's suspended, the signal is waiting for it when it resumes.
-fn end_and_resume(process: HostProcess) {
+pub fn end_and_resume(process: HostProcess) {
   process.signal(:term)
   process.signal(:cont)
 }
 
-const pair_text = "0 sda 1 submit\n5000 sda 1 complete\n"
+pub fn start_watching() -> HostProcess {
+  process = start_command("t")
+  expect_logged(process, "watching")
+  process
+}
 
-const pair_histogram = """
+pub fn expect_logged(process: HostProcess, text: Str) {
+  expect becomes_true(1s, () => process.stderr().contains(text))
+}
+
+// Returns the warnings and errors in a log, each from its message on.
+pub fn complaints(log: Str) -> List<Text> {
+  log.lines()
+    .filter(line => not line.contains(`"level":"info"`))
+    .map(line => copy (line.cut_text(`"msg":`).1 else line))
+}
+
+// With so few positions in the trace, drawn steps often meet.
+pub type Position = Int where 0 <= it < 3
+
+pub const pair_text = "0 sda 1 submit\n5000 sda 1 complete\n"
+
+pub const pair_histogram = """
   sda: 1 clean pair
     bucket  microseconds  count
          2           4-7      1  ########################################
@@ -34,88 +53,26 @@ const pair_histogram = """
   """
 
 // The reports on one such pair, on a submit alone, and on no lines.
-const final_on_pair: Text = "Final report: 2 lines\n\n{pair_histogram}\n0 anomalies\n"
+pub const final_on_pair: Text = "Final report: 2 lines\n\n{pair_histogram}\n0 anomalies\n"
 
-const incomplete_on_pair: Text =
+pub const incomplete_on_pair: Text =
   "Incomplete report: 2 lines, 0 requests in flight\n\n{pair_histogram}\n0 anomalies\n"
 
-const incomplete_on_submit =
+pub const incomplete_on_submit =
   "Incomplete report: 1 line, 1 request in flight\n\nsda: 0 clean pairs\n\n0 anomalies\n"
 
-const incomplete_on_nothing = "Incomplete report: 0 lines, 0 requests in flight\n\n0 anomalies\n"
+pub const incomplete_on_nothing =
+  "Incomplete report: 0 lines, 0 requests in flight\n\n0 anomalies\n"
 
-// Returns the warnings and errors in a log, each from its message on.
-fn complaints(log: Str) -> List<Text> {
-  log.lines()
-    .filter(line => not line.contains(`"level":"info"`))
-    .map(line => copy (line.cut_text(`"msg":`).1 else line))
-}
+// Each of these records is an orphan, so the report shows its time.
+pub fn orphans(times: [Int]) -> Text { times.map(time => "{time} sda 7 complete\n").join("") }
 
-test "a request is paired across chunks" with scenarios {
-  with_tool(() => {
-    result = run_on([("0.trace", "1000 sda 7 submit\n50"), ("1.trace", "00 sda 7 complete\n")])
-    expect result.exit_code == 0 and complaints(result.stderr).is_empty()
-    expect result.stdout == final_on_pair
-  })
-}
-
-test "each anomaly is logged once, with its fields" with scenarios {
-  with_tool(() => {
-    result = run_on([
-      ("0.trace", "1 sda 7 submit\n2 sda 7 submit\n3 sda 7 complete\n4 sda 8 complete\n"),
-      ("1.trace", "6 sdb 1 submit\n5 sdb 1 complete\n7 sda 7 compl"),
-    ])
-    expect result.exit_code == 0
-    expect complaints(result.stderr) == [
-      `"reused tag","device":"sda","tag":"7","line":2,"time_ns":2,"earlier_line":1}`,
-      `"orphan completion","device":"sda","tag":"8","line":4,"time_ns":4}`,
-      `"early completion","device":"sdb","tag":"1","line":6,"time_ns":5,"submit_line":5}`,
-      `"malformed line","line":7}`,
-      `"open request","device":"sda","tag":"7","line":1,"time_ns":1}`,
-    ]
-  })
-}
-
-type Cuts = List<u8> where it.size <= 8
-
-test "a drawn trace in drawn chunks gives the model's report and log" (
-  generated: List<model.Line>,
-  sizes: Cuts,
-  has_last_newline: Bool,
-  mode: Mode,
-  from: u16?,
-  first: Position,
-) with scenarios {
-  (text, written) = model.write_trace(generated)
-  trace_text = if has_last_newline { text[..] } else { text.trim_suffix("\n") }
-  measuring = Measuring { mode, from: from else 0, is_cut: first > 0 }
-  with_tool(() => {
-    for number, piece in model.cut(trace_text, sizes) {
-      write_file("t/{first + number}.trace", piece)
-    }
-
-    var arguments: Text = if mode is :lossy { "t --once --lossy" } else { "t --once" }
-    if from is some(time) { arguments.add(" --from {time}") }
-    if first > 0 { arguments.add(" --first {first}") }
-    result = run_command(arguments)
-    expect result.exit_code == 0
-    model.expect_report(result.stdout, written, measuring)
-
-    var logged = complaints(result.stderr)
-    if first > 0 and written.first() is some(:record(_, _, _, :submit)) {
-      warning = logged.remove(0)
-      expect warning.starts_with(`"time may be cut"`) and warning.contains(`"line":1,`)
-    }
-
-    anomalies = model.expected(written, measuring).anomalies
-    expect logged.size == anomalies.size
-    for (line, word) in anomalies {
-      start = if word == "gap" { "\"gap\"," } else { "\"{word} " }
-      expect logged.any(
-        event => event.starts_with(start) and event.replace("}", ",").contains("\"line\":{line},")
-      )
-    }
-  })
+pub fn expect_report_on(process: HostProcess, title: Str, times: [Int]) {
+  rows = process.stdout().lines().map(row => copy row)
+  expect rows[0].starts_with("{title} report: {times.size} line")
+  for index, time in times {
+    expect rows.has("  line {index + 1}: orphan completion: sda tag 7 at {time} ns")
+  }
 }
 
 test "nothing is paired across a missing chunk" with scenarios {
@@ -143,32 +100,6 @@ test "a last chunk that's a link to nothing makes the report incomplete" with sc
   })
 }
 
-test "a wrong command line or folder exits with 2" with scenarios {
-  with_tool(() => {
-    expect run_command("").exit_code == 2 and run_command("t --first=-1").exit_code == 2
-    expect run_command("nowhere").exit_code == 2 and run_command("t/notes").exit_code == 2
-    expect run_command("--help").stdout.contains("usage")
-  })
-}
-
-test "a report that can't be written exits with 3" with scenarios {
-  with_tool(() => {
-    process = start_command("t --once")
-    process.close_output()
-    expect process.wait_for_exit(1m) == 3
-  })
-}
-
-fn start_watching() -> HostProcess {
-  process = start_command("t")
-  expect_logged(process, "watching")
-  process
-}
-
-fn expect_logged(process: HostProcess, text: Str) {
-  expect becomes_true(1s, () => process.stderr().contains(text))
-}
-
 test "a chunk is read as soon as it appears" with scenarios {
   with_tool(() => {
     process = start_watching()
@@ -190,16 +121,6 @@ test "SIGUSR1 reports so far, and a signal to stop reports on all that was writt
     process.signal(each(:int, :term, :hup))
     expect process.wait_for_exit(1s) == 0
     expect process.stdout() == "{interim}{final_on_pair}"
-  })
-}
-
-test "losing an interim or an incomplete report exits with 3 too" with scenarios {
-  with_tool(() => {
-    process = start_watching()
-    process.close_output()
-    write_file("t/1.trace", "")
-    process.signal(each(:usr1, :term))
-    expect process.wait_for_exit(1s) == 3
   })
 }
 
@@ -260,7 +181,6 @@ test "a last chunk that came and went unread makes the report incomplete" with s
   })
 }
 
-type Position = Int where 0 <= it < 3
 type Happening = write(Position) | remove(Position) | suspend | resume
 type Happenings = List<Happening> where it.size <= 12
 
@@ -422,17 +342,6 @@ test "what's added to a chunk after its removal and its turn makes the report in
     expect complaints(process.stderr())
       == [`"the trace is incomplete","reason":"\"0.trace\" changed after it was read"}`]
   })
-}
-
-// Each of these records is an orphan, so the report shows its time.
-fn orphans(times: [Int]) -> Text { times.map(time => "{time} sda 7 complete\n").join("") }
-
-fn expect_report_on(process: HostProcess, title: Str, times: [Int]) {
-  rows = process.stdout().lines().map(row => copy row)
-  expect rows[0].starts_with("{title} report: {times.size} line")
-  for index, time in times {
-    expect rows.has("  line {index + 1}: orphan completion: sda tag 7 at {time} ns")
-  }
 }
 
 type Revision = overwrite(line: u8) | recreate(line: u8) | append | shorten | touch
@@ -955,31 +864,6 @@ test "the log says that a subfolder that's named like a chunk is a folder" with 
     expect result.stdout == incomplete_on_nothing
     expect complaints(result.stderr)
       == [`"the trace is incomplete","reason":"\"t/0.trace\": it's a folder"}`]
-  })
-}
-
-test "a reused tag is clean again once each of its submits has had a completion" with scenarios {
-  with_tool(() => {
-    result = run_on([
-      (
-        "0.trace",
-        "0 sda 1 submit\n1000 sda 1 submit\n2000 sda 1 complete\n3000 sda 1 submit\n4000 sda 1 complete\n",
-      ),
-      ("1.trace", "5000 sda 1 complete\n6000 sda 1 submit\n14000 sda 1 complete\n"),
-    ])
-    expect result.exit_code == 0
-    expect result.stdout == """
-      Final report: 8 lines
-
-      sda: 1 clean pair
-        bucket  microseconds  count
-             3          8-15      1  ########################################
-
-      2 anomalies
-        line 2: reused tag: sda tag 1 at 1000 ns, still open from line 1
-        line 4: reused tag: sda tag 1 at 3000 ns, still open from line 1
-
-      """
   })
 }
 
@@ -1799,56 +1683,6 @@ test "a change that leaves a chunk's size and times alone still makes the report
   }))
 }
 
-test "a latency on a bucket's edge goes by its whole microseconds" with scenarios {
-  with_tool(() => {
-    var text = ""
-    for tag, end in [1000, 1999, 2999, 3000, 4999, 16_999, 17_000] {
-      text.add("1000 sda {tag} submit\n{end} sda {tag} complete\n")
-    }
-
-    result = run_on([("0.trace", text)])
-    expect result.exit_code == 0
-    expect result.stdout == """
-      Final report: 14 lines
-
-      sda: 7 clean pairs
-        bucket  microseconds  count
-             0           0-1      3  ########################################
-             1           2-3      2  ###########################
-             2           4-7      0
-             3          8-15      1  ##############
-             4         16-31      1  ##############
-
-      0 anomalies
-
-      """
-  })
-}
-
-test "tags are compared as text, on their own device, whatever blanks are around them"
-    with scenarios {
-  with_tool(() => {
-    text = "# fio\r\n0 sda 7 submit\r\n\r\n \t0\tsda  07 submit \r\n3000 259,0 7 complete\r\n"
-      + "5000 sda 07 complete\r\n"
-    result = run_on([("0.trace", text)])
-    expect result.exit_code == 0
-    expect result.stdout == """
-      Final report: 6 lines
-
-      259,0: 0 clean pairs
-
-      sda: 1 clean pair
-        bucket  microseconds  count
-             2           4-7      1  ########################################
-
-      2 anomalies
-        line 2: open request: sda tag 7 at 0 ns
-        line 5: orphan completion: 259,0 tag 7 at 3000 ns
-
-      """
-  })
-}
-
 test "chunks with different prefixes are one sequence" with scenarios {
   with_tool(() => {
     result = run_on([
@@ -1892,28 +1726,6 @@ test "a gap's device has to be spelled as in the records" with scenarios {
 
       1 anomaly
         line 2: gap: /dev/sda
-
-      """
-  })
-}
-
-test "two requests become one if the records between them are malformed" with scenarios {
-  with_tool(() => {
-    text = "0 sda 1 submit\n5000 sda 1 comp1ete\n-8995000 sda 1 submit\n9000000 sda 1 complete\n"
-      + "9223372036854775808 sda 1 submit\n"
-    result = run_on([("0.trace", text)])
-    expect result.exit_code == 0
-    expect result.stdout == """
-      Final report: 5 lines
-
-      sda: 1 clean pair
-        bucket  microseconds  count
-            13    8192-16383      1  ########################################
-
-      3 anomalies
-        line 2: malformed line
-        line 3: malformed line
-        line 5: malformed line
 
       """
   })

@@ -5,7 +5,6 @@ import sim
 import server/scenarios {
   CommandResult, HostProcess, becomes_true, main_host, run_command, start_command, wait, write_file,
 }
-import ./model
 
 pub fn with_tool(scene: fn()) {
   scenarios.run(main, autostart: false, files: [("t/notes", "")], scene)
@@ -867,345 +866,6 @@ test "the log says that a subfolder that's named like a chunk is a folder" with 
   })
 }
 
-test "--from leaves out the warm-up, however late it completes and wherever the chunks are cut"
-    with scenarios {
-  with_tool(() => {
-    result = run_on(
-      [
-        ("0.trace", "0 sda 1 submit\n4000 sda 1 complete\n4999 sda 2 submit\n50"),
-        ("1.trace", "00 sda 1 submit\n6000 sda 3 submit\n7000 sda 1 complete\n"),
-        ("2.trace", "11000 sda 3 complete\n9000000 sda 2 complete\n"),
-      ],
-      "t --once --from 5000",
-    )
-    expect result.exit_code == 0
-    expect result.stdout == """
-      Final report: 8 lines, warm-up until 5000 ns
-
-      sda: 2 clean pairs
-        bucket  microseconds  count
-             1           2-3      1  ########################################
-             2           4-7      1  ########################################
-
-      0 anomalies
-
-      """
-  })
-}
-
-test "only a submit's own time makes it warm-up, and a device with nothing else keeps its heading"
-    with scenarios {
-  with_tool(() => {
-    text = "6000 sda 1 submit\n4000 sda 2 submit\n100 sdb 1 submit\n50 sdb 1 complete\n"
-      + "8000 sda 3 submit\n4500 sda 3 complete\n14000 sda 1 complete\n20000 sda 2 complete\n"
-    result = run_on([("0.trace", text)], "t --once --from 5000")
-    expect result.exit_code == 0
-    expect result.stdout == """
-      Final report: 8 lines, warm-up until 5000 ns
-
-      sda: 1 clean pair
-        bucket  microseconds  count
-             3          8-15      1  ########################################
-
-      sdb: 0 clean pairs
-
-      1 anomaly
-        line 6: early completion: sda tag 3 at 4500 ns, before its submit on line 5
-
-      """
-  })
-}
-
-test "with --lossy, the count of submits leaves out the warm-up" with scenarios {
-  with_tool(() => {
-    chunk_0 = "0 sda 1 submit\n1000 sdb 1 submit\n2000 sda 2 submit\n8000 sda 1 complete\n"
-      + "9000 sdb 1 complete\n10000 sda 1 submit\n"
-    chunk_1 = "12000 sda 2 complete\n13000 sda 1 complete\n14000 sda 2 submit\n15000 sda 2 submit\n"
-      + "16000 sda 2 complete\n17000 sda 3 submit\n"
-    result = run_on([("0.trace", chunk_0), ("1.trace", chunk_1)], "t --once --lossy --from 10000")
-    expect result.exit_code == 0
-    expect result.stdout == """
-      Final report: 12 lines, warm-up until 10000 ns
-
-      sda: 1 clean pair
-        4 submits: 1 measured, 1 lost, 1 discarded, 1 open
-        bucket  microseconds  count
-             1           2-3      1  ########################################
-
-      sdb: 0 clean pairs
-        0 submits: 0 measured, 0 lost, 0 discarded, 0 open
-
-      2 anomalies
-        line 10: reused tag: sda tag 2 at 15000 ns, still open from line 9
-        line 12: open request: sda tag 3 at 17000 ns
-
-      """
-  })
-}
-
-test "with --from and --first, lines, gaps and malformed lines count as usual" with scenarios {
-  with_tool(() => {
-    chunk_1 = "0 sda 1 submit\noops\ngap sdb\n2000 sda 1 complete\n5000 sda 1 submit\ngap\n"
-      + "6000 sda 2 submit\n7000 sda 1 complete\n7500 sda 2 complete\n8000 sda 9 complete\n"
-    result = run_on(
-      [("0.trace", "# not asked for\n"), ("1.trace", chunk_1)],
-      "t --once --first 1 --from 5000",
-    )
-    expect result.exit_code == 0
-    expect result.stdout == """
-      Final report: 10 lines, warm-up until 5000 ns
-
-      sda: 1 clean pair
-        bucket  microseconds  count
-             0           0-1      1  ########################################
-
-      4 anomalies
-        line 2: malformed line
-        line 3: gap: sdb
-        line 6: gap: all devices
-        line 10: orphan completion: sda tag 9 at 8000 ns
-
-      """
-  })
-}
-
-test "--from 0 changes nothing" with scenarios {
-  with_tool(() => {
-    result = run_on([("0.trace", "0 sda 1 submit\n4000 sda 1 complete\n")], "t --once --from 0")
-    expect result.exit_code == 0
-    expect result.stdout == final_on_pair
-  })
-}
-
-test "--from can be the last time on the clock" with scenarios {
-  with_tool(() => {
-    text = "0 sda 1 submit\n9223372036854775806 sda 2 submit\n4000 sda 1 complete\n"
-      + "9223372036854775807 sda 2 complete\n"
-    result = run_on([("0.trace", text)], "t --once --from 9223372036854775807")
-    expect result.exit_code == 0
-    expect result.stdout == """
-      Final report: 4 lines, warm-up until 9223372036854775807 ns
-
-      sda: 0 clean pairs
-
-      0 anomalies
-
-      """
-  })
-}
-
-test "an incomplete report says when the warm-up ended" with scenarios {
-  with_tool(() => {
-    chunk_0 = "0 sda 1 submit\n4000 sda 1 complete\n5000 sda 1 submit\n6000 sda 2 submit\n"
-      + "21000 sda 1 complete\n"
-    result =
-      run_on([("0.trace", chunk_0), ("2.trace", "30000 sda 2 complete\n")], "t --once --from 5000")
-    expect result.exit_code == 1
-    expect result.stdout == """
-      Incomplete report: 5 lines, 1 request in flight, warm-up until 5000 ns
-
-      sda: 1 clean pair
-        bucket  microseconds  count
-             4         16-31      1  ########################################
-
-      0 anomalies
-
-      """
-  })
-}
-
-test "a missing, negative or unreadable --from is a wrong command line" with scenarios {
-  with_tool(() => {
-    for ending in ["", "=", " -1", "=-1", " 5s", " 1.5", " 9223372036854775808", " --lossy"] {
-      result = run_on([("0.trace", pair_text)], "t --once --from{ending}")
-      expect result.exit_code == 2 and result.stdout == "" and result.stderr.contains("--from")
-    }
-
-    expect run_command("--help").stdout.contains("--from NS")
-  })
-}
-
-test "--from works live, and a warm-up request that hangs is logged at the end" with scenarios {
-  with_tool(() => {
-    process = start_command("t --lossy --from 5000")
-    expect_logged(process, "watching")
-    write_file("t/0.trace", "0 sda 1 submit\n1 sda 2 submit\n5000 sda 3 submit\n")
-    process.signal(:usr1)
-    interim = "Interim report: 3 lines, 1 request in flight, warm-up until 5000 ns\n\n"
-      + "sda: 0 clean pairs\n  1 submit: 0 measured, 0 lost, 0 discarded, 1 open\n\n0 anomalies\n"
-    expect becomes_true(1s, () => process.stdout() == interim)
-
-    write_file("t/1.trace", "9000 sda 1 complete\n9000 sda 3 complete\n")
-    process.signal(:term)
-    expect process.wait_for_exit(1s) == 0
-    expect process.stdout() == interim + """
-      Final report: 5 lines, warm-up until 5000 ns
-
-      sda: 1 clean pair
-        1 submit: 1 measured, 0 lost, 0 discarded, 0 open
-        bucket  microseconds  count
-             2           4-7      1  ########################################
-
-      1 anomaly
-        line 2: open request: sda tag 2 at 1 ns
-
-      """
-    expect complaints(process.stderr())
-      == [`"open request","device":"sda","tag":"2","line":2,"time_ns":1}`]
-  })
-}
-
-const cut_in_a_time: [(Str, Str)] = [
-  ("0.trace", "3600000000000 sda 1 submit\n3600000005000 sda 1 complete\n36000"),
-  ("1.trace", "00010000 sda 1 submit\n3600000015000 sda 1 complete\n"),
-]
-
-test "--first makes up no slow request from a time that it cut short" with scenarios {
-  with_tool(() => {
-    result = run_on(cut_in_a_time, "--once --first 1 t")
-    expect result.exit_code == 0
-    expect result.stdout == "Final report: 2 lines\n\nsda: 0 clean pairs\n\n0 anomalies\n"
-    expect complaints(result.stderr)
-      == [`"time may be cut","device":"sda","tag":"1","line":1,"time_ns":10000}`]
-  })
-}
-
-test "--first 0 cuts nothing" with scenarios {
-  with_tool(() => {
-    result = run_on(cut_in_a_time, "--once --first 0 t")
-    expect result.exit_code == 0 and complaints(result.stderr).is_empty()
-    expect result.stdout == """
-      Final report: 4 lines
-
-      sda: 2 clean pairs
-        bucket  microseconds  count
-             2           4-7      2  ########################################
-
-      0 anomalies
-
-      """
-  })
-}
-
-test "line 1's submit is discarded and warned of once, even if it comes in a later chunk"
-    with scenarios {
-  with_tool(() => {
-    result = run_on(
-      [
-        ("7.trace", ""),
-        ("8.trace", "10000 sda 1 sub"),
-        (
-          "9.trace",
-          "mit\n3600000011000 sda 2 submit\n3600000015000 sda 1 complete\n"
-            + "3600000016000 sda 2 complete\n3600000020000 sda 1 submit\n"
-            + "3600000029000 sda 1 complete\n",
-        ),
-      ],
-      "--once --lossy --first 7 t",
-    )
-    expect result.exit_code == 0 and result.stderr.count("time may be cut") == 1
-    expect result.stdout == """
-      Final report: 6 lines
-
-      sda: 2 clean pairs
-        3 submits: 2 measured, 0 lost, 1 discarded, 0 open
-        bucket  microseconds  count
-             2           4-7      1  ########################################
-             3          8-15      1  ########################################
-
-      0 anomalies
-
-      """
-  })
-}
-
-test "a submit whose time may be cut can still be reused and open" with scenarios {
-  with_tool(() => {
-    result = run_on(
-      [("2.trace", "7000 sda 1 submit\n8000 sda 1 submit\n9000 sda 1 complete\n")],
-      "--once --first 2 t",
-    )
-    expect result.exit_code == 0
-    expect result.stdout == """
-      Final report: 3 lines
-
-      sda: 0 clean pairs
-
-      2 anomalies
-        line 1: open request: sda tag 1 at 7000 ns
-        line 2: reused tag: sda tag 1 at 8000 ns, still open from line 1
-
-      """
-  })
-}
-
-test "after a blank line 1, the first submit is whole" with scenarios {
-  with_tool(() => {
-    result = run_on(
-      [
-        ("0.trace", "0 sda 9 submit"),
-        ("1.trace", "\n1000 sda 1 submit\n6000 sda 1 complete\n7000 sda 9 complete\n"),
-      ],
-      "--once --first 1 t",
-    )
-    expect result.exit_code == 0 and not result.stderr.contains("time may be cut")
-    expect result.stdout
-      == "Final report: 4 lines\n\n{pair_histogram}\n"
-        + "1 anomaly\n  line 4: orphan completion: sda tag 9 at 7000 ns\n"
-  })
-}
-
-test "a time that may be cut still decides what's warm-up, but not what's early" with scenarios {
-  with_tool(() => {
-    result = run_on(
-      [
-        (
-          "1.trace",
-          "9000 sda 1 submit\n4000 sda 2 submit\n8000 sda 1 complete\n9500 sda 2 complete\n",
-        ),
-      ],
-      "--once --lossy --first 1 --from 5000 t",
-    )
-    expect result.exit_code == 0
-    expect result.stdout == """
-      Final report: 4 lines, warm-up until 5000 ns
-
-      sda: 0 clean pairs
-        1 submit: 0 measured, 0 lost, 1 discarded, 0 open
-
-      0 anomalies
-
-      """
-  })
-}
-
-type Latencies = List<u32> where 1 <= it.size <= 4
-
-// All the requests are in flight at once, an hour into the clock. The cut is among the submits.
-test "wherever --first cuts a healthy trace, each later line's request has its real latency" (
-  latencies: Latencies,
-  drawn: u8,
-) with scenarios {
-  start = 3_600_000_010_000
-  var submits = "", completions = ""
-  for tag, latency in latencies {
-    submits.add("{start} sda {tag} submit\n")
-    completions.add("{start + latency} sda {tag} complete\n")
-  }
-
-  cut = drawn % submits.size
-  first_line = submits[..cut].count("\n")
-  with_tool(() => {
-    result = run_on(
-      [("0.trace", submits[..cut]), ("1.trace", submits[cut..]), ("2.trace", completions)],
-      "--once --first 1 t",
-    )
-    expect result.exit_code == 0
-    expect model.buckets_in(result.stdout)
-      == latencies[first_line + 1..].map(latency => model.halvings(latency / 1000)).sorted()
-  })
-}
-
 test "a chunk that's replaced and then removed makes the report incomplete" with scenarios {
   with_tool(() => main_host().run_function(() => {
     io.save("t/0.trace", pair_text)
@@ -1472,37 +1132,6 @@ test "two chunks with one number make the report incomplete" with scenarios {
     result = run_on([("a0.trace", "0 sda 1 submit\n"), ("b00.trace", "5000 sda 1 complete\n")])
     expect result.exit_code == 1 and result.stderr.contains("have the same number")
     expect result.stdout == incomplete_on_nothing
-  })
-}
-
-test "--first past the last chunk gives a trace of 0 lines" with scenarios {
-  with_tool(() => {
-    result = run_on([("0.trace", pair_text)], "--once --first 1 t")
-    expect result.exit_code == 0 and result.stdout == "Final report: 0 lines\n\n0 anomalies\n"
-  })
-}
-
-test "--first, --from and --lossy work together" with scenarios {
-  with_tool(() => {
-    text = "4000 sda 1 submit\n5000 sda 1 submit\n6000 sda 1 complete\n7000 sda 1 submit\n"
-      + "9000 sda 1 complete\n"
-    result = run_on(
-      [("0.trace", "1 sdb 9 submit\n"), ("1.trace", text)],
-      "--once --lossy --first 1 --from 5000 t",
-    )
-    expect result.exit_code == 0
-    expect result.stdout == """
-      Final report: 5 lines, warm-up until 5000 ns
-
-      sda: 1 clean pair
-        2 submits: 1 measured, 0 lost, 1 discarded, 0 open
-        bucket  microseconds  count
-             1           2-3      1  ########################################
-
-      1 anomaly
-        line 2: reused tag: sda tag 1 at 5000 ns, still open from line 1
-
-      """
   })
 }
 

@@ -5,7 +5,7 @@ None.
 
 ## Rules that must always hold
 1. A latency lands in bucket floor(log2) of its microseconds, on its own device, and one below a microsecond lands in bucket zero.
-2. If a tag is submitted again before it completes, I'm told, and neither request becomes a latency. Nor does a request that spans a gap on its device, that was submitted before the time of `--from`, or whose time `--first` cut short.
+2. If a tag is submitted again before it completes, I'm told, and neither request becomes a latency. Nor does a request that spans a gap on its device, that was submitted before the time of `--from`, or whose time `--first` truncated.
 3. The bucket counts add up to exactly the number of clean pairs.
 4. I'm told of every completion that has no submit, and of every submit that's still open at the end. With `--lossy`, a submit that was replaced is lost and not open, and its reused tag names it.
 5. Where the trace was cut into chunks makes no difference to the histograms or the anomalies.
@@ -35,7 +35,7 @@ None.
 - A copy of a chunk that's been read, or a link to it, is a chunk of its own. A chunk that gets a later number by way of another folder, or while the watch drops events, is known by its inode and birth time. On a disk with no birth times its modification time stands in, so it then counts twice if it was also touched. A new file with the same inode and time ends the run, unless the watch saw the old one removed.
 - To notice a change, a chunk that has been touched is read again and compared by checksum. For the current chunk that's put off until it's left behind or the trace ends, unless its last bytes change. A write to an earlier chunk is missed if the chunk is removed before the collector looks, or if it keeps the size and comes within a few milliseconds of the write before. The report can then be final.
 - A write through a memory mapping needn't change a file's times. So a chunk is also read again after a writer closes it, and before it's left behind or the trace ends if it may have had a writer. Such a write can still be missed in an earlier chunk whose close the watch hasn't reported by the end: one that's still mapped, is behind a link, or was closed among dropped events. So can one behind a link that's mapped and closed between two looks, or in another user's last chunk that's still mapped when it's read at the end.
-- Linux drops the watch's events after some 16,000 changes while the collector is suspended or far behind. The log warns, and the report can still be final, since a fresh look finds every chunk that's still there and every gap. But if the trace's last chunks, or a chunk's replacement, were both written and removed among the dropped events, nothing shows that they existed, and rule 6 can't be kept.
+- Linux drops the watch's events after some 16,000 changes while the collector is suspended or far behind. The log warns, and the report can still be final, since a fresh look finds every chunk that's still there and every missing number. But if the trace's last chunks, or a chunk's replacement, were both written and removed among the dropped events, nothing shows that they existed, and rule 6 can't be kept.
 - Only the folder that the path led to at the start is read. If the path comes to lead to another, the run ends with an incomplete report. The collector looks twice a second, at each signal and at the end, so it can miss a path that leads elsewhere only between two looks.
 - Renaming the folder itself ends the run with an incomplete report, even if it's renamed back at once. If the path leads nowhere because a link in it was removed or a folder above was renamed, the run goes on, and the path can be put back. But the run ends if a signal or the end of the trace comes first, or if meanwhile a file in the folder is renamed or removed, or a chunk that's a link is looked at.
 

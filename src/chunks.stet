@@ -1,7 +1,7 @@
 // Puts a folder's numbered chunks in order, and gives them as one stream of bytes.
 //
 // A chunk is read as it grows, and is left behind once the next one exists and its own writer has
-// finished. Reading stops at a gap, since pairing across one would make up latencies.
+// finished. Reading stops at a missing chunk, since pairing across one would make up latencies.
 import io
 import logging
 import system
@@ -159,7 +159,7 @@ fn Chunks.notice_absent(edit self, position: Number, name: Str) {
   if @opened.name_at(position) == name { return }  // Removing it lost nothing.
   if @folder.entry(name)?.kind == :link { fail @folder.error(name, :missing) }
 
-  // The trace is known to go this far, though there may be no later chunk to show the gap.
+  // The trace is known to go this far, though there may be no later chunk to show it.
   if position >= @opened.count() { @removed[position] = name }
   if @unopened.get(position) == name { _ = @unopened.swap_remove(position) }
 }
@@ -244,7 +244,7 @@ fn Chunks.read_piece(edit self) -> List<u8>? {
   piece
 }
 
-// If the name has gone since it was noticed, this leaves a gap.
+// If the name has gone since it was noticed, the chunk is missing.
 fn Chunks.open_next(edit self) {
   proved require not @has_opened_all()
 
@@ -265,13 +265,13 @@ fn Chunks.open_next(edit self) {
 pub fn Chunks.check_at_end(edit self) { @opened.check_open_files(@folder, is_end: true) }
 
 // Returns the number of the next chunk, if that isn't there and the trace is known to go on.
-pub fn Chunks.gap(self) -> Number? {
+pub fn Chunks.missing_number(self) -> Number? {
   goes_on = if @has_ended() { not @has_opened_all() } else { @knows_of_more() }
   if goes_on and not @has_next() { @first + @opened.count() } else { none }
 }
 
-pub fn Chunks.refuse_gap(self) {
-  number = @gap() else return
+pub fn Chunks.refuse_missing(self) {
+  number = @missing_number() else return
   if @removed.get(@opened.count()) is some(name) { fail Broken.removed(name) }
   fail Broken.missing(number)
 }

@@ -25,7 +25,7 @@ test "chunks are read once each, in the order of their numbers" {
   put("012.trace", "")
   put("13.trace", "13")
   var chunks = Chunks.new("t", 9)
-  expect chunks.drain() == "9 10 11 13" and chunks.gap() is none
+  expect chunks.drain() == "9 10 11 13" and chunks.missing_number() is none
   expect chunks.drain() == ""
 }
 
@@ -40,9 +40,9 @@ test "a chunk that comes early waits for the one before it" {
   put("0.trace", "a")
   put("2.trace", "c")
   var chunks = Chunks.new("t", 0)
-  expect chunks.drain() == "a" and chunks.gap() == 1
+  expect chunks.drain() == "a" and chunks.missing_number() == 1
   put("1.trace", "b")
-  expect chunks.drain() == "bc" and chunks.gap() is none
+  expect chunks.drain() == "bc" and chunks.missing_number() is none
 }
 
 test "a chunk isn't left behind while its writer has it open" {
@@ -95,7 +95,7 @@ fn Chunks.hear(edit self, kind: unix.ChangeKind, name: Str) {
   @handle_change(unix.Change { id: 1, kind, name: copy name.bytes })
 }
 
-test "a chunk that came and went unread is a gap until it's put back" {
+test "a chunk that came and went unread is missing until it's put back" {
   put("0.trace", "a")
   var chunks = Chunks.new("t", 0)
   if each(false, true) {
@@ -108,20 +108,20 @@ test "a chunk that came and went unread is a gap until it's put back" {
     each(:created, :written, :closed_after_write, :moved_here, :removed, :moved_away),
     "1.trace",
   )
-  expect chunks.drain() == "a" and chunks.gap() == 1
-  expect chunks.refuse_gap() fails Broken.removed("1.trace")
+  expect chunks.drain() == "a" and chunks.missing_number() == 1
+  expect chunks.refuse_missing() fails Broken.removed("1.trace")
   put(each("1.trace", "01.trace"), "b")
-  expect chunks.drain() == "b" and chunks.gap() is none
+  expect chunks.drain() == "b" and chunks.missing_number() is none
 }
 
-test "a chunk that's renamed just before its turn is a gap until the watch says so" {
+test "a chunk that's renamed just before its turn is missing until the watch says so" {
   put("0.trace", "a")
   put("tmp1.trace", "b")
   var chunks = Chunks.new("t", 0)
   chunks.scan()
   io.rename("t/tmp1.trace", "t/1.trace")
   expect chunks.next() == :piece("a") and chunks.next() == :paused(:caught_up)
-  expect chunks.gap() == 1
+  expect chunks.missing_number() == 1
   chunks.hear(:moved_here, "1.trace")
   expect chunks.next() == :piece("b")
 }
@@ -160,10 +160,10 @@ test "wherever chunks go between two looks, they're all read once they're back" 
   }
 
   for number, place in places { io.rename(path_in(place, number), path_in(:usual, number)) }
-  expect bytes.utf8_lossy() + chunks.drain() == "012" and chunks.gap() is none
+  expect bytes.utf8_lossy() + chunks.drain() == "012" and chunks.missing_number() is none
 }
 
-test "late news of a name that's gone is no gap, if that chunk is there or isn't wanted" {
+test "late news of a name that's gone changes nothing, if that chunk is there or isn't wanted" {
   for name in ["1.trace", "b2.trace"] { put(name, "x") }
   var chunks = Chunks.new("t", 1)
   chunks.scan()
@@ -171,7 +171,7 @@ test "late news of a name that's gone is no gap, if that chunk is there or isn't
   expect chunks.drain() == "xx"
   io.remove("t/1.trace")
   for name in ["0.trace", "1.trace", "a2.trace", "3.trace.tmp"] { chunks.hear(:removed, name) }
-  expect chunks.drain() == "" and chunks.gap() is none
+  expect chunks.drain() == "" and chunks.missing_number() is none
 }
 
 test "two chunks can't have one number, whether or not the first has been read" {
@@ -264,7 +264,7 @@ test "a link is read through, and its target can be removed afterwards" {
   var chunks = Chunks.new("t", 0)
   expect chunks.drain() == "ab"
   io.remove("t/data")
-  expect chunks.drain() == "" and chunks.gap() is none
+  expect chunks.drain() == "" and chunks.missing_number() is none
 }
 
 test "another user's chunk isn't left behind until the watch reports its close" {

@@ -53,9 +53,9 @@ test "a warm-up request that hangs or is reused is still an anomaly, and so is a
   expect summary_of(found).anomalies == [(1, "open"), (2, "open"), (3, "reused"), (5, "orphan")]
 }
 
-test "matches a plain model" (generated: List<Line>, drawn: u16, is_cut: Bool) {
+test "matches a plain model" (generated: List<Line>, drawn: u16, starts_late: Bool) {
   (text, written) = write_trace(generated)
-  for measuring in model.options_for(written, drawn, is_cut) {
+  for measuring in model.options_for(written, drawn, starts_late) {
     expect summary_of(collect(text, measuring).finish()) == model.expected(written, measuring)
   }
 }
@@ -64,10 +64,10 @@ test "where the trace is cut makes no difference" (
   generated: List<Line>,
   sizes: List<u8>,
   drawn: u16,
-  is_cut: Bool,
+  starts_late: Bool,
 ) {
   (text, written) = write_trace(generated)
-  for measuring in model.options_for(written, drawn, is_cut) {
+  for measuring in model.options_for(written, drawn, starts_late) {
     var collector = Collector.new(measuring)
     for piece in model.cut(text, sizes) { collector.add(piece) }
     cut = collector.finish()

@@ -27,10 +27,10 @@ fn Open.newest(self) -> Stamp {
 pub type Outcome =
   | opened
   | paired
-  | reused(earlier: Stamp)    // a submit whose tag was already open
-  | discarded                 // a completion after a reuse, a gap or a cut, or of the warm-up
-  | orphan                    // a completion whose tag wasn't open
-  | backwards(submit: Stamp)  // a completion that's timed before its submit
+  | discarded  // a completion after a reuse, a gap or a truncated time, or of the warm-up
+  | reused_tag(earlier: Stamp)  // a submit whose tag was already open
+  | orphan_completion  // a completion whose tag wasn't open
+  | early_completion(submit: Stamp)  // a completion that's timed before its submit
 
 pub type Device {
   pub readonly measuring: Measuring,
@@ -76,12 +76,12 @@ pub fn Device.open_tag_count(self) -> Int {
 pub fn Device.submit(edit self, tag: Str, stamp: Stamp) -> Outcome {
   claim @history == old @history + [Event { kind: :submit, tag, stamp }]
   claim if open_count(old @history, tag, @measuring.mode) > 0 {
-    result is :reused(_)
+    result is :reused_tag(_)
   } else {
     result is :opened
   }
 
-  claim if result is :reused(earlier) {
+  claim if result is :reused_tag(earlier) {
     open_stamps(old @history, tag, @measuring.mode).last() == earlier
   }
 
@@ -103,29 +103,29 @@ pub fn Device.submit(edit self, tag: Str, stamp: Stamp) -> Outcome {
     }
   }
 
-  :reused(earlier)
+  :reused_tag(earlier)
 }
 
 pub fn Device.complete(edit self, tag: Str, stamp: Stamp, last_gap: Int) -> Outcome {
   spec event = Event { kind: :complete, tag, stamp, last_gap }
   claim @history == old @history + [event]
-  claim (result is :orphan) == (open_count(old @history, tag, @measuring.mode) == 0)
-  claim (result is :backwards(_))
+  claim (result is :orphan_completion) == (open_count(old @history, tag, @measuring.mode) == 0)
+  claim (result is :early_completion(_))
     == (matching_submit(old @history, event, @measuring) is some(submit)
       and stamp.time < submit.time)
-  claim if result is :backwards(submit) {
+  claim if result is :early_completion(submit) {
     matching_submit(old @history, event, @measuring) == submit
   }
 
-  claim result is not (:opened | :reused(_))
+  claim result is not (:opened | :reused_tag(_))
 
   @history = proof_only(@history + [event])
-  open = @open.swap_remove(tag) else return :orphan
+  open = @open.swap_remove(tag) else return :orphan_completion
   is_warm_up = @measuring.is_warm_up(open.newest().time)
   outcome = match take open {
     :alone(submit) if is_warm_up or submit.line < last_gap => Outcome.discarded
-    :alone(submit) if @measuring.may_be_cut(submit.line) => :discarded
-    :alone(submit) if stamp.time < submit.time => :backwards(submit)
+    :alone(submit) if @measuring.may_be_truncated(submit.line) => :discarded
+    :alone(submit) if stamp.time < submit.time => :early_completion(submit)
     :alone(submit) => {
       @histogram.add(stamp.time - submit.time)
       :paired
@@ -185,11 +185,11 @@ pub spec fn clean_submit(history: [Event], tag: Str, mode: Mode) -> Stamp? {
   if last.kind is :submit and open_count(earlier, tag, mode) == 0 { last.stamp } else { none }
 }
 
-// The clean submit that a completion answers, unless it's warm-up, its time may be cut, or there's
-// a gap between them.
+// The clean submit that a completion answers, unless it's warm-up, its time may be truncated, or
+// there's a gap between them.
 pub spec fn matching_submit(earlier: [Event], completion: Event, measuring: Measuring) -> Stamp? {
   submit = try clean_submit(earlier, completion.tag, measuring.mode)
-  if measuring.is_cut and submit.line == 1 { return none }
+  if measuring.starts_late and submit.line == 1 { return none }
   if submit.time < measuring.from or submit.line < completion.last_gap { none } else { submit }
 }
 

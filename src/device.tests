@@ -14,7 +14,7 @@ test "completions find their submits by tag, in any order" {
 test "neither request with a reused tag becomes a latency" {
   var device = Device.new(Measuring { mode: :strict })
   _ = device.submit("a", at(0))
-  expect device.submit("a", at(1)) == :reused(at(0))
+  expect device.submit("a", at(1)) == :reused_tag(at(0))
   expect device.complete("a", at(2), no_gap) == :discarded
     and device.complete("a", at(3), no_gap) == :discarded
   expect device.histogram.total() == 0
@@ -27,23 +27,23 @@ test "a tag stays reused while any of its submits is open" {
   var device = Device.new(Measuring { mode: :strict })
   for time in [0, 1] { _ = device.submit("a", at(time)) }
   _ = device.complete("a", at(2), no_gap)
-  expect device.submit("a", at(3)) == :reused(at(0))
+  expect device.submit("a", at(3)) == :reused_tag(at(0))
   expect device.complete("a", at(4), no_gap) == :discarded
   expect device.open.get("a") == :reused([at(0)]) and device.histogram.total() == 0
 }
 
 test "a completion with no submit is an orphan, and doesn't answer a later submit" {
   var device = Device.new(Measuring { mode: :strict })
-  expect device.complete("a", at(0), no_gap) == :orphan
+  expect device.complete("a", at(0), no_gap) == :orphan_completion
   expect device.submit("a", at(1)) == :opened and device.complete("a", at(2), no_gap) == :paired
-  expect device.complete("a", at(3), no_gap) == :orphan
+  expect device.complete("a", at(3), no_gap) == :orphan_completion
 }
 
 test "a completion may tie with its submit, but not come before it" {
   var device = Device.new(Measuring { mode: :strict })
   for tag in ["a", "b"] { _ = device.submit(tag, at(5)) }
   expect device.complete("a", at(5), no_gap) == :paired
-  expect device.complete("b", at(4), no_gap) == :backwards(at(5))
+  expect device.complete("b", at(4), no_gap) == :early_completion(at(5))
   expect device.histogram.total() == 1 and device.open.is_empty()
 }
 
@@ -59,10 +59,11 @@ test "a completion ends a request that spans a gap, whatever its time, and frees
 test "when it's lossy, a submit replaces the open one, and one completion makes the tag clean" {
   var device = Device.new(Measuring { mode: :lossy })
   _ = device.submit("a", at(1))
-  expect device.submit("a", at(2)) == :reused(at(1)) and device.submit("a", at(3)) == :reused(at(2))
+  expect device.submit("a", at(2)) == :reused_tag(at(1))
+    and device.submit("a", at(3)) == :reused_tag(at(2))
   expect device.open.get("a") == :reused([at(3)])
   expect device.complete("a", at(each(0, 4)), no_gap) == :discarded
-  expect device.complete("a", at(5), no_gap) == :orphan and device.histogram.total() == 0
+  expect device.complete("a", at(5), no_gap) == :orphan_completion and device.histogram.total() == 0
   expect device.submit("a", at(6)) == :opened and device.complete("a", at(7), no_gap) == :paired
 }
 
@@ -77,7 +78,7 @@ test "a warm-up request isn't measured, whatever its completion's time, and free
 test "a request that overlaps a warm-up one on its tag isn't measured" {
   var device = Device.new(Measuring { mode: each(Mode.all), from: 5000 })
   _ = device.submit("a", at(1))
-  expect device.submit("a", at(6)) == :reused(at(1))
+  expect device.submit("a", at(6)) == :reused_tag(at(1))
   for time in [7, 8] { _ = device.complete("a", at(time), no_gap) }
   expect device.histogram.total() == 0 and device.open.is_empty()
 }

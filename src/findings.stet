@@ -31,7 +31,7 @@ pub type LineNumber = Int where 0 <= it
 
 pub type Findings {
   pub readonly measuring: Measuring,
-  pub readonly cut_submit: Subject? = none,  // a submit whose time may be cut
+  pub readonly truncated_submit: Subject? = none,  // a submit whose time may be truncated
   pub readonly devices: Map<Text, Device> = Map(),
   pub readonly anomalies: List<Anomaly> = [],  // in the order that they were found
   pub readonly line_count: LineNumber = 0,
@@ -173,8 +173,8 @@ fn Findings.add_record(edit self, found: Record) {
     == (@anomalies[known..] is [:orphan_completion(listed)] and listed == subject)
 
   stamp = Stamp { line: @line_count, time: found.time }
-  if found.kind is :submit and @measuring.may_be_cut(stamp.line) {
-    @cut_submit = subject_of(found, stamp)
+  if found.kind is :submit and @measuring.may_be_truncated(stamp.line) {
+    @truncated_submit = subject_of(found, stamp)
   }
 
   edit state = @devices.get_or_insert_by(found.device, () => Device.new(@measuring))
@@ -185,9 +185,10 @@ fn Findings.add_record(edit self, found: Record) {
 
   match outcome {
     :opened | :paired | :discarded => {}
-    :reused(earlier) => @anomalies.push(:reused_tag(subject_of(found, stamp), earlier))
-    :orphan => @anomalies.push(:orphan_completion(subject_of(found, stamp)))
-    :backwards(submit) => @anomalies.push(:early_completion(subject_of(found, stamp), submit))
+    :reused_tag(earlier) => @anomalies.push(:reused_tag(subject_of(found, stamp), earlier))
+    :orphan_completion => @anomalies.push(:orphan_completion(subject_of(found, stamp)))
+    :early_completion(submit) =>
+      @anomalies.push(:early_completion(subject_of(found, stamp), submit))
   }
 }
 

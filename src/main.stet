@@ -24,7 +24,7 @@ fn run(options: Options) -> u8 {
   measuring = Measuring {
     mode: if options.lossy { :lossy } else { :strict },
     from: options.from,
-    is_cut: options.first > 0,
+    starts_late: options.first > 0,
   }
 
   // Under nohup, receive_signals leaves SIGHUP ignored.

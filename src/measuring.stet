@@ -10,11 +10,12 @@ pub type Mode = strict | lossy
 
 pub data Measuring {
   mode: Mode = :strict,
-  from: Nanoseconds = 0,  // when the warm-up ends
-  is_cut: Bool = false,   // The trace may begin inside a record.
+  from: Nanoseconds = 0,      // when the warm-up ends
+  starts_late: Bool = false,  // --first is above 0, so the trace may begin inside a record.
 }
 
 pub fn Measuring.is_warm_up(self, submit_time: Nanoseconds) -> Bool { submit_time < @from }
 
-// The digits that are left of a time look like a whole one.
-pub fn Measuring.may_be_cut(self, line: Int) -> Bool { @is_cut and line == 1 }
+// Returns whether this line's time may have lost its first digits to a chunk that isn't read. Those
+// that are left look like a whole time.
+pub fn Measuring.may_be_truncated(self, line: Int) -> Bool { @starts_late and line == 1 }

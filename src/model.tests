@@ -59,9 +59,9 @@ pub fn cut(bytes: [u8], sizes: [u8]) -> List<List<u8>> {
 pub type Written = record(Int, Disk, Tag, device.Kind) | gap(Disk?) | comment | junk
 
 // The options to try on a trace: each mode, with each end of a warm-up.
-pub fn options_for(written: [Written], drawn: u16, is_cut: Bool) -> List<Measuring> {
+pub fn options_for(written: [Written], drawn: u16, starts_late: Bool) -> List<Measuring> {
   ends = warm_up_ends(written, drawn)
-  Mode.all.flat_map(mode => ends.map(from => Measuring { mode, from, is_cut }))
+  Mode.all.flat_map(mode => ends.map(from => Measuring { mode, from, starts_late }))
 }
 
 // The ends of a warm-up that are worth trying: none, a drawn one, and on or just after a submit.
@@ -77,11 +77,11 @@ fn warm_up_ends(written: [Written], drawn: u16) -> List<Size> {
 
 pub data Expected { buckets: List<(Text, Int)> = [], anomalies: List<(Int, Text)> = [] }
 
-// A plain model of the spec. It takes one tag at a time, and cuts its records into the stretches
+// A plain model of the spec. It takes one tag at a time, and splits its records into the stretches
 // for which the tag is busy. Only a stretch of one submit and one completion is a clean pair,
 // and only if no gap on its disk falls inside it. When it's lossy, any completion ends a stretch.
 // A pair that starts before `from` is warm-up, and gives neither a latency nor an anomaly.
-// Nor does one that starts on line 1, if --first may have cut that line.
+// Nor does one that starts on line 1, if --first may have truncated that line's time.
 pub fn expected(written: [Written], measuring: Measuring) -> Expected {
   var found = Expected {}
   for index, line in written {
@@ -103,7 +103,7 @@ fn model_tag(written: [Written], disk: Disk, tag: Tag, measuring: Measuring, edi
     :record(time, its_disk, its_tag, kind) = line else continue
     if (its_disk, its_tag) != (disk, tag) { continue }
     if kind is :submit {
-      if measuring.is_cut and index == 0 { is_spoiled = true }
+      if measuring.starts_late and index == 0 { is_spoiled = true }
       if not open_lines.is_empty() { found.anomalies.push((index + 1, "reused")) }
       if measuring.mode is :lossy { open_lines.clear() }
       open_lines.push(index + 1)

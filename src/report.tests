@@ -55,10 +55,10 @@ test "one slow request among many still has a bar, and the columns widen for it"
 test "the printed counts add up to the printed clean pairs, and match a plain model" (
   generated: List<model.Line>,
   drawn: u16,
-  is_cut: Bool,
+  starts_late: Bool,
 ) {
   (text, written) = model.write_trace(generated)
-  for measuring in model.options_for(written, drawn, is_cut) {
+  for measuring in model.options_for(written, drawn, starts_late) {
     model.expect_report(render(collect(text, measuring).finish(), :whole), written, measuring)
   }
 }

@@ -249,20 +249,20 @@ pub proof fn only_the_warm_up_is_left_out(
   }
 }
 
-// No latency comes from a time that --first cut short, and the cut costs no other request its
-// latency. A line adds the one that it would with no cut, unless its submit is the first line.
-pub proof fn only_a_cut_time_is_left_out(
+// No latency comes from a time that --first truncated, and starting late costs no other request its
+// latency. A line adds the one that it would otherwise, unless its submit is the first line.
+pub proof fn only_a_truncated_time_is_left_out(
   earlier: [[u8]],
   line: [u8],
   name: Str,
   measuring: Measuring,
 ) {
-  require earlier.size < Int.max_value(), measuring.is_cut
+  require earlier.size < Int.max_value(), measuring.starts_late
 
-  spec uncut = Measuring { ..measuring, is_cut: false }
+  spec from_the_start = Measuring { ..measuring, starts_late: false }
   spec (history, longer) = (events_in(earlier, name), events_in(earlier + [line], name))
   spec (before, after) = (clean_latencies(history, measuring), clean_latencies(longer, measuring))
-  claim if clean_latencies(longer, uncut) == clean_latencies(history, uncut) {
+  claim if clean_latencies(longer, from_the_start) == clean_latencies(history, from_the_start) {
     after == before
   } else {
     record_in(line) is some(found)

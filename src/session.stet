@@ -8,8 +8,8 @@ import unix
 import ./broken { Broken }
 import ./chunks { Chunks, Pause }
 import ./collector { Collector }
-import ./events { Events }
 import ./findings { Findings }
+import ./findings_log { FindingsLog }
 import ./measuring { Measuring }
 import ./names
 import ./report { Coverage }
@@ -59,8 +59,8 @@ type Session {
   is_once: Bool,
   is_ending: Bool,  // The trace ends with what's in the folder.
   last_stop: MonotonicTime? = none,
-  events: Events = Events.new(),
-  logged_gap: Int? = none,
+  findings_log: FindingsLog = FindingsLog.new(),
+  logged_missing: Int? = none,
   wait: Wait? = none,
   logged_wait: Text? = none,
 }
@@ -75,7 +75,7 @@ pub fn run(
   measuring: Measuring,
   signals: SignalQueue,
 ) -> Coverage {
-  proved require measuring.is_cut == (first > 0)
+  proved require measuring.starts_late == (first > 0)
 
   // A report is only called final once the whole trace has been read.
   claim before print_report(_, coverage) { coverage is not :whole or Session.follow returned _ }
@@ -104,7 +104,7 @@ pub fn run(
   }
 
   found = (take session.collector).finish()
-  session.events.log_new(found)
+  session.findings_log.log_new(found)
   print_report(found, :whole)
   :whole
 }
@@ -139,12 +139,12 @@ fn Session.follow(edit self, edit watch: file_watch.TreeWatch, signals: SignalQu
       // arrived while it ran, and still seen a later one.
       @chunks.scan()
       if @chunks.has_opened_all() { break }
-      @chunks.refuse_gap()
+      @chunks.refuse_missing()
       @catch_up(edit watch)
       continue
     }
 
-    @log_new_gap()
+    @log_newly_missing()
     @log_long_wait(pause)
     (changes, signal) = wait_for_news(edit watch, signals, wait_after(pause))
     previous_look = replace(edit last_look, Clock.monotonic())
@@ -213,7 +213,7 @@ fn Session.read_batch(edit self) -> Pause? {
       :paused(pause) => return pause
       :piece(piece) => {
         @collector.add(piece)
-        @events.log_new(@collector.findings)
+        @findings_log.log_new(@collector.findings)
       }
     }
   }
@@ -269,13 +269,13 @@ fn Session.handle_stop(edit self, sent_after: MonotonicTime, seen_at: MonotonicT
   @last_stop = seen_at
 }
 
-fn Session.log_new_gap(edit self) {
-  gap = @chunks.gap()
-  if gap is some(number) and gap != @logged_gap {
+fn Session.log_newly_missing(edit self) {
+  missing = @chunks.missing_number()
+  if missing is some(number) and missing != @logged_missing {
     logging.log(:warn, "waiting for a missing chunk", numbers: [("number", number)])
   }
 
-  @logged_gap = gap
+  @logged_missing = missing
 }
 
 fn Session.log_long_wait(edit self, pause: Pause?) {

@@ -138,7 +138,7 @@ test "a drawn trace in drawn chunks gives the model's report and log" (
 ) with scenarios {
   (text, written) = model.write_trace(generated)
   trace_text = if has_last_newline { text[..] } else { text.trim_suffix("\n") }
-  measuring = Measuring { mode, from: from else 0, is_cut: first > 0 }
+  measuring = Measuring { mode, from: from else 0, starts_late: first > 0 }
   with_tool(() => {
     for number, piece in model.cut(trace_text, sizes) {
       write_file("t/{first + number}.trace", piece)

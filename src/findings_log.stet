@@ -1,16 +1,16 @@
-// Logs what's found as structured events.
+// Logs each finding once, with its fields.
 import logging
 import ./findings { Anomaly, Findings, Subject }
 
 // How much of the findings has been logged.
-pub type Events { anomaly_count: Size = 0, has_logged_cut: Bool = false }
+pub type FindingsLog { anomaly_count: Size = 0, has_logged_truncation: Bool = false }
 
-pub fn Events.new() -> Events { Events {} }
+pub fn FindingsLog.new() -> FindingsLog { FindingsLog {} }
 
-pub fn Events.log_new(edit self, found: Findings) {
-  if not @has_logged_cut and found.cut_submit is some(submit) {
+pub fn FindingsLog.log_new(edit self, found: Findings) {
+  if not @has_logged_truncation and found.truncated_submit is some(submit) {
     warn("time may be cut", submit)
-    @has_logged_cut = true
+    @has_logged_truncation = true
   }
 
   for anomaly in found.anomalies[@anomaly_count..] { log_anomaly(anomaly) }

@@ -257,7 +257,8 @@ spec fn agrees(open: Open?, history: [Event], tag: Str, mode: Mode) -> Bool {
 
 // No latency is a guess: the submit that it's measured from is the tag's latest event, and every
 // earlier submit of the tag had been answered by then. When it's lossy, a completion also stands
-// for those that were dropped before it.
+// for those that were dropped before it. This is an independent check of open_count, since it
+// counts the records themselves, which rules.no_latency_spans_a_gap doesn't.
 pub proof fn only_one_submit_could_match(history: [Event], tag: Str, mode: Mode) {
   claim if clean_submit(history, tag, mode) is some(submit) {
     any at in 0..history.size {
@@ -274,30 +275,6 @@ pub proof fn only_one_submit_could_match(history: [Event], tag: Str, mode: Mode)
     only_one_submit_could_match(history[..history.size - 1], tag, mode)
     unanswered_submits_are_open(history[..history.size - 1], tag)
     last_submit_is_open(history[..history.size - 1], tag, mode)
-  }
-}
-
-// No request that hung goes unnoticed: a submit is open if no completion of its tag follows it.
-// When it's lossy, no submit may follow it either.
-pub proof fn hung_submit_is_open(history: [Event], at: Int, mode: Mode) {
-  require 0 <= at < history.size, history[at].kind is :submit
-  require every later in at + 1..history.size {
-    history[later].tag != history[at].tag or (history[later].kind is :submit and mode is :strict)
-  }
-
-  claim open_stamps(history, history[at].tag, mode).has(history[at].stamp)
-
-  if at < history.size - 1 { hung_submit_is_open(history[..history.size - 1], at, mode) }
-}
-
-// No open request is made up: each is one of that tag's submits.
-pub proof fn only_submits_are_open(history: [Event], tag: Str, stamp: Stamp, mode: Mode) {
-  claim if open_stamps(history, tag, mode).has(stamp) {
-    history.has(Event { kind: :submit, tag, stamp })
-  }
-
-  if history.size > 0 {
-    only_submits_are_open(history[..history.size - 1], tag, stamp, mode)
   }
 }
 

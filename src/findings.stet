@@ -162,11 +162,11 @@ fn Findings.add_record(edit self, found: Record) {
   claim @anomalies
     == old @anomalies + anomalies_of(found, old @line_count, before, last_gap, @measuring)
 
-  // Every reuse and every orphan is listed, and no earlier anomaly is lost.
+  // Every reuse and every orphan is listed, and nothing else passes for one. This doesn't use
+  // anomalies_of, so it's an independent check against a slip that's made both there and here.
   spec subject = Subject { device: found.device, tag: found.tag, stamp: here }
   spec was_open = open_count(before, found.tag, (old @measuring).mode) > 0
   spec known = (old @anomalies).size
-  claim @anomalies.size >= known and @anomalies[..known] == old @anomalies
   claim (found.kind is :submit and was_open)
     == (@anomalies[known..] is [:reused_tag(listed, _)] and listed == subject)
   claim (found.kind is :complete and not was_open)

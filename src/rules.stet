@@ -312,7 +312,8 @@ proof fn submits_ascend(lines: [[u8]]) {
   if lines.size > 0 { submits_ascend(lines[..lines.size - 1]) }
 }
 
-proof fn open_at_most_once(lines: [[u8]], submit: Subject, mode: Mode) {
+// No open request is made up or listed twice: each is one of the trace's submits.
+pub proof fn open_at_most_once(lines: [[u8]], submit: Subject, mode: Mode) {
   require lines.size <= Int.max_value()
   claim times_open(lines, submit, mode) <= submits_in(lines).count_of(submit) <= 1
 

@@ -26,7 +26,7 @@ None.
 - A `.trace` file with no number that's there when the trace ends makes the report incomplete even if it's empty, or is removed while the rest is being read. One that was renamed or removed before then only gets a warning. A link counts as such a file unless it leads to a subfolder, and a number of 2^63 or more counts as none.
 - Reading waits at a missing number, which includes a chunk that was removed or renamed before it was read, even the last one. So a temporary name mustn't look like a chunk's. If it's still missing at the end, the report is incomplete.
 - A chunk is read as it grows, so it may only be appended to. The end of the trace waits for the writer of each chunk but the last, which is read as far as it has got when its turn comes.
-- The trace ends with the highest chunk that's known at the signal to stop, or at the start of `--once`. Later chunks aren't read. The log warns if there are any, if a `.trace` file with no number has come since, or if the last chunk has grown or is still open. With `--once` the report is then incomplete. After a signal it's still final, and may show the cut as open requests and a malformed line.
+- The trace ends with the highest chunk that's known at the signal to stop, or at the start of `--once`. Later chunks aren't read. The log warns if there are any, if a `.trace` file with no number has come since, or if the last chunk has grown or is still open. With `--once` the report is then incomplete. After a signal it's still final, and may show that early end as open requests and a malformed line.
 - A chunk can be removed once the next one is being read. If it's removed or moved sooner, the collector can't wait for its writer. So it keeps the last 8 such chunks open, which holds their space on the disk, and the report is incomplete if one of those changes. The collector itself changes no file, and saves nothing, so a new run starts over.
 
 ### Changes to the chunks and the folder

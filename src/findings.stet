@@ -173,7 +173,7 @@ fn Findings.add_record(edit self, found: Record) {
     == (@anomalies[known..] is [:orphan_completion(listed)] and listed == subject)
 
   stamp = Stamp { line: @line_count, time: found.time }
-  if found.kind is :submit and @measuring.may_be_truncated(stamp.line) {
+  if @measuring.may_be_truncated(stamp.line) and found.kind is :submit {
     @truncated_submit = subject_of(found, stamp)
   }
 
